@@ -1,0 +1,174 @@
+// The sand, and the only ways in which it can move.
+import ./grid { Cell, Step, columns, grid_cells, rows }
+
+// A slope is measured in tenths of a grain for each cell's width, so a cell can stand ten grains
+// above the one beside it.
+pub const slope_limit = 100
+
+// Where two ways down are equally steep, sand takes the earlier one.
+const ways_down = [
+  Step { x: 0, y: 1 },
+  Step { x: 1, y: 0 },
+  Step { x: -1, y: 0 },
+  Step { x: 0, y: -1 },
+  Step { x: 1, y: 1 },
+  Step { x: -1, y: 1 },
+  Step { x: 1, y: -1 },
+  Step { x: -1, y: -1 },
+]
+
+// Some grains that went from one cell to another, or onto the lawn.
+pub data Fall { from: Cell, to: Cell, grains: Int }
+
+pub type Heap { stacks: List<Int>, pub readonly spilled: Int, pub readonly starting_count: Int }
+  claim @stacks.size == columns * rows
+  // No grain is ever made or lost.
+  claim @stacks.sum() + @spilled == @starting_count
+  // Nor can the books be balanced by a cell, or the lawn, that owes grains.
+  claim @spilled >= 0 and every stack in @stacks { stack >= 0 }
+
+// `heights` has the grains for each cell of the grid. Only those in the box are used.
+pub fn Heap.new(heights: [Size]) -> Heap {
+  require heights.size == columns * rows
+  claim result.spilled == 0
+
+  stacks = grid_cells.map(cell => if cell.is_in_box() { Int(heights[cell.index()]) } else { 0 })
+  starting_count = stacks.sum()
+  Heap { stacks, spilled: 0, starting_count }
+}
+
+pub fn Heap.grain_count(self) -> Int { @stacks.sum() }
+
+// How many grains are stacked on a cell. The lawn is always clear, since it's below the box.
+pub fn Heap.height(self, cell: Cell) -> Int {
+  if cell.is_in_box() { @stacks[cell.index()] } else { 0 }
+}
+
+// A corner's neighbor is about 10/7 as far off as a side's, so the same drop is less steep.
+fn Heap.slope_along(self, cell: Cell, way: Step) -> Int {
+  neighbor = cell.plus(way)
+  if neighbor.is_behind_fence() { return 0 }
+  drop = @height(cell) - @height(neighbor)
+  if way.x == 0 or way.y == 0 { drop * 10 } else { drop * 7 }
+}
+
+fn Heap.steepest_way(self, cell: Cell) -> Step {
+  claim ways_down.has(result)
+  claim every way in ways_down { @slope_along(cell, way) <= @slope_along(cell, result) }
+
+  ways_down.max_by(way => @slope_along(cell, way)) else panic("there are eight ways down")
+}
+
+pub fn Heap.slope(self, cell: Cell) -> Int { @slope_along(cell, @steepest_way(cell)) }
+
+// The limit as a player would put it, which the claims below hold the code to. A cell may stand 10
+// grains above one that shares a side with it, and 14 above one that shares a corner.
+pub spec fn Heap.exceeds_limit(self, cell: Cell) -> Bool {
+  cell.is_in_box()
+    and (@drop(cell, -1, 0) > 10
+      or @drop(cell, 1, 0) > 10
+      or @drop(cell, 0, -1) > 10
+      or @drop(cell, 0, 1) > 10
+      or @drop(cell, -1, -1) > 14
+      or @drop(cell, 1, -1) > 14
+      or @drop(cell, -1, 1) > 14
+      or @drop(cell, 1, 1) > 14)
+}
+
+spec fn Heap.drop(self, cell: Cell, x: Int, y: Int) -> Int {
+  if cell.y + y < 0 {
+    0
+  } else {
+    @height(cell) - @height(Cell { x: cell.x + x, y: cell.y + y })
+  }
+}
+
+fn Heap.is_too_steep(self, cell: Cell) -> Bool {
+  claim result == @exceeds_limit(cell)
+
+  cell.is_in_box() and ways_down.any(way => @slope_along(cell, way) > slope_limit)
+}
+
+// Every grain that moves goes through here.
+fn Heap.carry(edit self, fall: Fall) {
+  proved require fall.from.is_in_box() and 0 <= fall.grains <= @height(fall.from)
+
+  @stacks[fall.from.index()] -= fall.grains
+  if fall.to.is_in_box() {
+    @stacks[fall.to.index()] += fall.grains
+  } else {
+    @spilled += fall.grains
+  }
+}
+
+// Sand that runs downhill loses energy, which is why every slide ends.
+spec fn Heap.energy(self) -> Int { @stacks.sum(stack => stack * stack) }
+
+// A cell that's too steep levels itself with the neighbor down its steepest side. That overshoots,
+// which undercuts the cells above and overloads those below, and so a slide can spread.
+fn Heap.shed(edit self, cell: Cell) -> Fall? {
+  claim (result is not none) == old @exceeds_limit(cell)
+  claim if result is none { identical(self, old self) } else { @height(cell) < old @height(cell) }
+  claim if result is not none { @energy() < old @energy() }
+  claim every other: Cell { other == cell or @height(other) >= old @height(other) }
+
+  if not @is_too_steep(cell) { return none }
+  to = cell.plus(@steepest_way(cell))
+  fall = Fall { from: cell, to, grains: (@height(cell) - @height(to)) / 2 }
+  @carry(fall)
+  fall
+}
+
+fn Heap.steep_cells(self) -> List<Cell> {
+  claim every cell: Cell { result.has(cell) == @exceeds_limit(cell) }
+
+  var found = List<Cell>()
+  for index in 0..columns * rows {
+    invariant every cell: Cell {
+      found.has(cell) == (@exceeds_limit(cell) and cell.index() < index)
+    }
+
+    cell = Cell.at_index(index)
+    if @is_too_steep(cell) { found.push(cell) }
+  }
+
+  found
+}
+
+pub spec fn Heap.is_at_rest(self) -> Bool {
+  every cell: Cell { not @exceeds_limit(cell) }
+}
+
+// Moves a slide on by one wave, in which each cell that's too steep sheds once.
+pub fn Heap.slide(edit self) -> List<Fall> {
+  // A cell sheds sand only when its slope exceeds the limit.
+  claim every cell: Cell {
+    if @height(cell) < old @height(cell) { old @exceeds_limit(cell) }
+  }
+
+  // A slide neither starts by itself nor stops early.
+  claim result.is_empty() == old @is_at_rest()
+  claim if result.is_empty() { identical(self, old self) } else { @energy() < old @energy() }
+
+  var falls = List<Fall>()
+  steep_cells = @steep_cells()
+  for done, cell in steep_cells {
+    invariant falls.is_empty() == (done == 0)
+    invariant if done == 0 { identical(self, old self) } else { @energy() < old @energy() }
+
+    if @shed(cell) is some(fall) { falls.push(fall) }
+  }
+
+  falls
+}
+
+pub fn Heap.settle(edit self) {
+  claim terminates
+  claim @is_at_rest()
+
+  loop {
+    decreases @energy()
+
+    if @slide().is_empty() { return }
+  }
+}
