@@ -13,6 +13,9 @@ pub data Step { x: Int, y: Int }
 
 pub fn Cell.plus(self, step: Step) -> Cell { Cell { x: @x + step.x, y: @y + step.y } }
 
+// The steps to a patch of three cells by three, from its middle, in reading order.
+pub const patch: List<Step> = List.filled_by(9, i => Step { x: i % 3 - 1, y: i / 3 - 1 })
+
 pub fn Cell.is_on_grid(self) -> Bool { -radius <= @x <= radius and 0 <= @y <= radius }
 
 // Adding the radius rounds the circle out by half a cell, so that no cell sticks out alone.

@@ -1,5 +1,6 @@
 // The sand, and the only ways in which it can move.
-import ./grid { Cell, Step, columns, grid_cells, rows }
+import ./grid { Cell, Step, columns, grid_cells, patch, rows }
+import ./pebble { Pebble, dent_depth }
 
 // A slope is measured in tenths of a grain for each cell's width, so a cell can stand ten grains
 // above the one beside it.
@@ -100,6 +101,34 @@ fn Heap.carry(edit self, fall: Fall) {
     @spilled += fall.grains
   }
 }
+
+// The pebble shoves a few grains forward and bounces away, so it adds nothing to the heap.
+pub fn Heap.strike(edit self, pebble: Pebble) -> List<Fall> {
+  // It takes at most four grains from each of the nine cells that it hits, and none from any other.
+  claim every cell: Cell {
+    @height(cell) >= old @height(cell) - (if is_beside(cell, pebble.target) { 4 } else { 0 })
+  }
+
+  var falls = List<Fall>()
+  for done, step in patch {
+    invariant every cell: Cell {
+      spec place = 3 * (cell.y - pebble.target.y + 1) + cell.x - pebble.target.x + 1
+      @height(cell)
+        >= old @height(cell) - (if is_beside(cell, pebble.target) and place < done { 4 } else { 0 })
+    }
+
+    from = pebble.target.plus(step)
+    grains = min(dent_depth(step), @height(from))
+    if grains == 0 { continue }
+    fall = Fall { from, to: pebble.landing(from), grains }
+    @carry(fall)
+    falls.push(fall)
+  }
+
+  falls
+}
+
+spec fn is_beside(a: Cell, b: Cell) -> Bool { -1 <= a.x - b.x <= 1 and -1 <= a.y - b.y <= 1 }
 
 // Sand that runs downhill loses energy, which is why every slide ends.
 spec fn Heap.energy(self) -> Int { @stacks.sum(stack => stack * stack) }
