@@ -104,6 +104,8 @@ fn Heap.carry(edit self, fall: Fall) {
 
 // The pebble shoves a few grains forward and bounces away, so it adds nothing to the heap.
 pub fn Heap.strike(edit self, pebble: Pebble) -> List<Fall> {
+  claim @starting_count == old @starting_count
+
   // It takes at most four grains from each of the nine cells that it hits, and none from any other.
   claim every cell: Cell {
     @height(cell) >= old @height(cell) - (if is_beside(cell, pebble.target) { 4 } else { 0 })
@@ -170,6 +172,8 @@ pub spec fn Heap.is_at_rest(self) -> Bool {
 
 // Moves a slide on by one wave, in which each cell that's too steep sheds once.
 pub fn Heap.slide(edit self) -> List<Fall> {
+  claim @starting_count == old @starting_count
+
   // A cell sheds sand only when its slope exceeds the limit.
   claim every cell: Cell {
     if @height(cell) < old @height(cell) { old @exceeds_limit(cell) }

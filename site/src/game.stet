@@ -1,0 +1,86 @@
+// A game of ten throws at one heap.
+import ./avalanche { Avalanche }
+import ./grid { Cell }
+import ./heap { Fall, Heap }
+import ./pebble { Pebble }
+import ./toy { Kind, Toy }
+
+pub const throws_per_game = 10
+
+// A slide that's under way, with what it takes to tell afterward what it did.
+type Slide { shed_cells: Set<Cell> = Set(), spilled_before: Int, clear_before: List<Kind> }
+
+pub type Game {
+  pub readonly heap: Heap,
+  pub readonly toys: List<Toy>,
+  pub readonly avalanches: List<Avalanche> = [],
+  slide: Slide? = none,
+}
+  claim @avalanches.size + (if @slide is none { 0 } else { 1 }) <= throws_per_game
+  // Between throws, and at the end, no cell is left too steep.
+  claim if @slide is none { @heap.is_at_rest() }
+
+pub fn Game.new(take heap: Heap, take toys: List<Toy>) -> Game {
+  heap.settle()
+  Game { heap, toys }
+}
+
+pub fn Game.is_sliding(self) -> Bool { @slide is not none }
+
+pub fn Game.is_over(self) -> Bool { @avalanches.size == throws_per_game }
+
+pub fn Game.can_throw(self) -> Bool { not @is_sliding() and not @is_over() }
+
+// Lands a pebble, and returns the grains that it shoved. `advance` plays out what follows.
+pub fn Game.throw(edit self, pebble: Pebble) -> List<Fall> {
+  claim if old @can_throw() { @is_sliding() } else { identical(self, old self) }
+  claim @heap.starting_count == old @heap.starting_count
+
+  if not @can_throw() { return [] }
+  @slide = Slide { spilled_before: @heap.spilled, clear_before: @clear_toys().map(toy => toy.kind) }
+  @heap.strike(pebble)
+}
+
+// Moves the slide on by one wave, and returns the grains that fell.
+pub fn Game.advance(edit self) -> List<Fall> {
+  claim if not old @is_sliding() { identical(self, old self) }
+  claim @heap.starting_count == old @heap.starting_count
+
+  edit slide = @slide else return []
+  falls = @heap.slide()
+  for fall in falls { slide.shed_cells.add(fall.from) }
+  if falls.is_empty() { @end_slide() }
+  falls
+}
+
+fn Game.end_slide(edit self) {
+  proved require @heap.is_at_rest()
+
+  slide = @slide else return
+  clear = @clear_toys().map(toy => toy.kind)
+  avalanche = Avalanche {
+    throw_number: @avalanches.size + 1,
+    cells: slide.shed_cells.size,
+    spilled: @heap.spilled - slide.spilled_before,
+    uncovered: clear.filter(kind => not slide.clear_before.has(kind)),
+    buried: slide.clear_before.filter(kind => not clear.has(kind)),
+  }
+
+  @toys = @toys.map(toy => toy.settled(@heap))
+  @slide = none
+  @avalanches.push(avalanche)
+}
+
+pub fn Game.clear_toys(self) -> List<Toy> { @toys.filter(toy => toy.is_clear(@heap)) }
+
+pub fn Game.rescued(self) -> List<Toy> {
+  // A toy counts if, and only if, every cell above it is clear after the tenth throw.
+  claim every toy: Toy {
+    result.has(toy) == (@avalanches.size == 10 and @toys.has(toy) and toy.has_no_sand_above(@heap))
+  }
+
+  // None is counted while there's sand that could still fall on it.
+  claim result.is_empty() or @heap.is_at_rest()
+
+  if @is_over() { @clear_toys() } else { [] }
+}
