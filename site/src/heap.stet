@@ -46,11 +46,14 @@ pub fn Heap.height(self, cell: Cell) -> Int {
 }
 
 // A corner's neighbor is about 10/7 as far off as a side's, so the same drop is less steep.
+pub fn slope_per_grain(way: Step) -> Int {
+  if way.x == 0 or way.y == 0 { 10 } else { 7 }
+}
+
 fn Heap.slope_along(self, cell: Cell, way: Step) -> Int {
   neighbor = cell.plus(way)
   if neighbor.is_behind_fence() { return 0 }
-  drop = @height(cell) - @height(neighbor)
-  if way.x == 0 or way.y == 0 { drop * 10 } else { drop * 7 }
+  (@height(cell) - @height(neighbor)) * slope_per_grain(way)
 }
 
 fn Heap.steepest_way(self, cell: Cell) -> Step {

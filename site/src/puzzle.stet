@@ -1,0 +1,82 @@
+// Makes each numbered heap, with toys that can all be rescued.
+//
+// Toys don't affect the sand. So this plays ten throws on the bare heap first, and then hides the
+// toys only where those throws leave them clear.
+import random { Rng }
+import ./game { Game, throws_per_game }
+import ./grid { Cell, box_cells, radius }
+import ./heap { Heap }
+import ./pebble { Pebble, Stance }
+import ./piling { pile_up }
+import ./toy { Kind, Toy }
+
+// There's one toy at each of these depths, in grains.
+pub const toy_depths = [20, 14, 9, 6, 4, 2]
+
+// Toys are at least this many cells apart.
+const toy_spacing = 6
+
+// These are far enough from the fence and the rim for a toy to be easy to see.
+const inner_cells: List<Cell> =
+  box_cells.filter(cell => cell.y >= 3 and are_within(cell, Cell { x: 0, y: 0 }, radius - 3))
+
+pub data Puzzle { start: Game, solution: List<Pebble> }
+
+pub fn Puzzle.numbered(number: Int) -> Puzzle {
+  var rng = random.new(number)
+  loop {
+    if attempt(edit rng) is some(puzzle) { return puzzle }
+  }
+}
+
+// Gives none if the throws didn't bare enough of the heap for all the toys.
+fn attempt(edit rng: Rng) -> Puzzle? {
+  heap = pile_up(edit rng)
+  solution = List.filled_by(throws_per_game, _ => any_pebble(edit rng))
+  stages = heaps_after_each(heap, solution)
+  var places = inner_cells, toys = List<Toy>()
+  rng.shuffle(edit places)
+  for i, kind in rng.sample(Kind.all, toy_depths.size) {
+    place = try places.first_where(cell => {
+      has_room(cell, toys) and ends_clear(Toy.buried(kind, heap, cell, toy_depths[i]), stages)
+    })
+
+    toys.push(Toy.buried(kind, heap, place, toy_depths[i]))
+  }
+
+  toys.sort_by(toy => toy.place.x)
+  Puzzle { start: Game(heap, toys), solution }
+}
+
+fn any_pebble(edit rng: Rng) -> Pebble {
+  stance = Stance.all[rng.below(Stance.all.size)]
+  Pebble { stance, target: inner_cells[rng.below(inner_cells.size)] }
+}
+
+fn heaps_after_each(take heap: Heap, pebbles: [Pebble]) -> List<Heap> {
+  var stages = List<Heap>()
+  for pebble in pebbles {
+    _ = heap.strike(pebble)
+    heap.settle()
+    stages.push(heap)
+  }
+
+  stages
+}
+
+fn ends_clear(take toy: Toy, stages: [Heap]) -> Bool {
+  last = stages[stages.size - 1]
+
+  // A toy only ever sinks, so most places can be ruled out without following it down.
+  if not toy.is_clear(last) { return false }
+  for stage in stages { toy = toy.settled(stage) }
+  toy.is_clear(last)
+}
+
+fn has_room(cell: Cell, toys: [Toy]) -> Bool {
+  not toys.any(toy => are_within(cell, toy.place, toy_spacing))
+}
+
+fn are_within(a: Cell, b: Cell, distance: Int) -> Bool {
+  (a.x - b.x).pow(2) + (a.y - b.y).pow(2) < distance * distance
+}

@@ -1,0 +1,30 @@
+import ./helpers { at, play }
+
+test "a heap starts at rest, with much of it at the limit" {
+  var rng = random.new(each(1..=5))
+  heap = pile_up(edit rng)
+  expect box_cells.all(cell => heap.slope(cell) <= 100)
+  expect box_cells.count(cell => heap.slope(cell) >= 90) > box_cells.size / 5
+  expect heap.height(at(0, 0)) > 150
+}
+
+test "six different toys start hidden at six different depths" {
+  game = Puzzle.numbered(each(1..=5)).start
+  expect Set.of(game.toys.map(toy => toy.kind)).size == 6
+  expect game.toys.map(toy => toy.depth(game.heap)).sorted() == [2, 4, 6, 9, 14, 20]
+  expect not game.toys.any(toy => toy.is_showing(game.heap))
+  expect game.heap.spilled == 0
+}
+
+test "the solution rescues every toy" {
+  set_time_limit(120s)
+  puzzle = Puzzle.numbered(each(1..=100))
+  var game = copy puzzle.start
+  for pebble in puzzle.solution { play(edit game, pebble) }
+  expect game.rescued().size == 6
+}
+
+test "a number always gives the same heap, and another number gives another" {
+  expect Puzzle.numbered(7) == Puzzle.numbered(7)
+  expect Puzzle.numbered(7).start.heap != Puzzle.numbered(8).start.heap
+}
