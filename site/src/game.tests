@@ -1,9 +1,9 @@
 import ./helpers { at, heap_of, lob, play }
 
-// A flat bed of six grains, with a duck two grains down. No shove is enough to start a slide here.
+// A flat bed of six grains, with a duck one grain down. No shove is enough to start a slide here.
 fn flat_game() -> Game {
   heap = heap_of(_ => 6)
-  Game(heap, [Toy.buried(:duck, heap, at(0, 10), 2)])
+  Game(heap, [Toy.buried(:duck, heap, at(0, 10), 1)])
 }
 
 // Throws the rest of the pebbles well away from the duck.
@@ -43,7 +43,7 @@ test "a pebble can't be thrown while the sand is sliding" {
 }
 
 test "an avalanche counts the cells that gave way, and its own spill" {
-  // Each pebble shoves four grains along the rim onto a stack of ten, which then spills half.
+  // Each pebble shoves three grains along the rim onto a stack of ten, which then spills half.
   heap = heap_of(cell => match (cell.x, cell.y) {
     (-5, 26) | (0, 26) => 4
     (-2, 26) | (3, 26) => 10
@@ -53,5 +53,5 @@ test "an avalanche counts the cells that gave way, and its own spill" {
   var game = Game(heap, [])
   play(edit game, Pebble { stance: :left, target: at(-5, 26) })
   play(edit game, Pebble { stance: :left, target: at(0, 26) })
-  expect game.avalanches.map(it => (it.cells, it.spilled)) == [(1, 7), (1, 7)]
+  expect game.avalanches.map(it => (it.cells, it.spilled)) == [(1, 6), (1, 6)]
 }

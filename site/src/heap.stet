@@ -109,9 +109,10 @@ fn Heap.carry(edit self, fall: Fall) {
 pub fn Heap.strike(edit self, pebble: Pebble) -> List<Fall> {
   claim @starting_count == old @starting_count
 
-  // It takes at most four grains from each of the nine cells that it hits, and none from any other.
+  // It takes at most three grains from each of the nine cells that it hits, and none from any
+  // other.
   claim every cell: Cell {
-    @height(cell) >= old @height(cell) - (if is_beside(cell, pebble.target) { 4 } else { 0 })
+    @height(cell) >= old @height(cell) - (if is_beside(cell, pebble.target) { 3 } else { 0 })
   }
 
   var falls = List<Fall>()
@@ -119,7 +120,7 @@ pub fn Heap.strike(edit self, pebble: Pebble) -> List<Fall> {
     invariant every cell: Cell {
       spec place = 3 * (cell.y - pebble.target.y + 1) + cell.x - pebble.target.x + 1
       @height(cell)
-        >= old @height(cell) - (if is_beside(cell, pebble.target) and place < done { 4 } else { 0 })
+        >= old @height(cell) - (if is_beside(cell, pebble.target) and place < done { 3 } else { 0 })
     }
 
     from = pebble.target.plus(step)

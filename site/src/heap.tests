@@ -41,11 +41,11 @@ test "a jagged heap comes to rest with every grain in the box or spilled" {
   expect heap.spilled > 0 and box_cells.sum(cell => heap.height(cell)) + heap.spilled == before
 }
 
-test "a pebble shoves 24 grains three cells along its flight" {
+test "a pebble shoves 15 grains three cells along its flight" {
   var heap = heap_of(_ => 5)
   falls = heap.strike(Pebble { stance: :middle, target: at(0, 10) })
-  expect falls.sum(fall => fall.grains) == 24
-  expect [11, 10, 9, 8, 7, 6, 5].map(y => heap.height(at(0, y))) == [2, 1, 2, 8, 9, 8, 5]
+  expect falls.sum(fall => fall.grains) == 15
+  expect [11, 10, 9, 8, 7, 6, 5].map(y => heap.height(at(0, y))) == [3, 2, 3, 7, 8, 7, 5]
 }
 
 test "it can't shove grains that aren't there" {
@@ -57,7 +57,7 @@ test "it can't shove grains that aren't there" {
 test "grains that are shoved at the fence stay in the box, and those past the rim are spilled" {
   var heap = heap_of(_ => 5)
   _ = heap.strike(Pebble { stance: :middle, target: at(0, 1) })
-  expect heap.spilled == 0 and heap.height(at(0, 0)) == 12
+  expect heap.spilled == 0 and heap.height(at(0, 0)) == 10
   _ = heap.strike(Pebble { stance: :left, target: at(25, 3) })
-  expect heap.spilled == 24
+  expect heap.spilled == 15
 }

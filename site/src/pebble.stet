@@ -35,4 +35,4 @@ pub fn Pebble.landing(self, from: Cell) -> Cell {
 }
 
 // How many grains a pebble digs out, at a step from where it lands.
-pub fn dent_depth(step: Step) -> Int { 4 - step.x.abs() - step.y.abs() }
+pub fn dent_depth(step: Step) -> Int { 3 - step.x.abs() - step.y.abs() }

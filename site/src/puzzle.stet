@@ -11,7 +11,7 @@ import ./piling { pile_up }
 import ./toy { Kind, Toy }
 
 // There's one toy at each of these depths, in grains.
-pub const toy_depths = [20, 14, 9, 6, 4, 2]
+pub const toy_depths = [20, 14, 9, 6, 3, 1]
 
 // Toys are at least this many cells apart.
 const toy_spacing = 6

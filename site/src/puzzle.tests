@@ -11,7 +11,7 @@ test "a heap starts at rest, with much of it at the limit" {
 test "six different toys start hidden at six different depths" {
   game = Puzzle.numbered(each(1..=5)).start
   expect Set.of(game.toys.map(toy => toy.kind)).size == 6
-  expect game.toys.map(toy => toy.depth(game.heap)).sorted() == [2, 4, 6, 9, 14, 20]
+  expect game.toys.map(toy => toy.depth(game.heap)).sorted() == [1, 3, 6, 9, 14, 20]
   expect not game.toys.any(toy => toy.is_showing(game.heap))
   expect game.heap.spilled == 0
 }
