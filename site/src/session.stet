@@ -1,0 +1,4 @@
+// The game that's on the page.
+import ./puzzle { Puzzle }
+
+pub var game = Puzzle.numbered(7).start
