@@ -2,7 +2,17 @@
 
 @palette { color: #c8501e; gray: warm }
 
-main {
-  max-width: 1000px;
-  margin-inline: auto;
+:root {
+  --radius: 12px;
+  --font-size: 15px;
+  --font-heading: ui-rounded, "Nunito", "Trebuchet MS", system-ui, sans-serif;
+}
+
+body {
+  background: light-dark(#fdf6e7, #1d1915);
+}
+
+h2 {
+  margin-block: 0 0.5rem;
+  font-size: 1.05rem;
 }

@@ -1,8 +1,20 @@
 import ./stage { Stage }
+import ./tallies { Grains, Pebbles }
 
 view Page() {
   <main>
-    <header><h1>"One Pebble, One Avalanche"</h1></header>
-    <Stage/>
+    <header>
+      <hgroup>
+        <h1>"One Pebble, " <span>"One Avalanche"</span></h1>
+        <p>"Uncover six toys in ten throws, without burying the ones you’ve found."</p>
+      </hgroup>
+    </header>
+    <div class="play">
+      <Stage/>
+    </div>
+    <aside>
+      <Pebbles/>
+      <Grains/>
+    </aside>
   </main>
 }

@@ -1,5 +1,5 @@
 // Where things in the sandbox appear in the picture, which is seen from the front and above.
-import ./grid { Cell, radius }
+import ./grid { Cell, box_cells, radius }
 import ./heap { Heap }
 
 // The picture has these units, whatever its size on the screen.
@@ -28,3 +28,15 @@ pub fn top_of(heap: Heap, cell: Cell) -> Point {
 }
 
 pub fn mix(from: F64, to: F64, part: F64) -> F64 { from + (to - from) * part }
+
+pub fn Point.toward(self, other: Point, part: F64) -> Point {
+  Point { x: mix(@x, other.x, part), y: mix(@y, other.y, part) }
+}
+
+pub fn Point.distance_to(self, other: Point) -> F64 { (@x - other.x).hypot(@y - other.y) }
+
+// The cell that shows at a point, or none if the point is off the sand.
+pub fn cell_at(heap: Heap, point: Point) -> Cell? {
+  nearest = try box_cells.min_by(cell => top_of(heap, cell).distance_to(point))
+  if top_of(heap, nearest).distance_to(point) <= cell_width { nearest } else { none }
+}

@@ -13,3 +13,11 @@ canvas {
   height: 100%;
   border-radius: inherit;
 }
+
+#scene {
+  touch-action: pinch-zoom;
+}
+
+.aiming {
+  cursor: crosshair;
+}

@@ -1,17 +1,49 @@
-// The picture. The garden has a canvas of its own, so that it needn't be drawn at every frame.
+// The picture, and aiming at it. The garden has a canvas of its own, so that it needn't be drawn at
+// every frame.
 import browser
-import ./camera
+import ./camera { Point }
 import ./garden
-import ./pen { fresh_pen, scratch_pen }
-import ./sand_picture
+import ./pen { fresh_pen }
+import ./scene
 import ./session
 
 // How many of the screen's pixels there are across the picture.
 var screen_width = 0.0
 
+// The pointer that will throw when it's let go.
+var held_pointer: Int? = none
+
 fn follow_size(stage: HTMLElement) {
   ResizeObserver(_ => @screen_width = F64(stage.client_width) * window.device_pixel_ratio)
     .observe(stage)
+}
+
+fn follow(event: PointerEvent) {
+  if @held_pointer is some(id) and id != event.id { return }
+  scale = F64(camera.width) / event.width
+  session.aim_at(camera.cell_at(session.game.heap, Point {
+    x: event.x * scale,
+    y: event.y * scale,
+  }))
+}
+
+fn press(event: PointerEvent) {
+  if event.button != 0 or not session.can_throw or @held_pointer is not none { return }
+  @held_pointer = event.id
+  follow(event)
+}
+
+fn release(event: PointerEvent) {
+  if @held_pointer != event.id { return }
+  follow(event)
+  @held_pointer = none
+  session.throw()
+}
+
+fn abandon(event: PointerEvent) {
+  if @held_pointer is some(id) and id != event.id { return }
+  @held_pointer = none
+  session.aim_at(none)
 }
 
 pub view Stage() {
@@ -23,19 +55,25 @@ pub view Stage() {
   }
 
   task paint_scene {
-    restart on @screen_width
+    restart on @screen_width, session.game, session.aimed, session.airborne
 
     await next_draw()
-    sand = scratch_pen(camera.width, camera.height)
-    image = ImageData(camera.width, camera.height)
-    heap = session.game.heap
-    image.data.update((edit pixels) => sand_picture.paint(edit pixels, heap))
-    sand.put_image_data(image, 0, 0)
-    fresh_pen(document.element("canvas#scene"), @screen_width).draw_image(sand.canvas, 0, 0)
+    scene.draw(fresh_pen(document.element("canvas#scene"), @screen_width))
   }
 
   <div class="stage" on.mount={follow_size(element)}>
     <canvas id="garden" aria-hidden="true"></canvas>
-    <canvas id="scene" role="img" aria-label="The sand heap"></canvas>
+    <canvas
+      id="scene"
+      role="img"
+      aria-label="The sand heap"
+      aria-busy={session.is_busy}
+      class.aiming={session.aimed is not none}
+      on.pointerdown={press(event)}
+      on.pointermove={follow(event)}
+      on.pointerup={release(event)}
+      on.pointercancel={abandon(event)}
+      on.pointerleave={abandon(event)}
+    ></canvas>
   </div>
 }

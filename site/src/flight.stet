@@ -1,0 +1,22 @@
+// A pebble's path through the picture.
+import ./camera { Point }
+import ./heap { Heap }
+import ./pebble { Pebble, Stance }
+
+pub const flight_seconds = 0.7
+
+// `progress` runs from 0, in the child's hand, to 1, on the sand.
+pub data Flight { pebble: Pebble, progress: F64 = 0.0 }
+
+pub fn feet(stance: Stance) -> Point {
+  place = camera.project(F64(stance.x), F64(stance.y), 0.0)
+  Point { ..place, y: place.y + camera.lawn_drop }
+}
+
+pub fn position(heap: Heap, pebble: Pebble, progress: F64) -> Point {
+  hand = Point { x: feet(pebble.stance).x + 38.0, y: feet(pebble.stance).y - 80.0 }
+  target = camera.top_of(heap, pebble.target)
+  below = hand.toward(target, progress)
+  rise = 50.0 + 0.26 * hand.distance_to(target)
+  Point { ..below, y: below.y - 4.0 * rise * progress * (1.0 - progress) }
+}

@@ -1,0 +1,51 @@
+// What a player does with the page, for the page tests.
+import test_tabs { BrowserTab, TestColor, becomes_true, css, open_tab, wait }
+import ./camera { Point }
+import ./game { Game }
+import ./grid { Cell }
+import ./helpers { play }
+import ./pebble { Pebble }
+import ./puzzle { Puzzle }
+
+pub fn scene() -> Text { css("#scene") }
+
+// Opens the page, along with a copy of its game for the test to keep in step.
+pub fn start() -> (BrowserTab, Game) {
+  tab = open_tab("/")
+  tab.set_frame_rate(4)
+  wait(500ms)
+  (tab, Puzzle.numbered(7).start)
+}
+
+pub fn on_screen(tab: BrowserTab, point: Point) -> (F64, F64) {
+  scale = tab.bounding_box(scene()).width / 1000.0
+  (point.x * scale, point.y * scale)
+}
+
+pub fn color_at(tab: BrowserTab, point: Point) -> TestColor {
+  (x, y) = on_screen(tab, point)
+  tab.color_at(scene(), x, y)
+}
+
+pub fn point_at(tab: BrowserTab, game: Game, cell: Cell) {
+  (x, y) = on_screen(tab, camera.top_of(game.heap, cell))
+  tab.point_at(scene(), x, y)
+}
+
+pub fn click_on(tab: BrowserTab, game: Game, cell: Cell) {
+  point_at(tab, game, cell)
+  tab.pointer_down()
+  tab.pointer_up()
+}
+
+pub fn wait_for_slide(tab: BrowserTab) {
+  expect becomes_true(30s, () => tab.attribute(scene(), "aria-busy") != "true")
+}
+
+pub fn throw(tab: BrowserTab, edit game: Game, pebble: Pebble) {
+  click_on(tab, game, pebble.target)
+  wait_for_slide(tab)
+  play(edit game, pebble)
+}
+
+pub fn pebbles_left(tab: BrowserTab) -> Text { tab.texts(css("#pebbles-left"))[0] }

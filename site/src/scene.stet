@@ -1,0 +1,30 @@
+// Draws everything that moves, from the back to the front.
+import browser
+import ./camera
+import ./heap { Heap }
+import ./pen { Pen, scratch_pen }
+import ./sand_picture
+import ./session
+import ./throw_picture
+
+// The sand is the slow part to paint, so its picture is kept until it moves.
+var sand_pen = scratch_pen(camera.width, camera.height)
+var sand_image = ImageData(camera.width, camera.height)
+var painted: Heap? = none
+
+pub fn draw(pen: Pen) {
+  heap = session.game.heap
+  draw_sand(pen, heap)
+  if session.aimed is some(pebble) { throw_picture.draw_aim(pen, heap, pebble) }
+  if session.airborne is some(airborne) { throw_picture.draw_flight(pen, heap, airborne) }
+}
+
+fn draw_sand(pen: Pen, heap: Heap) {
+  if @painted != heap {
+    @sand_image.data.update((edit pixels) => sand_picture.paint(edit pixels, heap))
+    @sand_pen.put_image_data(@sand_image, 0, 0)
+    @painted = heap
+  }
+
+  pen.draw_image(@sand_pen.canvas, 0, 0)
+}

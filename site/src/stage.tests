@@ -1,0 +1,76 @@
+import test_tabs { css, wait }
+import ./grid { box_cells }
+import ./helpers { at, lob, play }
+import ./player {
+  click_on, color_at, on_screen, pebbles_left, point_at, start, throw, wait_for_slide,
+}
+
+with test_tabs
+
+test "a click throws one pebble, and the grains still add up" {
+  (tab, first) = start()
+  var game = first
+  total = box_cells.sum(cell => game.heap.height(cell))
+  throw(tab, edit game, lob(10, 8))
+  left = box_cells.sum(cell => game.heap.height(cell))
+  expect left < total
+  expect tab.texts(css(".grains dd")) == [left, total - left, total].map(n => n.with_commas())
+  expect pebbles_left(tab) == "9 pebbles left" and tab.count(css(".pebble.thrown")) == 1
+}
+
+test "the heap's outline follows its sand, before a slide and after" {
+  (tab, first) = start()
+  var game = copy first
+  for _ in 0..2 {
+    for x in [-15, 3, 12] {
+      top = camera.top_of(game.heap, at(x, 0))
+      expect color_at(tab, Point { ..top, y: top.y + 4.0 }).a == 255
+      expect color_at(tab, Point { ..top, y: top.y - 4.0 }).a == 0
+    }
+
+    throw(tab, edit game, lob(10, 8))
+    tab.hover(css("h1"))
+    wait(2s)
+    expect game.heap.height(at(3, 0)) < first.heap.height(at(3, 0)) - 8
+  }
+}
+
+test "clicks during a flight or a slide cost nothing" {
+  (tab, game) = start()
+  click_on(tab, game, at(10, 8))
+  click_on(tab, game, at(10, 8))
+  wait(1500ms)
+  click_on(tab, game, at(-10, 8))
+  tab.pointer_down()
+  wait_for_slide(tab)
+  tab.pointer_up()
+  expect pebbles_left(tab) == "9 pebbles left"
+}
+
+test "letting go off the sand, or a right click, throws nothing" {
+  (tab, game) = start()
+  point_at(tab, game, at(0, 10))
+  tab.pointer_down()
+  tab.point_at(player.scene(), 40.0, 40.0)
+  tab.pointer_up()
+  tab.right_click(player.scene())
+  expect pebbles_left(tab) == "10 pebbles left"
+}
+
+test "a finger throws where it's lifted, and not if it's interrupted or is a second finger" {
+  (tab, first) = start()
+  var game = first
+  (x, y) = on_screen(tab, camera.top_of(game.heap, at(10, 8)))
+  tab.finger_down(player.scene(), x, y)
+  tab.cancel_touch()
+  tab.finger_down(player.scene(), x - 200.0, y)
+  tab.finger_move(player.scene(), x, y)
+  tab.finger_down(player.scene(), x - 100.0, y, finger: 2)
+  tab.finger_up(finger: 2)
+  expect pebbles_left(tab) == "10 pebbles left"
+  tab.finger_up()
+  wait_for_slide(tab)
+  play(edit game, lob(10, 8))
+  expect tab.texts(css(".grains dd"))[1] == game.heap.spilled.with_commas()
+  expect pebbles_left(tab) == "9 pebbles left"
+}
