@@ -1,3 +1,4 @@
+import ./shelf { Shelf }
 import ./stage { Stage }
 import ./tallies { Grains, Pebbles }
 
@@ -14,6 +15,7 @@ view Page() {
     </div>
     <aside>
       <Pebbles/>
+      <Shelf/>
       <Grains/>
     </aside>
   </main>

@@ -1,5 +1,6 @@
 // Draws everything that moves, from the back to the front.
 import browser
+import ./toy_picture
 import ./camera
 import ./heap { Heap }
 import ./pen { Pen, scratch_pen }
@@ -15,6 +16,7 @@ var painted: Heap? = none
 pub fn draw(pen: Pen) {
   heap = session.game.heap
   draw_sand(pen, heap)
+  toy_picture.draw(pen, heap, session.game.toys)
   if session.aimed is some(pebble) { throw_picture.draw_aim(pen, heap, pebble) }
   if session.airborne is some(airborne) { throw_picture.draw_flight(pen, heap, airborne) }
 }

@@ -1,0 +1,84 @@
+// Draws the toys in the heap, and the flags that show where they are.
+import browser
+import math { tau }
+import ./camera { Point, top_of }
+import ./grid { patch }
+import ./heap { Heap }
+import ./pen { Pen, line, oval, slab }
+import ./toy { Kind, Toy }
+import ./toy_art { art_size, ink }
+
+const hole_radius = 12.0
+
+pub fn draw(pen: Pen, heap: Heap, toys: [Toy]) {
+  for toy in toys {
+    if toy.is_showing(heap) { draw_toy(pen, heap, toy) }
+  }
+
+  for i, toy in toys {
+    foot = top_of(heap, toy.place)
+    if toy.is_clear(heap) {
+      draw_flag(pen, beside(foot), i + 1, "#1d7a3e", "#fff")
+    } else {
+      draw_flag(pen, if toy.is_showing(heap) { beside(foot) } else { foot }, i + 1, "#fff", ink)
+    }
+  }
+}
+
+fn beside(middle: Point) -> Point { Point { x: middle.x + 33.0, y: middle.y + 6.0 } }
+
+fn draw_toy(pen: Pen, heap: Heap, toy: Toy) {
+  middle = top_of(heap, toy.place)
+  pen.save()
+  pen.translate(middle.x, middle.y)
+  if toy.is_clear(heap) {
+    oval(pen, "#4a2c1033", 3.0, 25.0, 29.0, 8.0)
+  } else {
+    dig_holes(pen, toy.cover(heap))
+  }
+
+  pen.translate(-art_size / 2.0, -art_size / 2.0)
+  draw_art(pen, toy.kind)
+  pen.restore()
+}
+
+// Opens a dark hole in the sand for each cell that's clear, and keeps the pen inside those holes.
+fn dig_holes(pen: Pen, cover: [Int]) {
+  pen.begin_path()
+  for i, step in patch {
+    if cover[i] > 0 { continue }
+    (x, y) = (16.0 * F64(step.x), 15.0 * F64(step.y))
+    pen.move_to(x + hole_radius, y)
+    pen.arc(x, y, hole_radius, 0, tau)
+  }
+
+  pen.stroke_style = "#fff0c488"
+  pen.line_width = 5
+  pen.stroke()
+  pen.fill_style = "#8a6234"
+  pen.fill()
+  pen.clip()
+}
+
+fn draw_art(pen: Pen, kind: Kind) {
+  pen.stroke_style = ink
+  pen.line_width = 1.8
+  pen.line_join = :round
+  for shape in toy_art.shapes(kind) {
+    path = Path2D(shape.path)
+    pen.fill_style = shape.color
+    pen.fill(path)
+    pen.stroke(path)
+  }
+}
+
+fn draw_flag(pen: Pen, foot: Point, number: Int, paper: Str, print: Str) {
+  oval(pen, "#4a2c1044", foot.x + 2.0, foot.y, 7.0, 3.0)
+  slab(pen, ink, foot.x - 1.0, foot.y - 41.0, 28.0, 24.0, rounding: 4.0)
+  slab(pen, paper, foot.x, foot.y - 40.0, 26.0, 22.0, rounding: 3.0)
+  line(pen, ink, 2.5, [(foot.x, foot.y), (foot.x, foot.y - 42.0)])
+  pen.fill_style = print
+  pen.font = "bold 17px system-ui, sans-serif"
+  pen.text_align = :center
+  pen.fill_text("{number}", foot.x + 13.5, foot.y - 23.0)
+}
