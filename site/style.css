@@ -8,6 +8,7 @@
   --font-heading: ui-rounded, "Nunito", "Trebuchet MS", system-ui, sans-serif;
 }
 
+html,
 body {
   background: light-dark(#fdf6e7, #1d1915);
 }

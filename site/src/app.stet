@@ -1,3 +1,4 @@
+import ./controls { StancePicker }
 import ./shelf { Shelf }
 import ./stage { Stage }
 import ./tallies { Grains, Pebbles }
@@ -12,6 +13,7 @@ view Page() {
     </header>
     <div class="play">
       <Stage/>
+      <StancePicker/>
     </div>
     <aside>
       <Pebbles/>

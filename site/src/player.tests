@@ -14,7 +14,7 @@ pub fn start() -> (BrowserTab, Game) {
   tab = open_tab("/")
   tab.set_frame_rate(4)
   wait(500ms)
-  (tab, Puzzle.numbered(7).start)
+  (tab, Puzzle.numbered(1).start)
 }
 
 pub fn on_screen(tab: BrowserTab, point: Point) -> (F64, F64) {
@@ -43,6 +43,7 @@ pub fn wait_for_slide(tab: BrowserTab) {
 }
 
 pub fn throw(tab: BrowserTab, edit game: Game, pebble: Pebble) {
+  tab.click(pebble.stance.label)
   click_on(tab, game, pebble.target)
   wait_for_slide(tab)
   play(edit game, pebble)

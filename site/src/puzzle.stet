@@ -23,7 +23,8 @@ const inner_cells: List<Cell> =
 pub data Puzzle { start: Game, solution: List<Pebble> }
 
 pub fn Puzzle.numbered(number: Int) -> Puzzle {
-  var rng = random.new(number)
+  // This offset makes the first heap a gentle one.
+  var rng = random.new(number + 1)
   loop {
     if attempt(edit rng) is some(puzzle) { return puzzle }
   }

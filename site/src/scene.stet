@@ -2,6 +2,8 @@
 import browser
 import ./toy_picture
 import ./camera
+import ./child_picture
+import ./flight
 import ./heap { Heap }
 import ./pen { Pen, scratch_pen }
 import ./sand_picture
@@ -19,6 +21,7 @@ pub fn draw(pen: Pen) {
   toy_picture.draw(pen, heap, session.game.toys)
   if session.aimed is some(pebble) { throw_picture.draw_aim(pen, heap, pebble) }
   if session.airborne is some(airborne) { throw_picture.draw_flight(pen, heap, airborne) }
+  child_picture.draw(pen, flight.feet(session.stance), session.can_throw)
 }
 
 fn draw_sand(pen: Pen, heap: Heap) {

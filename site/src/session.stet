@@ -9,7 +9,7 @@ import ./puzzle { Puzzle }
 const first_waves_per_second = 16.0
 const wave_acceleration = 34.0
 
-pub var game = Puzzle.numbered(7).start
+pub var game = Puzzle.numbered(1).start
 pub var stance = Stance.middle
 pub var aim: Cell? = none
 pub var airborne: Flight? = none
@@ -27,6 +27,8 @@ pub live aimed: Pebble? = if @can_throw {
 } else {
   none
 }
+
+pub fn stand_at(place: Stance) { @stance = place }
 
 pub fn aim_at(cell: Cell?) { @aim = cell }
 

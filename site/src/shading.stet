@@ -15,8 +15,8 @@ pub fn Color.toward(self, other: Color, part: F64) -> Color {
 
 const sunlit = Color { red: 255.0, green: 228.0, blue: 160.0 }
 const shaded = Color { red: 178.0, green: 136.0, blue: 78.0 }
-const strained_sunlit = Color { red: 252.0, green: 160.0, blue: 92.0 }
-const strained_shaded = Color { red: 180.0, green: 88.0, blue: 58.0 }
+const strained_sunlit = Color { red: 250.0, green: 142.0, blue: 88.0 }
+const strained_shaded = Color { red: 198.0, green: 80.0, blue: 44.0 }
 
 // A slide leaves about this slope behind it, so only what's steeper is worth a warning.
 const spent_slope = 78

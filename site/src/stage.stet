@@ -55,7 +55,7 @@ pub view Stage() {
   }
 
   task paint_scene {
-    restart on @screen_width, session.game, session.aimed, session.airborne
+    restart on @screen_width, session.game, session.stance, session.aimed, session.airborne
 
     await next_draw()
     scene.draw(fresh_pen(document.element("canvas#scene"), @screen_width))

@@ -1,0 +1,24 @@
+import test_tabs { css }
+import ./camera { Point }
+import ./player { color_at, start, throw }
+import ./puzzle { Puzzle }
+
+with test_tabs
+
+test "the child stands where they're told to" {
+  (tab, _) = start()
+  (left, middle) = (Point { x: 87.0, y: 560.0 }, Point { x: 500.0, y: 650.0 })
+  expect color_at(tab, left).a == 0 and color_at(tab, middle).a == 255
+  tab.click("Left")
+  expect color_at(tab, left).a == 255 and color_at(tab, middle).a == 0
+  expect tab.texts(css(".segmented [aria-pressed=true]")) == ["Left"]
+}
+
+test "playing the solution by hand, from each of its stances, clears every toy" {
+  set_time_limit(3m)
+  (tab, first) = start()
+  var game = first
+  for pebble in Puzzle.numbered(1).solution { throw(tab, edit game, pebble) }
+  expect tab.texts(css("#toys-clear")) == ["6 of 6 toys clear"]
+  expect tab.count(css(".cover .sandy")) == 0
+}
