@@ -25,9 +25,9 @@ fn Spot.toward(self, other: Spot, part: F64) -> Spot {
 }
 
 // `pixels` has the red, green, blue and opacity of each unit of the picture.
-pub fn paint(edit pixels: [u8], heap: Heap) {
+pub fn paint(edit pixels: [u8], heap: Heap, streaks: Map<Cell, F64>) {
   pixels.fill(0)
-  slices = surface(heap)
+  slices = surface(heap, streaks)
   for column in 0..camera.width {
     x = (F64(column) + 0.5 - origin.x) / cell_width
     if x.abs() >= rim_radius { continue }
@@ -39,12 +39,13 @@ pub fn paint(edit pixels: [u8], heap: Heap) {
 }
 
 // The surface in slices from left to right, each of which runs from the fence to the front.
-fn surface(heap: Heap) -> List<List<Spot>> {
+fn surface(heap: Heap, streaks: Map<Cell, F64>) -> List<List<Spot>> {
   strains = shading.strains(heap)
   List.filled_by(2 * reach + 1, column => List.filled_by(reach + 1, y => {
     cell = Cell { x: column - reach, y }
     strain = if cell.is_on_grid() { strains[cell.index()] } else { 0.0 }
-    Spot { y: camera.top_of(heap, cell).y, color: shading.sand_color(heap, cell, strain) }
+    color = shading.sand_color(heap, cell, strain, streaks.get(cell) else 0.0)
+    Spot { y: camera.top_of(heap, cell).y, color }
   }))
 }
 
@@ -64,7 +65,8 @@ fn paint_skyline(edit pixels: [u8], column: Int, top: Spot) {
 }
 
 fn paint_span(edit pixels: [u8], column: Int, back: Spot, front: Spot) {
-  first_speckle = column * column * 31 + column * 977
+  // The speckles depend on the sand's height, so they shimmer wherever it's moving.
+  first_speckle = column * (column * 31 + 977) + (7.0 * back.y).to_int_clamped(0, speckle_count)
   for row in back.y.ceil().to_int_clamped(0, camera.height)..front.y.ceil()
       .to_int_clamped(0, camera.height) {
     color = back.color.toward(front.color, (F64(row) - back.y) / (front.y - back.y))

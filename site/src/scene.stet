@@ -3,7 +3,9 @@ import browser
 import ./toy_picture
 import ./camera
 import ./child_picture
+import ./dust_picture
 import ./flight
+import ./grid { Cell }
 import ./heap { Heap }
 import ./pen { Pen, scratch_pen }
 import ./sand_picture
@@ -13,22 +15,25 @@ import ./throw_picture
 // The sand is the slow part to paint, so its picture is kept until it moves.
 var sand_pen = scratch_pen(camera.width, camera.height)
 var sand_image = ImageData(camera.width, camera.height)
-var painted: Heap? = none
+var painted: (Heap, Map<Cell, F64>)? = none
 
 pub fn draw(pen: Pen) {
   heap = session.game.heap
-  draw_sand(pen, heap)
+  draw_sand(pen, heap, session.dust.streaks)
+  dust_picture.draw_piles(pen, session.dust)
   toy_picture.draw(pen, heap, session.game.toys)
+  dust_picture.draw_specks(pen, session.dust)
+  if session.bounce is some(bounce) { throw_picture.draw_bounce(pen, heap, bounce) }
   if session.aimed is some(pebble) { throw_picture.draw_aim(pen, heap, pebble) }
   if session.airborne is some(airborne) { throw_picture.draw_flight(pen, heap, airborne) }
   child_picture.draw(pen, flight.feet(session.stance), session.can_throw)
 }
 
-fn draw_sand(pen: Pen, heap: Heap) {
-  if @painted != heap {
-    @sand_image.data.update((edit pixels) => sand_picture.paint(edit pixels, heap))
+fn draw_sand(pen: Pen, heap: Heap, streaks: Map<Cell, F64>) {
+  if @painted != (heap, streaks) {
+    @sand_image.data.update((edit pixels) => sand_picture.paint(edit pixels, heap, streaks))
     @sand_pen.put_image_data(@sand_image, 0, 0)
-    @painted = heap
+    @painted = (heap, streaks)
   }
 
   pen.draw_image(@sand_pen.canvas, 0, 0)

@@ -1,5 +1,6 @@
 // The game that's on the page, and its clock.
-import ./flight { Flight, flight_seconds }
+import ./dust { Dust }
+import ./flight { Flight }
 import ./grid { Cell }
 import ./pebble { Pebble, Stance }
 import ./puzzle { Puzzle }
@@ -13,6 +14,8 @@ pub var game = Puzzle.numbered(1).start
 pub var stance = Stance.middle
 pub var aim: Cell? = none
 pub var airborne: Flight? = none
+pub var bounce: Flight? = none
+pub var dust = Dust()
 
 var slide_seconds = 0.0
 var waves_due = 0.0
@@ -38,7 +41,7 @@ pub fn throw() {
 }
 
 task animate {
-  run while @is_busy
+  run while @is_busy or @bounce is not none or not @dust.is_still()
 
   var last_frame = await Window.next_frame()
   loop {
@@ -47,21 +50,24 @@ task animate {
     // A hidden tab gets no frames, so a long gap counts as a short one.
     seconds = min(now - last_frame, 250.0) / 1000.0
     last_frame = now
+    @dust.drift(seconds)
+    @bounce = @bounce?.after(seconds)
     if @game.is_sliding() { slide(seconds) } else { fly(seconds) }
   }
 }
 
 fn fly(seconds: F64) {
-  Flight { pebble, progress } = @airborne else return
-  next = progress + seconds / flight_seconds
-  if next < 1.0 { @airborne = Flight { pebble, progress: next } } else { land(pebble) }
+  flying = @airborne else return
+  @airborne = flying.after(seconds)
+  if @airborne is none { land(flying.pebble) }
 }
 
 fn land(pebble: Pebble) {
-  @airborne = none
+  @bounce = Flight { pebble }
   @slide_seconds = 0.0
   @waves_due = 0.0
-  _ = @game.throw(pebble)
+  shoved = @game.throw(pebble)
+  @dust.splash(@game.heap, shoved)
 }
 
 fn slide(seconds: F64) {
@@ -69,6 +75,7 @@ fn slide(seconds: F64) {
   @waves_due += (first_waves_per_second + wave_acceleration * @slide_seconds) * seconds
   while @waves_due >= 1.0 and @game.is_sliding() {
     @waves_due -= 1.0
-    _ = @game.advance()
+    falls = @game.advance()
+    @dust.tumble(@game.heap, falls)
   }
 }

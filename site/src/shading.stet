@@ -17,6 +17,7 @@ const sunlit = Color { red: 255.0, green: 228.0, blue: 160.0 }
 const shaded = Color { red: 178.0, green: 136.0, blue: 78.0 }
 const strained_sunlit = Color { red: 250.0, green: 142.0, blue: 88.0 }
 const strained_shaded = Color { red: 198.0, green: 80.0, blue: 44.0 }
+const dusty = Color { red: 255.0, green: 250.0, blue: 232.0 }
 
 // A slide leaves about this slope behind it, so only what's steeper is worth a warning.
 const spent_slope = 78
@@ -36,11 +37,11 @@ pub fn strains(heap: Heap) -> List<F64> {
   found
 }
 
-pub fn sand_color(heap: Heap, cell: Cell, strain: F64) -> Color {
+// Sand that has just moved is paler, by `streak`.
+pub fn sand_color(heap: Heap, cell: Cell, strain: F64, streak: F64) -> Color {
   light = sunlight(heap, cell)
-  shaded
-    .toward(sunlit, light)
-    .toward(strained_shaded.toward(strained_sunlit, light), strain * strain)
+  warning = strained_shaded.toward(strained_sunlit, light)
+  shaded.toward(sunlit, light).toward(warning, strain * strain).toward(dusty, 0.5 * streak)
 }
 
 // How squarely the sand faces the sun, which is high on the left, from 0 to 1.

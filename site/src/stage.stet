@@ -55,7 +55,13 @@ pub view Stage() {
   }
 
   task paint_scene {
-    restart on @screen_width, session.game, session.stance, session.aimed, session.airborne
+    restart on @screen_width,
+      session.game,
+      session.stance,
+      session.aimed,
+      session.airborne,
+      session.bounce,
+      session.dust
 
     await next_draw()
     scene.draw(fresh_pen(document.element("canvas#scene"), @screen_width))

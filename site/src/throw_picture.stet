@@ -2,7 +2,7 @@
 import browser
 import ./camera { Point, top_of }
 import ./flight { Flight }
-import ./grid { Step, patch }
+import ./grid { patch }
 import ./heap { Heap }
 import ./pebble { Pebble }
 import ./pen { Pen, disc, line, oval }
@@ -40,6 +40,13 @@ pub fn draw_flight(pen: Pen, heap: Heap, airborne: Flight) {
   oval(pen, "#4a2c1055", target.x, target.y, 9.0 * airborne.progress, 6.0 * airborne.progress)
   point = flight.position(heap, airborne.pebble, airborne.progress)
   draw_pebble(pen, point, 9.0 * airborne.progress)
+}
+
+pub fn draw_bounce(pen: Pen, heap: Heap, bounce: Flight) {
+  pen.global_alpha = 1.0 - bounce.progress * bounce.progress
+  point = flight.bounce_position(heap, bounce.pebble, bounce.progress)
+  draw_pebble(pen, point, 6.0 * bounce.progress)
+  pen.global_alpha = 1
 }
 
 pub fn draw_pebble(pen: Pen, point: Point, spin: F64) {
