@@ -22,6 +22,7 @@ pub fn draw(pen: Pen) {
   draw_sand(pen, heap, session.dust.streaks)
   dust_picture.draw_piles(pen, session.dust)
   toy_picture.draw(pen, heap, session.game.toys)
+  toy_picture.draw_flags(pen, heap, session.rested)
   dust_picture.draw_specks(pen, session.dust)
   if session.bounce is some(bounce) { throw_picture.draw_bounce(pen, heap, bounce) }
   if session.aimed is some(pebble) { throw_picture.draw_aim(pen, heap, pebble) }

@@ -11,6 +11,9 @@ const first_waves_per_second = 16.0
 const wave_acceleration = 34.0
 
 pub var game = Puzzle.numbered(1).start
+
+// The game as it was when the sand last stopped.
+pub var rested = @game
 pub var stance = Stance.middle
 pub var aim: Cell? = none
 pub var airborne: Flight? = none
@@ -78,4 +81,6 @@ fn slide(seconds: F64) {
     falls = @game.advance()
     @dust.tumble(@game.heap, falls)
   }
+
+  if not @game.is_sliding() { @rested = @game }
 }

@@ -5,7 +5,7 @@ import ./toy { Toy }
 import ./toy_art { ToyIcon }
 
 pub view Shelf() {
-  live game = session.game
+  live game = session.rested
 
   <section>
     <h2 id="toys-clear">"{@game.clear_toys().size} of {@game.toys.size} toys clear"</h2>

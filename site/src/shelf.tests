@@ -1,7 +1,7 @@
-import test_tabs { TestColor, css }
+import test_tabs { TestColor, css, wait }
 import ./camera { Point, top_of }
-import ./helpers { at, heap_of }
-import ./player { color_at, start }
+import ./helpers { at, heap_of, lob, play }
+import ./player { click_on, color_at, start, wait_for_slide }
 
 test "a toy's condition follows the sand" {
   duck = Toy.buried(:duck, heap_of(_ => 8), at(0, 10), 3)
@@ -24,4 +24,34 @@ test "at first each toy is a white flag in the picture, and a depth in the list"
     expect color_at(tab, Point { x: foot.x + 23.0, y: foot.y - 29.0 })
       == TestColor { r: 255, g: 255, b: 255, a: 255 }
   }
+}
+
+test "the list holds still during a slide, and then it and the picture show what's been bared"
+    with test_tabs {
+  (tab, first) = start()
+  before = tab.texts(css(".shelf li"))
+  click_on(tab, first, at(6, 13))
+  tab.hover(css("h1"))
+  wait(2500ms)
+  expect tab.texts(css(".shelf li")) == before
+  wait_for_slide(tab)
+  wait(1s)
+  expect tab.texts(css("#toys-clear")) == ["2 of 6 toys clear"]
+  expect tab.texts(css(".shelf strong"))[2..] == ["3. hidden", "4. robot", "5. car", "6. teddy"]
+  expect tab.texts(css(".shelf .clear strong")) == ["5. car", "6. teddy"]
+  expect tab.count(css(".shelf li:nth-child(4) .sandy")) == 2
+
+  var game = copy first
+  play(edit game, lob(6, 13))
+  car = top_of(game.heap, game.toys[4].place)
+  expect color_at(tab, Point { ..car, y: car.y + 5.0 })
+    == TestColor { r: 229, g: 56, b: 59, a: 255 }
+  expect color_at(tab, Point { x: car.x + 56.0, y: car.y - 23.0 })
+    == TestColor { r: 29, g: 122, b: 62, a: 255 }
+
+  // The robot's steel head shows, but there's still sand where its left leg would be.
+  robot = top_of(game.heap, game.toys[3].place)
+  head = color_at(tab, Point { x: robot.x - 8.0, y: robot.y - 6.0 })
+  leg = color_at(tab, Point { x: robot.x - 7.0, y: robot.y + 23.0 })
+  expect head.b > head.r and leg.r > leg.b
 }

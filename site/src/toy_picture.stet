@@ -2,6 +2,7 @@
 import browser
 import math { tau }
 import ./camera { Point, top_of }
+import ./game { Game }
 import ./grid { patch }
 import ./heap { Heap }
 import ./pen { Pen, line, oval, slab }
@@ -12,20 +13,30 @@ const hole_radius = 12.0
 
 pub fn draw(pen: Pen, heap: Heap, toys: [Toy]) {
   for toy in toys {
-    if toy.is_showing(heap) { draw_toy(pen, heap, toy) }
+    if toy.is_showing(heap) { draw_toy(pen, heap, toy) } else { mark_cells(pen, heap, toy) }
   }
+}
 
-  for i, toy in toys {
-    foot = top_of(heap, toy.place)
-    if toy.is_clear(heap) {
-      draw_flag(pen, beside(foot), i + 1, "#1d7a3e", "#fff")
+// A flag stands on a hidden toy, moves aside when the toy shows, and turns green when it's clear.
+// Those go by the game as it last rested, so that flags don't flicker during a slide.
+pub fn draw_flags(pen: Pen, heap: Heap, rested: Game) {
+  for i, toy in rested.toys {
+    middle = top_of(heap, toy.place)
+    aside = Point { x: middle.x + 33.0, y: middle.y + 6.0 }
+    if toy.is_clear(rested.heap) {
+      draw_flag(pen, aside, i + 1, "#1d7a3e", "#fff")
     } else {
-      draw_flag(pen, if toy.is_showing(heap) { beside(foot) } else { foot }, i + 1, "#fff", ink)
+      draw_flag(pen, if toy.is_showing(rested.heap) { aside } else { middle }, i + 1, "#fff", ink)
     }
   }
 }
 
-fn beside(middle: Point) -> Point { Point { x: middle.x + 33.0, y: middle.y + 6.0 } }
+fn mark_cells(pen: Pen, heap: Heap, toy: Toy) {
+  for step in patch {
+    point = top_of(heap, toy.place.plus(step))
+    oval(pen, "#4a2c1055", point.x, point.y, 2.2, 1.8)
+  }
+}
 
 fn draw_toy(pen: Pen, heap: Heap, toy: Toy) {
   middle = top_of(heap, toy.place)
@@ -55,7 +66,7 @@ fn dig_holes(pen: Pen, cover: [Int]) {
   pen.stroke_style = "#fff0c488"
   pen.line_width = 5
   pen.stroke()
-  pen.fill_style = "#8a6234"
+  pen.fill_style = "#b48c55"
   pen.fill()
   pen.clip()
 }
