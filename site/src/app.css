@@ -1,7 +1,7 @@
 /* The picture is as large as it can be while the whole game still fits the window. */
 main {
   display: grid;
-  grid-template-columns: minmax(0, max(36rem, (100dvh - 11.5rem) * 1000 / 720)) 19rem;
+  grid-template-columns: minmax(0, max(36rem, (100dvh - 11.25rem) * 1000 / 720)) 19rem;
   justify-content: center;
   gap: 0.9rem 1.5rem;
   padding: 1rem 1.5rem;
@@ -39,9 +39,30 @@ aside {
   gap: 1.25rem;
 }
 
+.caption {
+  display: flex;
+  flex-wrap: wrap;
+  align-items: start;
+  gap: 0.5rem 1rem;
+}
+
+/* There's room for its longest words, so that the buttons don't move. */
+.commentary {
+  display: grid;
+  flex: 1 1 18rem;
+  align-content: start;
+  min-height: 3lh;
+  margin: 0;
+  line-height: 1.35;
+}
+
 @media (max-width: 56rem) {
   main {
     grid-template-columns: minmax(0, max(26rem, (100dvh - 1rem) * 1000 / 720));
     padding: 0.75rem;
+  }
+
+  .commentary {
+    min-height: 4lh;
   }
 }

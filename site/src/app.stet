@@ -1,7 +1,9 @@
+import ./commentary
 import ./controls { StancePicker }
 import ./shelf { Shelf }
 import ./stage { Stage }
 import ./tallies { Grains, Pebbles }
+import ./session
 
 view Page() {
   <main>
@@ -13,7 +15,10 @@ view Page() {
     </header>
     <div class="play">
       <Stage/>
-      <StancePicker/>
+      <div class="caption">
+        <Commentary/>
+        <StancePicker/>
+      </div>
     </div>
     <aside>
       <Pebbles/>
@@ -21,4 +26,15 @@ view Page() {
       <Grains/>
     </aside>
   </main>
+}
+
+view Commentary() {
+  <p class="commentary" role="status">
+    if session.is_busy {
+      <strong>"There it goes…"</strong>
+    } else {
+      <strong>{commentary.headline(session.rested)}</strong>
+      <span class="muted">{commentary.detail(session.rested)}</span>
+    }
+  </p>
 }

@@ -9,3 +9,17 @@ pub data Avalanche {
   uncovered: List<Kind> = [],
   buried: List<Kind> = [],
 }
+
+// Each magnitude starts at about three times the one before.
+pub table Magnitude | least_cells: Int | phrase: Str {
+  tiny              | 1                | "A tiny trickle"
+  small             | 10               | "A small slip"
+  medium            | 30               | "A medium slide"
+  large             | 100              | "A large avalanche"
+  enormous          | 300              | "An enormous avalanche"
+}
+
+// It's none if nothing gave way.
+pub fn Avalanche.magnitude(self) -> Magnitude? {
+  Magnitude.all.last_where(magnitude => magnitude.least_cells <= @cells)
+}

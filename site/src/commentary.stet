@@ -1,0 +1,56 @@
+// The words under the picture, which say what the last throw did and what to do next.
+import ./avalanche { Avalanche }
+import ./game { Game }
+import ./grid { box_cells }
+import ./toy { Kind }
+
+pub fn headline(game: Game) -> Text {
+  avalanche = game.avalanches.last() else return "Click or tap the sand to lob a pebble."
+  magnitude = avalanche.magnitude() else return "Thud. The slope held."
+  cells = avalanche.cells.with_noun("cell", "cells")
+  if magnitude is :large | :enormous {
+    "{magnitude.phrase}! {cells} gave way, {percent_of_heap(avalanche)}% of the heap."
+  } else {
+    "{magnitude.phrase}: {cells} gave way."
+  }
+}
+
+fn percent_of_heap(avalanche: Avalanche) -> Int {
+  (100 * avalanche.cells + box_cells.size / 2) / box_cells.size
+}
+
+pub fn detail(game: Game) -> Text {
+  avalanche = game.avalanches.last()
+    else return "Each flag marks a toy. The redder the sand, the closer it is to sliding."
+  if game.clear_toys().size == game.toys.size and not game.is_over() {
+    return "Every toy is clear! Now land the rest where they’ll do no harm."
+  }
+
+  toy_news(avalanche) else advice(game)
+}
+
+fn toy_news(avalanche: Avalanche) -> Text? {
+  match (listed(avalanche.uncovered), listed(avalanche.buried)) {
+    (some(found), some(lost)) => "You uncovered {found}, but buried {lost}."
+    (some(found), none) => "You uncovered {found}."
+    (none, some(lost)) => "Oh no, you buried {lost}."
+    (none, none) => none
+  }
+}
+
+fn listed(kinds: [Kind]) -> Text? {
+  var names = kinds.map(kind => "the {kind.name}")
+  last = try names.pop()
+  if names.is_empty() { last } else { "{names.join(", ")} and {last}" }
+}
+
+const tips = [
+  "A slide eats its way uphill, so try red sand just below a flag.",
+  "The arrow shows where the grains will go. Stand elsewhere to turn it.",
+  "A direct hit can knock the last few grains off a toy.",
+]
+
+fn advice(game: Game) -> Text {
+  if game.is_over() { return "That was the last pebble." }
+  tips[(game.avalanches.size - 1) % tips.size]
+}

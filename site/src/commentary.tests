@@ -1,0 +1,43 @@
+import test_tabs { css }
+import ./helpers { at, heap_of, lob, play }
+import ./player { start, throw }
+import ./toy { Toy }
+
+test "the news names every toy that changed" {
+  avalanche = Avalanche {
+    throw_number: 1,
+    cells: 5,
+    uncovered: [:duck, :car, :boat],
+    buried: [:ball],
+  }
+
+  expect toy_news(avalanche) == "You uncovered the duck, the car and the boat, but buried the ball."
+}
+
+test "the words follow a game" {
+  heap = heap_of(_ => 6)
+  var game = Game(heap, [Toy.buried(:duck, heap, at(0, 10), 1)])
+  expect headline(game) == "Click or tap the sand to lob a pebble."
+  play(edit game, lob(12, 10))
+  expect headline(game) == "Thud. The slope held." and detail(game) == tips[0]
+  play(edit game, lob(0, 10))
+  expect detail(game).starts_with("Every toy is clear!")
+  play(edit game, lob(0, 13))
+  expect detail(game) == "Oh no, you buried the duck."
+}
+
+test "the page reports how many different cells gave way" with test_tabs {
+  (tab, first) = start()
+  var game = copy first, heap = copy first.heap, shed = Set<Int>()
+  _ = heap.strike(lob(6, 13))
+  for _ in 0..1000 {
+    for fall in heap.slide() { shed.add(fall.from.index()) }
+  }
+
+  throw(tab, edit game, lob(6, 13))
+  percent = (F64(shed.size) / 11.35).to_fixed(0)
+  expect tab.texts(css(".commentary > *")) == [
+    "An enormous avalanche! {shed.size} cells gave way, {percent}% of the heap.",
+    "You uncovered the car and the teddy.",
+  ]
+}
