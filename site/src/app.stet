@@ -1,5 +1,6 @@
 import ./commentary
-import ./controls { StancePicker }
+import ./controls { StancePicker, Toolbar }
+import ./results { Results }
 import ./shelf { Shelf }
 import ./stage { Stage }
 import ./tallies { Grains, Pebbles }
@@ -12,12 +13,13 @@ view Page() {
         <h1>"One Pebble, " <span>"One Avalanche"</span></h1>
         <p>"Uncover six toys in ten throws, without burying the ones you’ve found."</p>
       </hgroup>
+      <Toolbar/>
     </header>
     <div class="play">
       <Stage/>
       <div class="caption">
         <Commentary/>
-        <StancePicker/>
+        if session.rested.is_over() { <Results game={session.rested}/> } else { <StancePicker/> }
       </div>
     </div>
     <aside>

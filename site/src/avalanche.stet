@@ -23,3 +23,10 @@ pub table Magnitude | least_cells: Int | phrase: Str {
 pub fn Avalanche.magnitude(self) -> Magnitude? {
   Magnitude.all.last_where(magnitude => magnitude.least_cells <= @cells)
 }
+
+pub fn smallest_first(avalanches: [Avalanche]) -> List<Avalanche> {
+  claim is_permutation(result, avalanches)
+  claim every i in 1..result.size { result[i - 1].cells <= result[i].cells }
+
+  avalanches.sorted_by(avalanche => avalanche.cells)
+}

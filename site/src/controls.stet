@@ -1,4 +1,5 @@
 // The buttons around the picture.
+import icons { Icon }
 import ./pebble { Stance }
 import ./session
 
@@ -12,5 +13,14 @@ pub view StancePicker() {
         </button>
       }
     </div>
+  </div>
+}
+
+pub view Toolbar() {
+  <div class="row">
+    <button class="ghost" disabled={session.pebbles_thrown == 0} on.click={session.start_over()}>
+      <Icon name={icons.rotate_ccw}/>
+      "Start over"
+    </button>
   </div>
 }

@@ -3,7 +3,7 @@ import test_tabs { BrowserTab, TestColor, becomes_true, css, open_tab, wait }
 import ./camera { Point }
 import ./game { Game }
 import ./grid { Cell }
-import ./helpers { play }
+import ./helpers { lob, play }
 import ./pebble { Pebble }
 import ./puzzle { Puzzle }
 
@@ -50,3 +50,12 @@ pub fn throw(tab: BrowserTab, edit game: Game, pebble: Pebble) {
 }
 
 pub fn pebbles_left(tab: BrowserTab) -> Text { tab.texts(css("#pebbles-left"))[0] }
+
+// A game on the first heap that goes only partly well.
+pub fn mixed_throws() -> List<Pebble> {
+  targets = [
+    (6, 13), (-14, 13), (7, 10), (0, 25), (-4, 18), (22, 8), (-21, 4), (12, 20), (-9, 21),
+    (-22, 10),
+  ]
+  targets.map(((x, y)) => lob(x, y))
+}

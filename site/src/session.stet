@@ -10,7 +10,8 @@ import ./puzzle { Puzzle }
 const first_waves_per_second = 16.0
 const wave_acceleration = 34.0
 
-pub var game = Puzzle.numbered(1).start
+var puzzle = Puzzle.numbered(1)
+pub var game = @puzzle.start
 
 // The game as it was when the sand last stopped.
 pub var rested = @game
@@ -32,6 +33,15 @@ pub live aimed: Pebble? = if @can_throw {
   @aim.map(target => Pebble { stance: @stance, target })
 } else {
   none
+}
+
+pub fn start_over() {
+  @game = @puzzle.start
+  @rested = @puzzle.start
+  @aim = none
+  @airborne = none
+  @bounce = none
+  @dust = Dust()
 }
 
 pub fn stand_at(place: Stance) { @stance = place }

@@ -37,7 +37,7 @@ view ToyRow(number: Int, toy: Toy, heap: Heap) {
 
 fn condition(toy: Toy, heap: Heap) -> Text {
   depth = "{toy.depth(heap).with_noun("grain", "grains")} deep"
-  if toy.is_clear(heap) { return "Clear! Keep it that way" }
+  if toy.is_clear(heap) { return "Clear of sand" }
   if toy.was_found { return "Buried again, {depth}" }
   if toy.is_showing(heap) { "Peeking out, {depth}" } else { depth }
 }

@@ -8,7 +8,7 @@ test "a toy's condition follows the sand" {
   expect condition(duck, heap_of(_ => 8)) == "3 grains deep"
   expect condition(duck, heap_of(cell => if cell.x == 1 { 6 } else { 5 }))
     == "Peeking out, 1 grain deep"
-  expect condition(duck, heap_of(_ => 5)) == "Clear! Keep it that way"
+  expect condition(duck, heap_of(_ => 5)) == "Clear of sand"
   expect condition(duck.settled(heap_of(_ => 5)), heap_of(_ => 7)) == "Buried again, 2 grains deep"
 }
 

@@ -1,0 +1,51 @@
+import test_tabs { css, role, wait }
+import ./helpers { at }
+import ./player { click_on, mixed_throws, pebbles_left, start, throw }
+
+with test_tabs
+
+test "after ten throws, the page shows the rescued toys and charts the avalanches" {
+  set_time_limit(3m)
+  (tab, first) = start()
+  var game = first
+  for pebble in mixed_throws() {
+    expect not tab.is_visible("See the results")
+    throw(tab, edit game, pebble)
+  }
+
+  click_on(tab, game, at(0, 10))
+  wait(3s)
+  expect pebbles_left(tab) == "0 pebbles left"
+  expect tab.texts(css("dialog h2")) == ["2 of 6 toys rescued"]
+  expect tab.texts(css(".rescued b")) == ["robot", "teddy"]
+  expect tab.texts(css(".missed b")) == ["boat", "duck", "rocket", "car"]
+  expect tab.texts(css(".missed small"))
+    == ["peeking out", "buried again", "peeking out", "buried again"]
+
+  expect game.avalanches.map(it => it.cells) == [445, 321, 15, 31, 0, 12, 0, 78, 107, 1]
+  expect tab.texts(css(".chart li b")).join(" ") == "0 0 1 12 15 31 78 107 321 445"
+  expect tab.texts(css(".chart li small")).join(" ") == "5 7 10 6 3 4 8 9 2 1"
+  expect tab.name_of(css(".chart li:last-child")) == "Throw 1: 445 cells, enormous"
+
+  // Each bar reaches the line of its own magnitude, and not the next.
+  lines = tab.bounding_boxes(css(".band")).map(band => band.y + band.height)
+  tops = tab.bounding_boxes(css(".chart li b")).map(label => label.y + label.height)
+  expect tops.map(top => lines.count(line => top <= line + 0.1)) == [0, 0, 1, 2, 2, 3, 3, 4, 5, 5]
+
+  tab.click("Close")
+  wait(3s)
+  expect tab.count(role(:dialog)) == 0
+  tab.click("See the results")
+  tab.click("Try again")
+  expect pebbles_left(tab) == "10 pebbles left" and tab.count(role(:dialog)) == 0
+}
+
+test "starting over in the middle of a flight or a slide leaves nothing of it behind" {
+  (tab, game) = start()
+  fresh = tab.screen()
+  click_on(tab, game, at(6, 13))
+  wait(each(500ms, 2500ms))
+  tab.click("Start over")
+  wait(5s)
+  expect tab.screen() == fresh
+}
