@@ -1,5 +1,6 @@
 // The buttons around the picture.
 import icons { Icon }
+import ./heaps
 import ./pebble { Stance }
 import ./session
 
@@ -17,10 +18,31 @@ pub view StancePicker() {
 }
 
 pub view Toolbar() {
-  <div class="row">
+  <div class="row toolbar">
+    <HeapPicker/>
     <button class="ghost" disabled={session.pebbles_thrown == 0} on.click={session.start_over()}>
       <Icon name={icons.rotate_ccw}/>
       "Start over"
     </button>
   </div>
+}
+
+view HeapPicker() {
+  <button
+    class="ghost icon"
+    aria-label="Go to the previous heap"
+    disabled={heaps.number == 1}
+    on.click={heaps.open_previous()}
+  >
+    <Icon name={icons.chevron_left}/>
+  </button>
+  <div class="heap-name">
+    <b>"Heap {heaps.number}"</b>
+    if heaps.best is some(best) {
+      <small class="muted">"Best: {best.with_noun("toy", "toys")}"</small>
+    }
+  </div>
+  <button class="ghost icon" aria-label="Go to the next heap" on.click={heaps.open_next()}>
+    <Icon name={icons.chevron_right}/>
+  </button>
 }

@@ -1,4 +1,4 @@
-import test_tabs { css }
+import test_tabs { css, wait }
 import ./camera { Point }
 import ./player { color_at, start, throw }
 import ./puzzle { Puzzle }
@@ -14,11 +14,17 @@ test "the child stands where they're told to" {
   expect tab.texts(css(".segmented [aria-pressed=true]")) == ["Left"]
 }
 
-test "playing the solution by hand, from each of its stances, clears every toy" {
+test "playing the solution by hand, from each of its stances, rescues every toy and sets a best score" {
   set_time_limit(3m)
   (tab, first) = start()
   var game = first
   for pebble in Puzzle.numbered(1).solution { throw(tab, edit game, pebble) }
   expect tab.texts(css("#toys-clear")) == ["6 of 6 toys clear"]
   expect tab.count(css(".cover .sandy")) == 0
+  wait(2s)
+  expect tab.texts(css("dialog h2")) == ["6 of 6 toys rescued"]
+  tab.click("Next heap")
+  expect tab.texts(css(".heap-name > *")) == ["Heap 2"]
+  tab.visit("/")
+  expect tab.texts(css(".heap-name > *")) == ["Heap 1", "Best: 6 toys"]
 }

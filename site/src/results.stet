@@ -2,6 +2,7 @@
 import widgets/dialog { Dialog }
 import ./chart { Chart }
 import ./game { Game }
+import ./heaps
 import ./session
 import ./toy { Toy }
 import ./toy_art { ToyIcon }
@@ -40,6 +41,7 @@ pub view Results(game: Game) {
       <footer>
         <button class="ghost" on.click={@is_open = false}>"Close"</button>
         <button on.click={session.start_over()}>"Try again"</button>
+        <button class="primary" on.click={heaps.open_next()}>"Next heap"</button>
       </footer>
     </Dialog>
   }

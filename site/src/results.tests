@@ -8,6 +8,7 @@ test "after ten throws, the page shows the rescued toys and charts the avalanche
   set_time_limit(3m)
   (tab, first) = start()
   var game = first
+  tab.store(:local, "scores", `{"best":[[1,4]]}`)
   for pebble in mixed_throws() {
     expect not tab.is_visible("See the results")
     throw(tab, edit game, pebble)
@@ -38,6 +39,9 @@ test "after ten throws, the page shows the rescued toys and charts the avalanche
   tab.click("See the results")
   tab.click("Try again")
   expect pebbles_left(tab) == "10 pebbles left" and tab.count(role(:dialog)) == 0
+
+  // The earlier score was better, so it stands.
+  expect tab.texts(css(".heap-name small")) == ["Best: 4 toys"]
 }
 
 test "starting over in the middle of a flight or a slide leaves nothing of it behind" {

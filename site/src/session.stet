@@ -2,6 +2,7 @@
 import ./dust { Dust }
 import ./flight { Flight }
 import ./grid { Cell }
+import ./heaps
 import ./pebble { Pebble, Stance }
 import ./puzzle { Puzzle }
 
@@ -10,7 +11,7 @@ import ./puzzle { Puzzle }
 const first_waves_per_second = 16.0
 const wave_acceleration = 34.0
 
-var puzzle = Puzzle.numbered(1)
+live puzzle = Puzzle.numbered(heaps.number)
 pub var game = @puzzle.start
 
 // The game as it was when the sand last stopped.
@@ -33,6 +34,12 @@ pub live aimed: Pebble? = if @can_throw {
   @aim.map(target => Pebble { stance: @stance, target })
 } else {
   none
+}
+
+task follow_address {
+  restart on heaps.number
+
+  start_over()
 }
 
 pub fn start_over() {
@@ -92,5 +99,10 @@ fn slide(seconds: F64) {
     @dust.tumble(@game.heap, falls)
   }
 
-  if not @game.is_sliding() { @rested = @game }
+  if not @game.is_sliding() { come_to_rest() }
+}
+
+fn come_to_rest() {
+  @rested = @game
+  if @game.is_over() { heaps.record(@game.rescued().size) }
 }
