@@ -1,5 +1,7 @@
+import widgets/tooltips { Tooltips }
 import ./commentary
 import ./controls { StancePicker, Toolbar }
+import ./help { Legend }
 import ./results { Results }
 import ./shelf { Shelf }
 import ./stage { Stage }
@@ -25,8 +27,10 @@ view Page() {
     <aside>
       <Pebbles/>
       <Shelf/>
+      <Legend/>
       <Grains/>
     </aside>
+    <Tooltips/>
   </main>
 }
 

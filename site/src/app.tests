@@ -1,4 +1,6 @@
 import test_tabs { css, open_tab, wait }
+import ./helpers { at }
+import ./player { pebbles_left, point_at, start }
 
 with test_tabs
 
@@ -9,4 +11,20 @@ test "the page opens on a heap of sand" {
   sand = tab.color_at(css("#scene"), box.width / 2.0, box.height / 2.0)
   expect sand.a == 255 and sand.r > sand.g > sand.b
   expect tab.color_at(css("#scene"), 30.0, 30.0).a == 0
+}
+
+test "the help opens and closes, and Space on its button throws nothing" {
+  (tab, game) = start()
+  point_at(tab, game, at(0, 10))
+  tab.press_in("How to play", "space")
+  expect tab.is_visible("How the heap works")
+  tab.click("Got it")
+  expect not tab.is_visible("How the heap works")
+  expect pebbles_left(tab) == "10 pebbles left"
+}
+
+test "the page fits a phone" {
+  (tab, _) = start()
+  tab.resize(340, 700)
+  expect not tab.overflows_horizontally(css("html"))
 }

@@ -1,6 +1,7 @@
 // The buttons around the picture.
 import icons { Icon }
 import ./heaps
+import ./help { Help }
 import ./pebble { Stance }
 import ./session
 
@@ -24,6 +25,7 @@ pub view Toolbar() {
       <Icon name={icons.rotate_ccw}/>
       "Start over"
     </button>
+    <Help/>
   </div>
 }
 

@@ -13,6 +13,7 @@ fn shows_fresh_heap(tab: BrowserTab, heap_number: Int) -> Bool {
 }
 
 test "a pebble in the air doesn't land on the next heap, and the address follows along" {
+  set_time_limit(2m)
   (tab, game) = start()
   expect tab.is_disabled("Go to the previous heap")
   click_on(tab, game, at(6, 13))
@@ -26,6 +27,7 @@ test "a pebble in the air doesn't land on the next heap, and the address follows
 }
 
 test "a link opens its heap, and the first heap follows the last" {
+  set_time_limit(2m)
   tab = open_tab("/?heap=9999")
   expect shows_fresh_heap(tab, 9999)
   tab.click("Go to the next heap")

@@ -3,6 +3,7 @@
 import browser
 import ./camera { Point }
 import ./garden
+import ./keys
 import ./pen { fresh_pen }
 import ./scene
 import ./session
@@ -71,10 +72,12 @@ pub view Stage() {
     <canvas id="garden" aria-hidden="true"></canvas>
     <canvas
       id="scene"
-      role="img"
-      aria-label="The sand heap"
+      role="application"
+      tabindex="0"
+      aria-label="The sand heap. Aim with the arrow keys, and throw with Space."
       aria-busy={session.is_busy}
       class.aiming={session.aimed is not none}
+      on.keydown={keys.press(event)}
       on.pointerdown={press(event)}
       on.pointermove={follow(event)}
       on.pointerup={release(event)}

@@ -1,0 +1,34 @@
+// Playing by the keyboard, while the picture has the focus.
+import widgets/shortcuts { Command, Listener }
+import ./grid { Cell, Step }
+import ./pebble { Stance }
+import ./session
+
+pub type Order = nudge(Step) | stand(Stance) | throw
+
+pub const commands: List<Command<Order>> = [
+  Command { id: :nudge(Step { x: -1, y: 0 }), label: "Aim left", keys: "left" },
+  Command { id: :nudge(Step { x: 1, y: 0 }), label: "Aim right", keys: "right" },
+  Command { id: :nudge(Step { x: 0, y: -1 }), label: "Aim farther", keys: "up" },
+  Command { id: :nudge(Step { x: 0, y: 1 }), label: "Aim nearer", keys: "down" },
+  Command { id: :stand(:left), label: "Stand on the left", keys: "1" },
+  Command { id: :stand(:middle), label: "Stand in the middle", keys: "2" },
+  Command { id: :stand(:right), label: "Stand on the right", keys: "3" },
+  Command { id: :throw, label: "Throw", keys: "space" },
+]
+
+const first_aim = Cell { x: 0, y: 13 }
+
+var listener = Listener()
+
+pub fn press(event: KeyEvent) {
+  order = @listener.press(event, commands) else return
+  match (order, session.aim) {
+    (:stand(stance), _) => session.stand_at(stance)
+    (_, none) => session.aim_at(first_aim)
+    (:nudge(step), some(aim)) => if aim.plus(step).is_in_box() { session.aim_at(aim.plus(step)) }
+
+    // A key that's held down would otherwise use up every pebble.
+    (:throw, some(_)) => if not event.repeat { session.throw() }
+  }
+}

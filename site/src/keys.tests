@@ -1,0 +1,26 @@
+import test_tabs { css }
+import ./helpers { at, play }
+import ./pebble { Pebble }
+import ./player { pebbles_left, start, wait_for_slide }
+
+with test_tabs
+
+test "the keys choose a stance, aim without leaving the box, and throw once however long they're held" {
+  (tab, first) = start()
+  tab.press_in(player.scene(), "space")
+  expect pebbles_left(tab) == "10 pebbles left"
+  for (key, times) in [("down", 20), ("up", 14), ("right", 7), ("left", 1), ("3", 1)] {
+    for _ in 0..times { tab.press(key) }
+  }
+
+  tab.key_down("space")
+  wait_for_slide(tab)
+  tab.key_repeat("space")
+  tab.key_up("space")
+  expect pebbles_left(tab) == "9 pebbles left"
+
+  var game = first
+  play(edit game, Pebble { stance: :right, target: at(6, 12) })
+  expect game.heap.spilled > 0
+  expect tab.texts(css(".grains dd"))[1] == game.heap.spilled.with_commas()
+}
