@@ -21,7 +21,13 @@ view Page() {
       <Stage/>
       <div class="caption">
         <Commentary/>
-        if session.rested.is_over() { <Results game={session.rested}/> } else { <StancePicker/> }
+        if session.is_demo {
+          <button class="primary" on.click={session.start_over()}>"My turn"</button>
+        } else if session.rested.is_over() {
+          <Results game={session.rested}/>
+        } else {
+          <StancePicker/>
+        }
       </div>
     </div>
     <aside>
@@ -36,7 +42,10 @@ view Page() {
 
 view Commentary() {
   <p class="commentary" role="status">
-    if session.is_busy {
+    if session.is_demo {
+      <strong>"Here’s one way to rescue them all."</strong>
+      <span class="muted">"It doesn’t count toward your best score."</span>
+    } else if session.is_busy {
       <strong>"There it goes…"</strong>
     } else {
       <strong>{commentary.headline(session.rested)}</strong>

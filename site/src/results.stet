@@ -40,6 +40,9 @@ pub view Results(game: Game) {
       <Chart avalanches={game.avalanches}/>
       <footer>
         <button class="ghost" on.click={@is_open = false}>"Close"</button>
+        if game.rescued().size < game.toys.size {
+          <button on.click={session.start_demo()}>"Show me how"</button>
+        }
         <button on.click={session.start_over()}>"Try again"</button>
         <button class="primary" on.click={heaps.open_next()}>"Next heap"</button>
       </footer>

@@ -22,6 +22,9 @@ pub var airborne: Flight? = none
 pub var bounce: Flight? = none
 pub var dust = Dust()
 
+// While this is true, the page plays the heap's solution and the player only watches.
+pub var is_demo = false
+
 var slide_seconds = 0.0
 var waves_due = 0.0
 
@@ -49,15 +52,36 @@ pub fn start_over() {
   @airborne = none
   @bounce = none
   @dust = Dust()
+  @is_demo = false
 }
 
-pub fn stand_at(place: Stance) { @stance = place }
+pub fn stand_at(place: Stance) {
+  if not @is_demo { @stance = place }
+}
 
-pub fn aim_at(cell: Cell?) { @aim = cell }
+pub fn aim_at(cell: Cell?) {
+  if not @is_demo { @aim = cell }
+}
 
 pub fn throw() {
-  pebble = @aimed else return
-  @airborne = Flight { pebble }
+  if not @is_demo and @aimed is some(pebble) { @airborne = Flight { pebble } }
+}
+
+pub fn start_demo() {
+  start_over()
+  @is_demo = true
+}
+
+task play_solution {
+  run while @is_demo
+
+  for pebble in copy @puzzle.solution {
+    @stance = pebble.stance
+    @aim = pebble.target
+    await sleep(900ms)
+    @airborne = Flight { pebble }
+    await until not @is_busy
+  }
 }
 
 task animate {
@@ -104,5 +128,5 @@ fn slide(seconds: F64) {
 
 fn come_to_rest() {
   @rested = @game
-  if @game.is_over() { heaps.record(@game.rescued().size) }
+  if @game.is_over() and not @is_demo { heaps.record(@game.rescued().size) }
 }
