@@ -1,5 +1,6 @@
 // The buttons around the picture.
 import icons { Icon }
+import ./sounds
 import ./heaps
 import ./help { Help }
 import ./pebble { Stance }
@@ -25,6 +26,7 @@ pub view Toolbar() {
       <Icon name={icons.rotate_ccw}/>
       "Start over"
     </button>
+    <SoundSwitch/>
     <Help/>
   </div>
 }
@@ -46,5 +48,13 @@ view HeapPicker() {
   </div>
   <button class="ghost icon" aria-label="Go to the next heap" on.click={heaps.open_next()}>
     <Icon name={icons.chevron_right}/>
+  </button>
+}
+
+view SoundSwitch() {
+  live label = if sounds.is_muted { "Turn sound on" } else { "Turn sound off" }
+
+  <button class="ghost icon" aria-label={@label} data-tip={@label} on.click={sounds.toggle()}>
+    <Icon name={if sounds.is_muted { icons.volume_x } else { icons.volume_2 }}/>
   </button>
 }

@@ -28,3 +28,11 @@ test "playing the solution by hand, from each of its stances, rescues every toy 
   tab.visit("/")
   expect tab.texts(css(".heap-name > *")) == ["Heap 1", "Best: 6 toys"]
 }
+
+test "the sound stays off after a reload" {
+  (tab, _) = start()
+  tab.click("Turn sound off")
+  tab.reload()
+  tab.click("Turn sound on")
+  expect tab.is_visible("Turn sound off")
+}

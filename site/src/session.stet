@@ -5,6 +5,7 @@ import ./grid { Cell }
 import ./heaps
 import ./pebble { Pebble, Stance }
 import ./puzzle { Puzzle }
+import ./sounds
 
 // A slide starts slowly enough to follow, and speeds up so that the longest take only a few
 // seconds.
@@ -64,6 +65,7 @@ pub fn aim_at(cell: Cell?) {
 }
 
 pub fn throw() {
+  sounds.prepare()
   if not @is_demo and @aimed is some(pebble) { @airborne = Flight { pebble } }
 }
 
@@ -112,6 +114,7 @@ fn land(pebble: Pebble) {
   @waves_due = 0.0
   shoved = @game.throw(pebble)
   @dust.splash(@game.heap, shoved)
+  sounds.thud()
 }
 
 fn slide(seconds: F64) {
@@ -121,6 +124,7 @@ fn slide(seconds: F64) {
     @waves_due -= 1.0
     falls = @game.advance()
     @dust.tumble(@game.heap, falls)
+    sounds.hiss(falls.size)
   }
 
   if not @game.is_sliding() { come_to_rest() }
@@ -128,5 +132,8 @@ fn slide(seconds: F64) {
 
 fn come_to_rest() {
   @rested = @game
+  avalanche = @game.avalanches.last() else panic("a slide has just ended")
+  if not avalanche.uncovered.is_empty() { sounds.cheer() }
+  if not avalanche.buried.is_empty() { sounds.groan() }
   if @game.is_over() and not @is_demo { heaps.record(@game.rescued().size) }
 }
