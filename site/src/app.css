@@ -46,7 +46,7 @@ aside {
   gap: 0.5rem 1rem;
 }
 
-/* There's room for its longest words, so that the buttons don't move. */
+/* There's room for three lines, so that the page doesn't jump as the words change. */
 .commentary {
   display: grid;
   flex: 1 1 18rem;
@@ -62,7 +62,9 @@ aside {
     padding: 0.75rem;
   }
 
-  .commentary {
-    min-height: 4lh;
+  .caption {
+    flex-wrap: wrap-reverse;
+    align-items: flex-end;
+    justify-content: center;
   }
 }

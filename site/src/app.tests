@@ -11,6 +11,7 @@ test "the page opens on a heap of sand" {
   sand = tab.color_at(css("#scene"), box.width / 2.0, box.height / 2.0)
   expect sand.a == 255 and sand.r > sand.g > sand.b
   expect tab.color_at(css("#scene"), 30.0, 30.0).a == 0
+  expect tab.attribute(css("#scene"), "width") == box.width.to_fixed(0)
 }
 
 test "the help opens and closes, and Space on its button throws nothing" {

@@ -18,7 +18,7 @@ pub view Help() {
   if @is_open {
     <Dialog class="help" aria-label="Help" on.close={@is_open = false}>
       <h2 tabindex="-1" autofocus>"How the heap works"</h2>
-      <Rules/>
+      <div class="stack"><Rules/></div>
       <details>
         <summary>"Playing by keyboard"</summary>
         <p>"Tab to the heap, and then use these keys."</p>

@@ -26,6 +26,7 @@ li {
   justify-items: center;
   margin: 0;
   padding: 0.5rem 0.2rem;
+  border: 1px dashed transparent;
   border-radius: var(--radius);
   line-height: 1.3;
 }
@@ -49,7 +50,7 @@ b {
 }
 
 .missed {
-  border: 1px dashed var(--border);
+  border-color: var(--border);
   color: var(--muted-foreground);
 }
 
@@ -66,5 +67,9 @@ footer {
 @media (max-width: 36rem) {
   ul {
     grid-template-columns: repeat(3, minmax(0, 1fr));
+  }
+
+  footer button {
+    flex: 1 1 40%;
   }
 }

@@ -72,3 +72,9 @@ i {
   border-radius: 2px;
   background: #d9b26a;
 }
+
+@media (max-height: 45rem) {
+  li {
+    padding-block: 0.15rem;
+  }
+}

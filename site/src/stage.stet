@@ -15,8 +15,12 @@ var screen_width = 0.0
 var held_pointer: Int? = none
 
 fn follow_size(stage: HTMLElement) {
-  ResizeObserver(_ => @screen_width = F64(stage.client_width) * window.device_pixel_ratio)
-    .observe(stage)
+  measure(stage)
+  ResizeObserver(_ => measure(stage)).observe(stage)
+}
+
+fn measure(stage: HTMLElement) {
+  @screen_width = F64(stage.client_width) * window.device_pixel_ratio
 }
 
 fn follow(event: PointerEvent) {
@@ -38,7 +42,7 @@ fn release(event: PointerEvent) {
   if @held_pointer != event.id { return }
   follow(event)
   @held_pointer = none
-  session.throw()
+  if event.button == 0 { session.throw() }
 }
 
 fn abandon(event: PointerEvent) {

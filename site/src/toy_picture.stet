@@ -2,6 +2,7 @@
 import browser
 import math { tau }
 import ./camera { Point, top_of }
+import ./dust_picture { draw_mound }
 import ./game { Game }
 import ./grid { patch }
 import ./heap { Heap }
@@ -10,6 +11,7 @@ import ./toy { Kind, Toy }
 import ./toy_art { art_size, ink }
 
 const hole_radius = 12.0
+const hole_places: List<(F64, F64)> = patch.map(step => (16.0 * F64(step.x), 15.0 * F64(step.y)))
 
 pub fn draw(pen: Pen, heap: Heap, toys: [Toy]) {
   for toy in toys {
@@ -44,21 +46,30 @@ fn draw_toy(pen: Pen, heap: Heap, toy: Toy) {
   pen.translate(middle.x, middle.y)
   if toy.is_clear(heap) {
     oval(pen, "#4a2c1033", 3.0, 25.0, 29.0, 8.0)
+    draw_art(pen, toy.kind)
   } else {
-    dig_holes(pen, toy.cover(heap))
+    draw_peeking(pen, toy.kind, toy.cover(heap))
   }
 
-  pen.translate(-art_size / 2.0, -art_size / 2.0)
-  draw_art(pen, toy.kind)
   pen.restore()
+}
+
+// A covered corner may hide none of the drawing, so each covered cell gets a mound as well.
+fn draw_peeking(pen: Pen, kind: Kind, cover: [Int]) {
+  pen.save()
+  dig_holes(pen, cover)
+  draw_art(pen, kind)
+  pen.restore()
+  for i, (x, y) in hole_places {
+    if cover[i] > 0 { draw_mound(pen, x, y + 3.0, min(8.0 + F64(cover[i]), 13.0)) }
+  }
 }
 
 // Opens a dark hole in the sand for each cell that's clear, and keeps the pen inside those holes.
 fn dig_holes(pen: Pen, cover: [Int]) {
   pen.begin_path()
-  for i, step in patch {
+  for i, (x, y) in hole_places {
     if cover[i] > 0 { continue }
-    (x, y) = (16.0 * F64(step.x), 15.0 * F64(step.y))
     pen.move_to(x + hole_radius, y)
     pen.arc(x, y, hole_radius, 0, tau)
   }
@@ -72,6 +83,7 @@ fn dig_holes(pen: Pen, cover: [Int]) {
 }
 
 fn draw_art(pen: Pen, kind: Kind) {
+  pen.translate(-art_size / 2.0, -art_size / 2.0)
   pen.stroke_style = ink
   pen.line_width = 1.8
   pen.line_join = :round
