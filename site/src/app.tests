@@ -29,3 +29,9 @@ test "the page fits a phone" {
   tab.resize(340, 700)
   expect not tab.overflows_horizontally(css("html"))
 }
+
+test "nothing that's done at random breaks the page" {
+  set_time_limit(4m)
+  (tab, _) = start()
+  tab.run_random_steps(40)
+}

@@ -44,6 +44,10 @@ pub fn Game.throw(edit self, pebble: Pebble) -> List<Fall> {
 // Moves the slide on by one wave, and returns the grains that fell.
 pub fn Game.advance(edit self) -> List<Fall> {
   claim if not old @is_sliding() { identical(self, old self) }
+  claim every cell: Cell {
+    if @heap.height(cell) < old @heap.height(cell) { old @heap.exceeds_limit(cell) }
+  }
+
   claim @heap.starting_count == old @heap.starting_count
 
   edit slide = @slide else return []

@@ -1,3 +1,4 @@
+import ./avalanche { Avalanche, Magnitude }
 import ./helpers { at, play }
 
 test "a heap starts at rest, with much of it at the limit" {
@@ -27,4 +28,18 @@ test "the solution rescues every toy" {
 test "a number always gives the same heap, and another number gives another" {
   expect Puzzle.numbered(7) == Puzzle.numbered(7)
   expect Puzzle.numbered(7).start.heap != Puzzle.numbered(8).start.heap
+}
+
+test "throws give avalanches of every magnitude, up to half the heap and more" {
+  set_time_limit(120s)
+  var avalanches = List<Avalanche>()
+  for number in 1..=10 {
+    puzzle = Puzzle.numbered(number)
+    var game = copy puzzle.start
+    for pebble in puzzle.solution { play(edit game, pebble) }
+    avalanches.extend(game.avalanches)
+  }
+
+  expect Magnitude.all.all(magnitude => avalanches.count(it => it.magnitude() == magnitude) >= 5)
+  expect avalanches.any(it => 2 * it.cells > box_cells.size)
 }

@@ -74,3 +74,25 @@ test "a finger throws where it's lifted, and not if it's interrupted or is a sec
   expect tab.texts(css(".grains dd"))[1] == game.heap.spilled.with_commas()
   expect pebbles_left(tab) == "9 pebbles left"
 }
+
+test "a steep slope is drawn red, and is yellow once it has slid" {
+  (tab, first) = start()
+  var game = first
+  steep = at(-15, 13)
+  expect game.heap.slope(steep) >= 98
+  before = color_at(tab, camera.top_of(game.heap, steep))
+  throw(tab, edit game, lob(-14, 13))
+  tab.hover(css("h1"))
+  wait(2s)
+  after = color_at(tab, camera.top_of(game.heap, steep))
+  expect before.r - before.g > 70 and after.r - after.g < 45
+}
+
+test "the aim marks the cells that the pebble will hit, until the pointer leaves" {
+  (tab, game) = start()
+  corner = camera.top_of(game.heap, at(-1, 21))
+  point_at(tab, game, at(0, 20))
+  expect color_at(tab, corner).b == 255
+  tab.hover(css("h1"))
+  expect color_at(tab, corner).b < 200
+}
