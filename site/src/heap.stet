@@ -199,6 +199,7 @@ pub fn Heap.slide(edit self) -> List<Fall> {
   falls
 }
 
+// Plays a slide out to its end.
 pub fn Heap.settle(edit self) {
   claim terminates
   claim @is_at_rest()

@@ -67,12 +67,13 @@ fn paint_skyline(edit pixels: [u8], column: Int, top: Spot) {
 fn paint_span(edit pixels: [u8], column: Int, back: Spot, front: Spot) {
   // The speckles depend on the sand's height, so they shimmer wherever it's moving.
   first_speckle = column * (column * 31 + 977) + (7.0 * back.y).to_int_clamped(0, speckle_count)
-  for row in back.y.ceil().to_int_clamped(0, camera.height)..front.y.ceil()
-      .to_int_clamped(0, camera.height) {
+  for row in row_below(back)..row_below(front) {
     color = back.color.toward(front.color, (F64(row) - back.y) / (front.y - back.y))
     set_pixel(edit pixels, column, row, color, speckles[(first_speckle + row) % speckle_count], 255)
   }
 }
+
+fn row_below(spot: Spot) -> Int { spot.y.ceil().to_int_clamped(0, camera.height) }
 
 fn set_pixel(edit pixels: [u8], column: Int, row: Int, color: Color, speckle: F64, opacity: u8) {
   at = (row * camera.width + column) * 4

@@ -17,6 +17,7 @@ pub var game = @puzzle.start
 
 // The game as it was when the sand last stopped.
 pub var rested = @game
+
 pub var stance = Stance.middle
 pub var aim: Cell? = none
 pub var airborne: Flight? = none
