@@ -1,7 +1,7 @@
 import test_tabs { TestColor, css, wait }
 import ./camera { Point, top_of }
 import ./helpers { at, heap_of, lob, play }
-import ./player { click_on, color_at, start, wait_for_slide }
+import ./player { click_on, color_at, start, throw, wait_for_slide }
 
 test "a toy's condition follows the sand" {
   duck = Toy.buried(:duck, heap_of(_ => 8), at(0, 10), 3)
@@ -39,7 +39,8 @@ test "the list holds still during a slide, and then it and the picture show what
   expect tab.texts(css("#toys-clear")) == ["2 of 6 toys clear"]
   expect tab.texts(css(".shelf strong"))[2..] == ["3. hidden", "4. robot", "5. car", "6. teddy"]
   expect tab.texts(css(".shelf .clear strong")) == ["5. car", "6. teddy"]
-  expect tab.count(css(".shelf li:nth-child(4) .sandy")) == 2
+  robot_cells = List.filled_by(9, i => css(".shelf li:nth-child(4) .sandy:nth-child({i + 1})"))
+  expect robot_cells.map(cell => tab.count(cell)) == [0, 0, 0, 0, 0, 0, 1, 1, 0]
 
   var game = copy first
   play(edit game, lob(6, 13))
@@ -54,4 +55,13 @@ test "the list holds still during a slide, and then it and the picture show what
   head = color_at(tab, Point { x: robot.x - 8.0, y: robot.y - 6.0 })
   leg = color_at(tab, Point { x: robot.x - 7.0, y: robot.y + 23.0 })
   expect head.b > head.r and leg.r > leg.b
+}
+
+test "a toy that's been glimpsed keeps its name once it's covered up" with test_tabs {
+  (tab, first) = start()
+  var game = first
+  throw(tab, edit game, lob(-13, 17))
+  throw(tab, edit game, lob(-11, 19))
+  expect tab.count(css(".shelf li:nth-child(2) .sandy")) == 9
+  expect tab.texts(css(".shelf strong"))[1] == "2. duck"
 }

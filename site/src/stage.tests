@@ -88,11 +88,22 @@ test "a steep slope is drawn red, and is yellow once it has slid" {
   expect before.r - before.g > 70 and after.r - after.g < 45
 }
 
-test "the aim marks the cells that the pebble will hit, until the pointer leaves" {
+test "the aim marks the cells that will be hit and where their grains will go, until the pointer leaves" {
   (tab, game) = start()
   corner = camera.top_of(game.heap, at(-1, 21))
   point_at(tab, game, at(0, 20))
   expect color_at(tab, corner).b == 255
+  expect color_at(tab, camera.top_of(game.heap, at(0, 17))).b == 255
   tab.hover(css("h1"))
   expect color_at(tab, corner).b < 200
+}
+
+test "spilled sand piles up on its own side of the lawn, until the game starts over" {
+  (tab, first) = start()
+  var game = first
+  (left, right) = (Point { x: 234.0, y: 577.0 }, Point { x: 766.0, y: 577.0 })
+  throw(tab, edit game, lob(6, 13))
+  expect color_at(tab, right).a == 255 and color_at(tab, left).a == 0
+  tab.click("Start over")
+  expect color_at(tab, right).a == 0
 }
