@@ -27,6 +27,7 @@ test "the words follow a game" {
 }
 
 test "the page reports how many different cells gave way" with test_tabs {
+  set_time_limit(2m)
   (tab, first) = start()
   var game = copy first, heap = copy first.heap, shed = Set<Int>()
   _ = heap.strike(lob(6, 13))

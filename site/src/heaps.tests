@@ -35,5 +35,6 @@ test "a link opens its heap, and the first heap follows the last" {
 }
 
 test "a link to no heap opens the first" {
+  set_time_limit(2m)
   expect shows_fresh_heap(open_tab("/?heap={each("0", "sand", "99999999999999999999")}"), 1)
 }

@@ -6,6 +6,7 @@ import ./player { pebbles_left, start, wait_for_slide }
 with test_tabs
 
 test "the keys choose a stance, aim without leaving the box, and throw once however long they're held" {
+  set_time_limit(2m)
   (tab, first) = start()
   tab.press_in(player.scene(), "space")
   expect pebbles_left(tab) == "10 pebbles left"

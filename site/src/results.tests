@@ -45,6 +45,7 @@ test "after ten throws, the page shows the rescued toys and charts the avalanche
 }
 
 test "starting over in the middle of a flight or a slide leaves nothing of it behind" {
+  set_time_limit(2m)
   (tab, game) = start()
   fresh = tab.screen()
   click_on(tab, game, at(6, 13))

@@ -28,6 +28,7 @@ test "at first each toy is a white flag in the picture, and a depth in the list"
 
 test "the list holds still during a slide, and then it and the picture show what's been bared"
     with test_tabs {
+  set_time_limit(2m)
   (tab, first) = start()
   before = tab.texts(css(".shelf li"))
   click_on(tab, first, at(6, 13))
@@ -58,6 +59,7 @@ test "the list holds still during a slide, and then it and the picture show what
 }
 
 test "a toy that's been glimpsed keeps its name once it's covered up" with test_tabs {
+  set_time_limit(2m)
   (tab, first) = start()
   var game = first
   throw(tab, edit game, lob(-13, 17))

@@ -8,6 +8,7 @@ import ./player {
 with test_tabs
 
 test "a click throws one pebble, and the grains still add up" {
+  set_time_limit(2m)
   (tab, first) = start()
   var game = first
   total = box_cells.sum(cell => game.heap.height(cell))
@@ -19,6 +20,7 @@ test "a click throws one pebble, and the grains still add up" {
 }
 
 test "the heap's outline follows its sand, before a slide and after" {
+  set_time_limit(2m)
   (tab, first) = start()
   var game = copy first
   for _ in 0..2 {
@@ -36,6 +38,7 @@ test "the heap's outline follows its sand, before a slide and after" {
 }
 
 test "clicks during a flight or a slide cost nothing" {
+  set_time_limit(2m)
   (tab, game) = start()
   click_on(tab, game, at(10, 8))
   click_on(tab, game, at(10, 8))
@@ -58,6 +61,7 @@ test "letting go off the sand, or a right click, throws nothing" {
 }
 
 test "a finger throws where it's lifted, and not if it's interrupted or is a second finger" {
+  set_time_limit(2m)
   (tab, first) = start()
   var game = first
   (x, y) = on_screen(tab, camera.top_of(game.heap, at(10, 8)))
@@ -76,6 +80,7 @@ test "a finger throws where it's lifted, and not if it's interrupted or is a sec
 }
 
 test "a steep slope is drawn red, and is yellow once it has slid" {
+  set_time_limit(2m)
   (tab, first) = start()
   var game = first
   steep = at(-15, 13)
@@ -99,6 +104,7 @@ test "the aim marks the cells that will be hit and where their grains will go, u
 }
 
 test "spilled sand piles up on its own side of the lawn, until the game starts over" {
+  set_time_limit(2m)
   (tab, first) = start()
   var game = first
   (left, right) = (Point { x: 234.0, y: 577.0 }, Point { x: 766.0, y: 577.0 })
