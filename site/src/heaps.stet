@@ -3,9 +3,7 @@
 import json { Json }
 import router
 import storage
-
-// The limit keeps the number short enough for the toolbar.
-const last_number = 9999
+import ./puzzle { last_number }
 
 type HeapNumber = Int where 1 <= it <= last_number
 

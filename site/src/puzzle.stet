@@ -10,6 +10,9 @@ import ./pebble { Pebble, Stance }
 import ./piling { pile_up }
 import ./toy { Kind, Toy }
 
+// Heaps are numbered from 1. The limit keeps the number short enough for the toolbar.
+pub const last_number = 9999
+
 // There's one toy at each of these depths, in grains.
 pub const toy_depths = [20, 14, 9, 6, 3, 1]
 
@@ -28,6 +31,17 @@ pub fn Puzzle.numbered(number: Int) -> Puzzle {
   loop {
     if attempt(edit rng) is some(puzzle) { return puzzle }
   }
+}
+
+// The game as the solution leaves it.
+pub fn Puzzle.solved(self) -> Game {
+  var game = @start
+  for pebble in @solution {
+    _ = game.throw(pebble)
+    while game.is_sliding() { _ = game.advance() }
+  }
+
+  game
 }
 
 // Gives none if the throws didn't bare enough of the heap for all the toys.

@@ -1,5 +1,5 @@
 import ./avalanche { Avalanche, Magnitude }
-import ./helpers { at, play }
+import ./helpers { at }
 
 test "a heap starts at rest, with much of it at the limit" {
   var rng = random.new(each(1..=5))
@@ -19,10 +19,7 @@ test "six different toys start hidden at six different depths" {
 
 test "the solution rescues every toy" {
   set_time_limit(120s)
-  puzzle = Puzzle.numbered(each(1..=100))
-  var game = copy puzzle.start
-  for pebble in puzzle.solution { play(edit game, pebble) }
-  expect game.rescued().size == 6
+  expect Puzzle.numbered(each(1..=100)).solved().rescued().size == 6
 }
 
 test "a number always gives the same heap, and another number gives another" {
@@ -34,10 +31,7 @@ test "throws give avalanches of every magnitude, up to half the heap and more" {
   set_time_limit(120s)
   var avalanches = List<Avalanche>()
   for number in 1..=10 {
-    puzzle = Puzzle.numbered(number)
-    var game = copy puzzle.start
-    for pebble in puzzle.solution { play(edit game, pebble) }
-    avalanches.extend(game.avalanches)
+    avalanches.extend(Puzzle.numbered(number).solved().avalanches)
   }
 
   expect Magnitude.all.all(magnitude => avalanches.count(it => it.magnitude() == magnitude) >= 5)
