@@ -21,6 +21,9 @@ pub type Game {
   claim if @slide is none { @heap.is_at_rest() }
 
 pub fn Game.new(take heap: Heap, take toys: List<Toy>) -> Game {
+  claim result.heap.starting_count == old heap.starting_count
+  claim if old heap.is_at_rest() { identical(result.heap, old heap) }
+
   heap.settle()
   Game { heap, toys }
 }

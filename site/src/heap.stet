@@ -1,5 +1,5 @@
 // The sand, and the only ways in which it can move.
-import ./grid { Cell, Step, columns, grid_cells, patch, rows }
+import ./grid { Cell, Step, columns, patch, rows }
 import ./pebble { Pebble, dent_depth }
 
 // A slope is measured in tenths of a grain for each cell's width, so a cell can stand ten grains
@@ -27,18 +27,32 @@ pub type Heap { stacks: List<Int>, pub readonly spilled: Int, pub readonly start
   claim @stacks.sum() + @spilled == @starting_count
   // Nor can the books be balanced by a cell, or the lawn, that owes grains.
   claim @spilled >= 0 and every stack in @stacks { stack >= 0 }
+  // Nor by grains in a corner of the grid that's outside the box, where no cell shows them.
+  claim every index, stack in @stacks { stack == 0 or Cell.at_index(index).is_in_box() }
 
 // `heights` has the grains for each cell of the grid. Only those in the box are used.
 pub fn Heap.new(heights: [Size]) -> Heap {
   require heights.size == columns * rows
   claim result.spilled == 0
+  claim every cell: Cell {
+    if cell.is_in_box() { result.height(cell) == heights[cell.index()] }
+  }
 
-  stacks = grid_cells.map(cell => if cell.is_in_box() { Int(heights[cell.index()]) } else { 0 })
+  stacks = List.filled_by(columns * rows, index => {
+    if Cell.at_index(index).is_in_box() { Int(heights[index]) } else { 0 }
+  })
+
   starting_count = stacks.sum()
   Heap { stacks, spilled: 0, starting_count }
 }
 
-pub fn Heap.grain_count(self) -> Int { @stacks.sum() }
+pub fn Heap.grain_count(self) -> Int {
+  // The grains on the heap are just those that the cells of the box show.
+  claim result == range_list(0, columns * rows).sum(index => @height(Cell.at_index(index)))
+  claim result + @spilled == @starting_count
+
+  @stacks.sum()
+}
 
 // How many grains are stacked on a cell. The lawn is always clear, since it's below the box.
 pub fn Heap.height(self, cell: Cell) -> Int {
@@ -203,6 +217,8 @@ pub fn Heap.slide(edit self) -> List<Fall> {
 pub fn Heap.settle(edit self) {
   claim terminates
   claim @is_at_rest()
+  claim @starting_count == old @starting_count
+  claim if old @is_at_rest() { identical(self, old self) }
 
   loop {
     decreases @energy()

@@ -1,5 +1,5 @@
 import random
-import ./grid { box_cells }
+import ./grid { box_cells, grid_cells }
 import ./helpers { at, heap_of, tower }
 
 expect box_cells.size == 1135
