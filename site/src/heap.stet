@@ -107,6 +107,24 @@ fn Heap.is_too_steep(self, cell: Cell) -> Bool {
   cell.is_in_box() and ways_down.any(way => @slope_along(cell, way) > slope_limit)
 }
 
+// These falls are all that has changed since `before`, in every cell and on the lawn.
+pub spec fn Heap.differs_by(self, falls: [Fall], before: Heap) -> Bool {
+  @spilled == before.spilled + falls.sum(fall => if fall.to.is_in_box() { 0 } else { fall.grains })
+    and every cell: Cell {
+      if cell.is_in_box() {
+        @height(cell) == before.height(cell) + falls.sum(fall => fall.gain(cell))
+      }
+    }
+}
+
+spec fn Fall.gain(self, cell: Cell) -> Int {
+  (if @to == cell { @grains } else { 0 }) - (if @from == cell { @grains } else { 0 })
+}
+
+spec fn Fall.is_to_neighbor(self) -> Bool {
+  @grains > 0 and @to != @from and is_beside(@to, @from) and @to.y >= 0
+}
+
 // Every grain that moves goes through here.
 fn Heap.carry(edit self, fall: Fall) {
   proved require fall.from.is_in_box() and 0 <= fall.grains <= @height(fall.from)
@@ -129,8 +147,24 @@ pub fn Heap.strike(edit self, pebble: Pebble) -> List<Fall> {
     @height(cell) >= old @height(cell) - (if is_beside(cell, pebble.target) { 3 } else { 0 })
   }
 
+  // Up to 15 grains go the way that the arrow points, and some do if it lands on sand.
+  claim @differs_by(result, old self)
+  claim result.sum(fall => fall.grains) <= 15
+  claim if old @height(pebble.target) > 0 { not result.is_empty() }
+  claim every fall in result {
+    fall.grains > 0
+      and is_beside(fall.from, pebble.target)
+      and fall.to.x == fall.from.x + pebble.forward().x
+      and fall.to.y == max(fall.from.y + pebble.forward().y, 0)
+  }
+
   var falls = List<Fall>()
   for done, step in patch {
+    invariant falls.sum(fall => fall.grains) <= [0, 1, 3, 4, 6, 9, 11, 12, 14, 15][done]
+    invariant if falls.is_empty() {
+      identical(self, old self) and (done <= 4 or @height(pebble.target) == 0)
+    }
+
     invariant every cell: Cell {
       spec place = 3 * (cell.y - pebble.target.y + 1) + cell.x - pebble.target.x + 1
       @height(cell)
@@ -160,6 +194,9 @@ fn Heap.shed(edit self, cell: Cell) -> Fall? {
   claim if result is none { identical(self, old self) } else { @height(cell) < old @height(cell) }
   claim if result is not none { @energy() < old @energy() }
   claim every other: Cell { other == cell or @height(other) >= old @height(other) }
+  claim if result is some(fall) {
+    @differs_by([fall], old self) and fall.from == cell and fall.is_to_neighbor()
+  }
 
   if not @is_too_steep(cell) { return none }
   to = cell.plus(@steepest_way(cell))
@@ -197,6 +234,11 @@ pub fn Heap.slide(edit self) -> List<Fall> {
     if @height(cell) < old @height(cell) { old @exceeds_limit(cell) }
   }
 
+  // That goes too for one that gains as much as it sheds. Its sand lands next to it, on this side
+  // of the fence.
+  claim @differs_by(result, old self)
+  claim every fall in result { old @exceeds_limit(fall.from) and fall.is_to_neighbor() }
+
   // A slide neither starts by itself nor stops early.
   claim result.is_empty() == old @is_at_rest()
   claim if result.is_empty() { identical(self, old self) } else { @energy() < old @energy() }
@@ -204,6 +246,7 @@ pub fn Heap.slide(edit self) -> List<Fall> {
   var falls = List<Fall>()
   steep_cells = @steep_cells()
   for done, cell in steep_cells {
+    invariant @differs_by(falls, old self)
     invariant falls.is_empty() == (done == 0)
     invariant if done == 0 { identical(self, old self) } else { @energy() < old @energy() }
 
