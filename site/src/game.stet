@@ -23,6 +23,7 @@ pub type Game {
 pub fn Game.new(take heap: Heap, take toys: List<Toy>) -> Game {
   claim result.heap.starting_count == old heap.starting_count
   claim if old heap.is_at_rest() { identical(result.heap, old heap) }
+  claim result.toys == old toys
 
   heap.settle()
   Game { heap, toys }
@@ -38,6 +39,7 @@ pub fn Game.can_throw(self) -> Bool { not @is_sliding() and not @is_over() }
 pub fn Game.throw(edit self, pebble: Pebble) -> List<Fall> {
   claim if old @can_throw() { @is_sliding() } else { identical(self, old self) }
   claim @heap.starting_count == old @heap.starting_count
+  claim @toys == old @toys
 
   if not @can_throw() { return [] }
   @slide = Slide { spilled_before: @heap.spilled, clear_before: @clear_toys().map(toy => toy.kind) }
@@ -52,6 +54,18 @@ pub fn Game.advance(edit self) -> List<Fall> {
   }
 
   claim @heap.starting_count == old @heap.starting_count
+
+  // The toys stay as they are until the slide ends. Then each settles, and none comes or goes.
+  claim if @is_sliding() { @toys == old @toys }
+  claim @toys.size == old @toys.size
+  claim if old @is_sliding() and not @is_sliding() {
+    every i, toy in @toys { toy.has_settled_from((old @toys)[i], @heap) }
+  }
+
+  // Only the sand can free a toy.
+  claim every i, toy in @toys {
+    toy.has_no_sand_above(@heap) == (old @toys)[i].has_no_sand_above(@heap)
+  }
 
   edit slide = @slide else return []
   falls = @heap.slide()
@@ -85,6 +99,9 @@ pub fn Game.rescued(self) -> List<Toy> {
   claim every toy: Toy {
     result.has(toy) == (@avalanches.size == 10 and @toys.has(toy) and toy.has_no_sand_above(@heap))
   }
+
+  // None is counted twice.
+  claim if @avalanches.size == 10 { result == @toys.filter(toy => toy.has_no_sand_above(@heap)) }
 
   // None is counted while there's sand that could still fall on it.
   claim result.is_empty() or @heap.is_at_rest()

@@ -12,14 +12,25 @@ pub data Toy {
   levels: List<Int>,
   was_seen: Bool = false,
   was_found: Bool = false,
-} where levels.size == 9
+} where place.is_in_box() and levels.size == 9
 
 pub fn Toy.buried(kind: Kind, heap: Heap, place: Cell, depth: Int) -> Toy {
+  claim result.kind == kind and result.place == place
+  claim every i in 0..9 { result.surface(heap, i) - result.levels[i] == depth }
+
   Toy { kind, place, levels: patch.map(step => heap.height(place.plus(step)) - depth) }
+}
+
+// The height of the sand in one of the toy's cells, which are counted in reading order.
+pub spec fn Toy.surface(self, heap: Heap, i: Int) -> Int {
+  heap.height(Cell { x: @place.x - 1 + i % 3, y: @place.y - 1 + i / 3 })
 }
 
 // How many grains lie on each of the toy's cells.
 pub fn Toy.cover(self, heap: Heap) -> List<Int> {
+  claim result.size == 9
+  claim every i in 0..9 { result[i] == max(@surface(heap, i) - @levels[i], 0) }
+
   List.filled_by(9, i => max(heap.height(@place.plus(patch[i])) - @levels[i], 0))
 }
 
@@ -27,9 +38,7 @@ pub fn Toy.cover(self, heap: Heap) -> List<Int> {
 pub fn Toy.depth(self, heap: Heap) -> Int { @cover(heap).max() else panic("a toy has nine cells") }
 
 pub spec fn Toy.has_no_sand_above(self, heap: Heap) -> Bool {
-  every i in 0..9 {
-    heap.height(Cell { x: @place.x - 1 + i % 3, y: @place.y - 1 + i / 3 }) <= @levels[i]
-  }
+  every i in 0..9 { @surface(heap, i) <= @levels[i] }
 }
 
 pub fn Toy.is_clear(self, heap: Heap) -> Bool {
@@ -40,9 +49,23 @@ pub fn Toy.is_clear(self, heap: Heap) -> Bool {
 
 pub fn Toy.is_showing(self, heap: Heap) -> Bool { @cover(heap).has(0) }
 
+// This is the same toy in the same place. It has stayed put in each cell where there's sand on it,
+// and lies on the surface in the others.
+pub spec fn Toy.has_settled_from(self, before: Toy, heap: Heap) -> Bool {
+  @kind == before.kind
+    and @place == before.place
+    and every i in 0..9 { @levels[i] == min(before.levels[i], before.surface(heap, i)) }
+}
+
 // The toy as a slide leaves it. If the sand has gone from under it, it sinks onto what's left,
 // where the next slide can bury it.
 pub fn Toy.settled(self, heap: Heap) -> Toy {
+  claim result.has_settled_from(self, heap)
+  claim result.was_found == (@was_found or @has_no_sand_above(heap))
+  claim result.was_seen == (@was_seen or any i in 0..9 { @surface(heap, i) <= @levels[i] })
+
+  // It never rises, and sinking neither frees it nor buries it.
+  claim every i in 0..9 { result.levels[i] <= @levels[i] }
   claim result.has_no_sand_above(heap) == @has_no_sand_above(heap)
 
   Toy {
