@@ -17,6 +17,7 @@ pub type Game {
   slide: Slide? = none,
 }
   claim @avalanches.size + (if @slide is none { 0 } else { 1 }) <= throws_per_game
+  claim every i, avalanche in @avalanches { avalanche.throw_number == i + 1 }
   // Between throws, and at the end, no cell is left too steep.
   claim if @slide is none { @heap.is_at_rest() }
 
@@ -24,6 +25,7 @@ pub fn Game.new(take heap: Heap, take toys: List<Toy>) -> Game {
   claim result.heap.starting_count == old heap.starting_count
   claim if old heap.is_at_rest() { identical(result.heap, old heap) }
   claim result.toys == old toys
+  claim result.avalanches.is_empty() and not result.is_sliding()
 
   heap.settle()
   Game { heap, toys }
@@ -31,15 +33,37 @@ pub fn Game.new(take heap: Heap, take toys: List<Toy>) -> Game {
 
 pub fn Game.is_sliding(self) -> Bool { @slide is not none }
 
-pub fn Game.is_over(self) -> Bool { @avalanches.size == throws_per_game }
+pub fn Game.is_over(self) -> Bool {
+  claim result == (@throws_taken() == 10 and not @is_sliding())
 
-pub fn Game.can_throw(self) -> Bool { not @is_sliding() and not @is_over() }
+  @avalanches.size == throws_per_game
+}
+
+pub fn Game.can_throw(self) -> Bool {
+  claim result == (@throws_taken() < 10 and not @is_sliding())
+
+  not @is_sliding() and not @is_over()
+}
+
+// The claims below show that this goes up by one when a pebble lands, and at no other time.
+pub spec fn Game.throws_taken(self) -> Int {
+  @avalanches.size + (if @is_sliding() { 1 } else { 0 })
+}
+
+// The different cells that have given way since the pebble landed.
+pub spec fn Game.shed_cells(self) -> Set<Cell> { @slide?.shed_cells else Set() }
 
 // Lands a pebble, and returns the grains that it shoved. `advance` plays out what follows.
 pub fn Game.throw(edit self, pebble: Pebble) -> List<Fall> {
   claim if old @can_throw() { @is_sliding() } else { identical(self, old self) }
   claim @heap.starting_count == old @heap.starting_count
   claim @toys == old @toys
+
+  // A throw counts once, and its avalanche starts from nothing.
+  claim @avalanches == old @avalanches
+  claim if old @can_throw() {
+    @throws_taken() == old @throws_taken() + 1 and @shed_cells().size == 0
+  }
 
   if not @can_throw() { return [] }
   @slide = Slide { spilled_before: @heap.spilled, clear_before: @clear_toys().map(toy => toy.kind) }
@@ -65,6 +89,21 @@ pub fn Game.advance(edit self) -> List<Fall> {
   // Only the sand can free a toy.
   claim every i, toy in @toys {
     toy.has_no_sand_above(@heap) == (old @toys)[i].has_no_sand_above(@heap)
+  }
+
+  // The earlier avalanches are kept. One is added as the slide ends, whose size is the number of
+  // different cells that gave way.
+  claim @throws_taken() == old @throws_taken()
+  claim @avalanches[..old @avalanches.size] == old @avalanches
+  claim if @is_sliding() {
+    every cell: Cell {
+      @shed_cells().has(cell)
+        == (old @shed_cells().has(cell) or result.any(fall => fall.from == cell))
+    }
+  }
+
+  claim if old @is_sliding() and not @is_sliding() {
+    @avalanches.last()?.cells == old @shed_cells().size
   }
 
   edit slide = @slide else return []
