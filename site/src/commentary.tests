@@ -1,5 +1,5 @@
 import test_tabs { css }
-import ./helpers { at, heap_of, lob, play }
+import ./helpers { at, heap_of, lob }
 import ./player { start, throw }
 import ./toy { Toy }
 
@@ -18,11 +18,11 @@ test "the words follow a game" {
   heap = heap_of(_ => 6)
   var game = Game(heap, [Toy.buried(:duck, heap, at(0, 10), 1)])
   expect headline(game) == "Click or tap the sand to lob a pebble."
-  play(edit game, lob(12, 10))
+  game.play(lob(12, 10))
   expect headline(game) == "Thud. The slope held." and detail(game) == tips[0]
-  play(edit game, lob(0, 10))
+  game.play(lob(0, 10))
   expect detail(game).starts_with("Every toy is clear!")
-  play(edit game, lob(0, 13))
+  game.play(lob(0, 13))
   expect detail(game) == "Oh no, you buried the duck."
 }
 

@@ -1,7 +1,7 @@
 // A game of ten throws at one heap.
 import ./avalanche { Avalanche }
 import ./grid { Cell }
-import ./heap { Fall, Heap }
+import ./heap { Fall, Heap, is_shove }
 import ./pebble { Pebble }
 import ./toy { Kind, Toy }
 
@@ -58,6 +58,8 @@ pub fn Game.throw(edit self, pebble: Pebble) -> List<Fall> {
   claim if old @can_throw() { @is_sliding() } else { identical(self, old self) }
   claim @heap.starting_count == old @heap.starting_count
   claim @toys == old @toys
+  claim @heap.differs_by(result, old @heap)
+  claim if old @can_throw() { is_shove(result, pebble, old @heap) }
 
   // A throw counts once, and its avalanche starts from nothing.
   claim @avalanches == old @avalanches
@@ -72,7 +74,15 @@ pub fn Game.throw(edit self, pebble: Pebble) -> List<Fall> {
 
 // Moves the slide on by one wave, and returns the grains that fell.
 pub fn Game.advance(edit self) -> List<Fall> {
+  claim terminates
   claim if not old @is_sliding() { identical(self, old self) }
+
+  // Each call either ends the slide or uses up some of the heap's energy, so it can't stall.
+  claim if @is_sliding() { 0 <= @heap.energy() < old @heap.energy() }
+
+  // A cell sheds sand only when its slope exceeds the limit.
+  claim @heap.differs_by(result, old @heap)
+  claim every fall in result { old @heap.exceeds_limit(fall.from) and fall.is_to_neighbor() }
   claim every cell: Cell {
     if @heap.height(cell) < old @heap.height(cell) { old @heap.exceeds_limit(cell) }
   }
@@ -111,6 +121,21 @@ pub fn Game.advance(edit self) -> List<Fall> {
   for fall in falls { slide.shed_cells.add(fall.from) }
   if falls.is_empty() { @end_slide() }
   falls
+}
+
+// A whole throw, by the same calls that the page spreads over many frames.
+pub fn Game.play(edit self, pebble: Pebble) {
+  // Every slide ends.
+  claim terminates
+  claim not @is_sliding()
+  claim if old @can_throw() { @avalanches.size == old @avalanches.size + 1 }
+
+  _ = @throw(pebble)
+  while @is_sliding() {
+    decreases if @is_sliding() { @heap.energy() + 1 } else { 0 }
+
+    _ = @advance()
+  }
 }
 
 fn Game.end_slide(edit self) {

@@ -1,4 +1,4 @@
-import ./helpers { at, heap_of, lob, play }
+import ./helpers { at, heap_of, lob }
 
 // A flat bed of six grains, with a duck one grain down. No shove is enough to start a slide here.
 fn flat_game() -> Game {
@@ -8,12 +8,12 @@ fn flat_game() -> Game {
 
 // Throws the rest of the pebbles well away from the duck.
 fn use_up_pebbles(edit game: Game) {
-  for x in [-20, -16, -12, -8, -4, 4, 8, 12, 16, 20] { play(edit game, lob(x, 4)) }
+  for x in [-20, -16, -12, -8, -4, 4, 8, 12, 16, 20] { game.play(lob(x, 4)) }
 }
 
 test "a toy that's clear isn't rescued until the tenth throw is over" {
   var game = flat_game()
-  play(edit game, lob(0, 10))
+  game.play(lob(0, 10))
   expect game.avalanches == [Avalanche { throw_number: 1, cells: 0, uncovered: [:duck] }]
   expect game.clear_toys().size == 1 and game.rescued().is_empty()
   use_up_pebbles(edit game)
@@ -22,8 +22,8 @@ test "a toy that's clear isn't rescued until the tenth throw is over" {
 
 test "a toy that's found and then buried again isn't rescued" {
   var game = flat_game()
-  play(edit game, lob(0, 10))
-  play(edit game, lob(0, 13))
+  game.play(lob(0, 10))
+  game.play(lob(0, 13))
   expect game.avalanches[1] == Avalanche { throw_number: 2, cells: 0, buried: [:duck] }
   use_up_pebbles(edit game)
   expect game.is_over() and game.toys[0].was_found and game.rescued().is_empty()
@@ -51,7 +51,7 @@ test "an avalanche counts the cells that gave way, and its own spill" {
   })
 
   var game = Game(heap, [])
-  play(edit game, Pebble { stance: :left, target: at(-5, 26) })
-  play(edit game, Pebble { stance: :left, target: at(0, 26) })
+  game.play(Pebble { stance: :left, target: at(-5, 26) })
+  game.play(Pebble { stance: :left, target: at(0, 26) })
   expect game.avalanches.map(it => (it.cells, it.spilled)) == [(1, 6), (1, 6)]
 }

@@ -121,7 +121,7 @@ spec fn Fall.gain(self, cell: Cell) -> Int {
   (if @to == cell { @grains } else { 0 }) - (if @from == cell { @grains } else { 0 })
 }
 
-spec fn Fall.is_to_neighbor(self) -> Bool {
+pub spec fn Fall.is_to_neighbor(self) -> Bool {
   @grains > 0 and @to != @from and is_beside(@to, @from) and @to.y >= 0
 }
 
@@ -147,16 +147,8 @@ pub fn Heap.strike(edit self, pebble: Pebble) -> List<Fall> {
     @height(cell) >= old @height(cell) - (if is_beside(cell, pebble.target) { 3 } else { 0 })
   }
 
-  // Up to 15 grains go the way that the arrow points, and some do if it lands on sand.
   claim @differs_by(result, old self)
-  claim result.sum(fall => fall.grains) <= 15
-  claim if old @height(pebble.target) > 0 { not result.is_empty() }
-  claim every fall in result {
-    fall.grains > 0
-      and is_beside(fall.from, pebble.target)
-      and fall.to.x == fall.from.x + pebble.forward().x
-      and fall.to.y == max(fall.from.y + pebble.forward().y, 0)
-  }
+  claim is_shove(result, pebble, old self)
 
   var falls = List<Fall>()
   for done, step in patch {
@@ -182,10 +174,22 @@ pub fn Heap.strike(edit self, pebble: Pebble) -> List<Fall> {
   falls
 }
 
+// Up to 15 grains go the way that the arrow points, and some do if the pebble lands on sand.
+pub spec fn is_shove(falls: [Fall], pebble: Pebble, before: Heap) -> Bool {
+  falls.sum(fall => fall.grains) <= 15
+    and (before.height(pebble.target) == 0 or not falls.is_empty())
+    and every fall in falls {
+      1 <= fall.grains <= 3
+        and is_beside(fall.from, pebble.target)
+        and fall.to.x == fall.from.x + pebble.forward().x
+        and fall.to.y == max(fall.from.y + pebble.forward().y, 0)
+    }
+}
+
 spec fn is_beside(a: Cell, b: Cell) -> Bool { -1 <= a.x - b.x <= 1 and -1 <= a.y - b.y <= 1 }
 
 // Sand that runs downhill loses energy, which is why every slide ends.
-spec fn Heap.energy(self) -> Int { @stacks.sum(stack => stack * stack) }
+pub spec fn Heap.energy(self) -> Int { @stacks.sum(stack => stack * stack) }
 
 // A cell that's too steep levels itself with the neighbor down its steepest side. That overshoots,
 // which undercuts the cells above and overloads those below, and so a slide can spread.

@@ -1,4 +1,3 @@
-import ./game { Game }
 import ./grid { Cell, grid_cells }
 import ./heap { Heap }
 import ./pebble { Pebble }
@@ -13,8 +12,3 @@ pub fn tower(place: Cell, grains: Size) -> Heap {
 }
 
 pub fn lob(x: Int, y: Int) -> Pebble { Pebble { stance: :middle, target: at(x, y) } }
-
-pub fn play(edit game: Game, pebble: Pebble) {
-  _ = game.throw(pebble)
-  while game.is_sliding() { _ = game.advance() }
-}

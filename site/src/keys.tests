@@ -1,5 +1,5 @@
 import test_tabs { css }
-import ./helpers { at, play }
+import ./helpers { at }
 import ./pebble { Pebble }
 import ./player { pebbles_left, start, wait_for_slide }
 
@@ -21,7 +21,7 @@ test "the keys choose a stance, aim without leaving the box, and throw once howe
   expect pebbles_left(tab) == "9 pebbles left"
 
   var game = first
-  play(edit game, Pebble { stance: :right, target: at(6, 12) })
+  game.play(Pebble { stance: :right, target: at(6, 12) })
   expect game.heap.spilled > 0
   expect tab.texts(css(".grains dd"))[1] == game.heap.spilled.with_commas()
 }

@@ -3,7 +3,7 @@ import test_tabs { BrowserTab, TestColor, becomes_true, css, open_tab, wait }
 import ./camera { Point }
 import ./game { Game }
 import ./grid { Cell }
-import ./helpers { lob, play }
+import ./helpers { lob }
 import ./pebble { Pebble }
 import ./puzzle { Puzzle }
 
@@ -46,7 +46,7 @@ pub fn throw(tab: BrowserTab, edit game: Game, pebble: Pebble) {
   tab.click(pebble.stance.label)
   click_on(tab, game, pebble.target)
   wait_for_slide(tab)
-  play(edit game, pebble)
+  game.play(pebble)
 }
 
 pub fn pebbles_left(tab: BrowserTab) -> Text { tab.texts(css("#pebbles-left"))[0] }

@@ -36,11 +36,7 @@ pub fn Puzzle.numbered(number: Int) -> Puzzle {
 // The game as the solution leaves it.
 pub fn Puzzle.solved(self) -> Game {
   var game = @start
-  for pebble in @solution {
-    _ = game.throw(pebble)
-    while game.is_sliding() { _ = game.advance() }
-  }
-
+  for pebble in @solution { game.play(pebble) }
   game
 }
 

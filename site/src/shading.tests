@@ -1,4 +1,4 @@
-import ./helpers { at, heap_of, lob, play }
+import ./helpers { at, heap_of, lob }
 import ./puzzle { Puzzle }
 
 fn strain_on_ramp(drop: Size) -> F64 {
@@ -19,7 +19,7 @@ fn average_slide(low: F64, high: F64) -> Int {
     for cell in box_cells {
       if cell.index() % 23 != 0 or not (low <= strain[cell.index()] <= high) { continue }
       var game = copy start
-      play(edit game, lob(cell.x, cell.y))
+      game.play(lob(cell.x, cell.y))
       sizes.push(game.avalanches[0].cells)
     }
   }

@@ -1,6 +1,6 @@
 import test_tabs { TestColor, css, wait }
 import ./camera { Point, top_of }
-import ./helpers { at, heap_of, lob, play }
+import ./helpers { at, heap_of, lob }
 import ./player { click_on, color_at, start, throw, wait_for_slide }
 
 test "a toy's condition follows the sand" {
@@ -44,7 +44,7 @@ test "the list holds still during a slide, and then it and the picture show what
   expect robot_cells.map(cell => tab.count(cell)) == [0, 0, 0, 0, 0, 0, 1, 1, 0]
 
   var game = copy first
-  play(edit game, lob(6, 13))
+  game.play(lob(6, 13))
   car = top_of(game.heap, game.toys[4].place)
   expect color_at(tab, Point { ..car, y: car.y + 5.0 })
     == TestColor { r: 229, g: 56, b: 59, a: 255 }

@@ -1,6 +1,6 @@
 import test_tabs { css, wait }
 import ./grid { box_cells }
-import ./helpers { at, lob, play }
+import ./helpers { at, lob }
 import ./player {
   click_on, color_at, on_screen, pebbles_left, point_at, start, throw, wait_for_slide,
 }
@@ -74,7 +74,7 @@ test "a finger throws where it's lifted, and not if it's interrupted or is a sec
   expect pebbles_left(tab) == "10 pebbles left"
   tab.finger_up()
   wait_for_slide(tab)
-  play(edit game, lob(10, 8))
+  game.play(lob(10, 8))
   expect tab.texts(css(".grains dd"))[1] == game.heap.spilled.with_commas()
   expect pebbles_left(tab) == "9 pebbles left"
 }
