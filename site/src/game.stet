@@ -8,7 +8,7 @@ import ./toy { Kind, Toy }
 pub const throws_per_game = 10
 
 // A slide that's under way, with what it takes to tell afterward what it did.
-type Slide { shed_cells: Set<Cell> = Set(), spilled_before: Int, clear_before: List<Kind> }
+type Slide { shed_cells: Set<Cell> = Set(), spilled_before: Size, clear_before: List<Kind> }
 
 pub type Game {
   pub readonly heap: Heap,
@@ -125,8 +125,9 @@ pub fn Game.advance(edit self) -> List<Fall> {
 
 // A whole throw, by the same calls that the page spreads over many frames.
 pub fn Game.play(edit self, pebble: Pebble) {
-  // Every slide ends.
+  // Every slide ends, and not by a panic.
   claim terminates
+  claim never panics
   claim not @is_sliding()
   claim if old @can_throw() { @avalanches.size == old @avalanches.size + 1 }
 

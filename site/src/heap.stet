@@ -21,7 +21,7 @@ const ways_down = [
 // Some grains that went from one cell to another, or onto the lawn.
 pub data Fall { from: Cell, to: Cell, grains: Int }
 
-pub type Heap { stacks: List<Int>, pub readonly spilled: Int, pub readonly starting_count: Int }
+pub type Heap { stacks: List<Int>, pub readonly spilled: Int, pub readonly starting_count: Size }
   claim @stacks.size == columns * rows
   // No grain is ever made or lost.
   claim @stacks.sum() + @spilled == @starting_count
@@ -56,6 +56,8 @@ pub fn Heap.grain_count(self) -> Int {
 
 // How many grains are stacked on a cell. The lawn is always clear, since it's below the box.
 pub fn Heap.height(self, cell: Cell) -> Int {
+  claim 0 <= result <= @starting_count
+
   if cell.is_in_box() { @stacks[cell.index()] } else { 0 }
 }
 

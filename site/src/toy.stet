@@ -4,17 +4,20 @@ import ./heap { Heap }
 
 pub type Kind = duck | car | robot | ball | boat | dinosaur | rocket | teddy
 
+// A height less a depth, which is below the floor if the sand is too shallow.
+type Level = Int where it >= -Size.largest()
+
 // A toy lies along the slope, under the patch of nine cells around `place`. `levels` has its height
 // in each of them, in grains from the floor. It's too light to hold the sand back.
 pub data Toy {
   key kind: Kind,
   place: Cell,
-  levels: List<Int>,
+  levels: List<Level>,
   was_seen: Bool = false,
   was_found: Bool = false,
 } where place.is_in_box() and levels.size == 9
 
-pub fn Toy.buried(kind: Kind, heap: Heap, place: Cell, depth: Int) -> Toy {
+pub fn Toy.buried(kind: Kind, heap: Heap, place: Cell, depth: Size) -> Toy {
   claim result.kind == kind and result.place == place
   claim every i in 0..9 { result.surface(heap, i) - result.levels[i] == depth }
 
