@@ -55,6 +55,7 @@ pub spec fn Game.shed_cells(self) -> Set<Cell> { @slide?.shed_cells else Set() }
 
 // Lands a pebble, and returns the grains that it shoved. `advance` plays out what follows.
 pub fn Game.throw(edit self, pebble: Pebble) -> List<Fall> {
+  claim never panics
   claim if old @can_throw() { @is_sliding() } else { identical(self, old self) }
   claim @heap.starting_count == old @heap.starting_count
   claim @toys == old @toys
@@ -68,13 +69,14 @@ pub fn Game.throw(edit self, pebble: Pebble) -> List<Fall> {
   }
 
   if not @can_throw() { return [] }
-  @slide = Slide { spilled_before: @heap.spilled, clear_before: @clear_toys().map(toy => toy.kind) }
+  @slide = Slide { spilled_before: @heap.spilled, clear_before: @clear_kinds() }
   @heap.strike(pebble)
 }
 
 // Moves the slide on by one wave, and returns the grains that fell.
 pub fn Game.advance(edit self) -> List<Fall> {
   claim terminates
+  claim never panics
   claim if not old @is_sliding() { identical(self, old self) }
 
   // Each call either ends the slide or uses up some of the heap's energy, so it can't stall.
@@ -131,19 +133,41 @@ pub fn Game.play(edit self, pebble: Pebble) {
   claim not @is_sliding()
   claim if old @can_throw() { @avalanches.size == old @avalanches.size + 1 }
 
+  // The avalanche says truly what this throw spilled, uncovered and buried.
+  claim if old @can_throw() { @reports_change_from(old self) }
+
   _ = @throw(pebble)
   while @is_sliding() {
     decreases if @is_sliding() { @heap.energy() + 1 } else { 0 }
+    invariant if old @can_throw() { @throws_taken() == old @throws_taken() + 1 }
+    invariant if old @can_throw() and @slide is some(slide) {
+      slide.spilled_before == old @heap.spilled
+        and every kind: Kind { slide.clear_before.has(kind) == old @has_clear(kind) }
+    }
+
+    invariant if old @can_throw() and @slide is none { @reports_change_from(old self) }
 
     _ = @advance()
   }
+}
+
+spec fn Game.reports_change_from(self, before: Game) -> Bool {
+  avalanche = @avalanches.last() else return false
+  avalanche.spilled == @heap.spilled - before.heap.spilled and every kind: Kind {
+    avalanche.uncovered.has(kind) == (@has_clear(kind) and not before.has_clear(kind))
+      and avalanche.buried.has(kind) == (before.has_clear(kind) and not @has_clear(kind))
+  }
+}
+
+spec fn Game.has_clear(self, kind: Kind) -> Bool {
+  any toy in @toys { toy.kind == kind and toy.has_no_sand_above(@heap) }
 }
 
 fn Game.end_slide(edit self) {
   proved require @heap.is_at_rest()
 
   slide = @slide else return
-  clear = @clear_toys().map(toy => toy.kind)
+  clear = @clear_kinds()
   avalanche = Avalanche {
     throw_number: @avalanches.size + 1,
     cells: slide.shed_cells.size,
@@ -158,6 +182,12 @@ fn Game.end_slide(edit self) {
 }
 
 pub fn Game.clear_toys(self) -> List<Toy> { @toys.filter(toy => toy.is_clear(@heap)) }
+
+fn Game.clear_kinds(self) -> List<Kind> {
+  claim every kind: Kind { result.has(kind) == @has_clear(kind) }
+
+  @clear_toys().map(toy => toy.kind)
+}
 
 pub fn Game.rescued(self) -> List<Toy> {
   // A toy counts if, and only if, every cell above it is clear after the tenth throw.

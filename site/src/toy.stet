@@ -31,6 +31,7 @@ pub spec fn Toy.surface(self, heap: Heap, i: Int) -> Int {
 
 // How many grains lie on each of the toy's cells.
 pub fn Toy.cover(self, heap: Heap) -> List<Int> {
+  claim never panics
   claim result.size == 9
   claim every i in 0..9 { result[i] == max(@surface(heap, i) - @levels[i], 0) }
 
