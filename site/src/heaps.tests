@@ -1,6 +1,6 @@
 import test_tabs { BrowserTab, css, open_tab, wait }
 import ./helpers { at }
-import ./player { click_on, pebbles_left, start }
+import ./player { click_on, mixed_throws, pebbles_left, start, throw }
 import ./puzzle { Puzzle }
 
 with test_tabs
@@ -36,5 +36,41 @@ test "a link opens its heap, and the first heap follows the last" {
 
 test "a link to no heap opens the first" {
   set_time_limit(2m)
-  expect shows_fresh_heap(open_tab("/?heap={each("0", "sand", "99999999999999999999")}"), 1)
+  named = each("0", "-1", "10000", "sand", "99999999999999999999")
+  expect shows_fresh_heap(open_tab("/?heap={named}"), 1)
+}
+
+test "a saved score that no game could earn isn't shown, and other heaps' scores still are" {
+  set_time_limit(2m)
+  tab = open_tab("/")
+  tab.store(:local, "scores", "\{\"best\":[[1,{each(99, 7, -1)}],[2,5]]}")
+  expect tab.texts(css(".heap-name > *")) == ["Heap 1"]
+  tab.click("Go to the next heap")
+  expect tab.texts(css(".heap-name > *")) == ["Heap 2", "Best: 5 toys"]
+}
+
+test "a finished game replaces an impossible score, and leaves the others" {
+  set_time_limit(3m)
+  (tab, first) = start()
+  var game = first
+  tab.store(:local, "scores", `{"best":[[1,99],[2,5]]}`)
+  for pebble in mixed_throws() { throw(tab, edit game, pebble) }
+  expect tab.stored(:local, "scores") == `{"best":[[1,2],[2,5]]}`
+}
+
+test "the least and the most that a game can earn are shown" {
+  set_time_limit(2m)
+  tab = open_tab("/")
+  for score in [0, 6] {
+    tab.store(:local, "scores", "\{\"best\":[[1,{score}]]}")
+    expect tab.texts(css(".heap-name small")) == ["Best: {score} toys"]
+  }
+}
+
+test "saved text that can't be read counts as no scores" {
+  set_time_limit(2m)
+  tab = open_tab("/")
+  tab.store(:local, "scores", each("sand", `{"best":[[1,2.5]]}`))
+  tab.reload()
+  expect shows_fresh_heap(tab, 1) and tab.texts(css(".heap-name > *")) == ["Heap 1"]
 }

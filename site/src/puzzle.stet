@@ -26,6 +26,8 @@ const inner_cells: List<Cell> =
 pub data Puzzle { start: Game, solution: List<Pebble> }
 
 pub fn Puzzle.numbered(number: Int) -> Puzzle {
+  claim result.start.toys.size == 6 and result.start.throws_taken() == 0
+
   // This offset makes the first heap a gentle one.
   var rng = random.new(number + 1)
   loop {
