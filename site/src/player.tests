@@ -10,11 +10,11 @@ import ./puzzle { Puzzle }
 pub fn scene() -> Text { css("#scene") }
 
 // Opens the page, along with a copy of its game for the test to keep in step.
-pub fn start() -> (BrowserTab, Game) {
-  tab = open_tab("/")
+pub fn start(heap_number: Int = 1) -> (BrowserTab, Game) {
+  tab = open_tab(if heap_number == 1 { "/" } else { "/?heap={heap_number}" })
   tab.set_frame_rate(4)
   wait(500ms)
-  (tab, Puzzle.numbered(1).start)
+  (tab, Puzzle.numbered(heap_number).start)
 }
 
 pub fn on_screen(tab: BrowserTab, point: Point) -> (F64, F64) {

@@ -1,5 +1,7 @@
-import test_tabs { BrowserTab, css, role, wait }
-import ./player { mixed_throws, pebbles_left, start }
+import test_tabs { BrowserTab, becomes_true, css, role, wait }
+import ./game { Game }
+import ./helpers { at, lob }
+import ./player { click_on, mixed_throws, pebbles_left, start, wait_for_slide }
 
 with test_tabs
 
@@ -34,4 +36,55 @@ test "the player can take over partway through the demonstration" {
   expect pebbles_left(tab) == "10 pebbles left"
   tab.click(player.scene())
   expect pebbles_left(tab) == "9 pebbles left"
+}
+
+// Makes nine throws, and returns the game so far.
+fn throw_nine(tab: BrowserTab, take played: Game) -> Game {
+  for pebble in mixed_throws()[..9] { player.throw(tab, edit played, pebble) }
+  played
+}
+
+fn last_target() -> Cell { mixed_throws()[9].target }
+
+test "a game that's left during its last throw earns no score, on its own heap or the next" {
+  set_time_limit(4m)
+  (tab, first) = start()
+  click_on(tab, throw_nine(tab, first), last_target())
+  expect pebbles_left(tab) == "0 pebbles left"
+  tab.click("Go to the next heap")
+  wait(5s)
+  expect tab.stored(:local, "scores") is none
+}
+
+test "two tabs that finish together keep both of their scores" {
+  set_time_limit(4m)
+  (one, first) = start()
+  (other, second) = start(heap_number: 2)
+  (first_played, second_played) = (throw_nine(one, first), throw_nine(other, second))
+  click_on(one, first_played, last_target())
+  click_on(other, second_played, last_target())
+  wait(10s)
+  expect other.texts(css("dialog h2")) == ["4 of 6 toys rescued"]
+  one.visit("/?heap=2")
+  other.visit("/?heap=1")
+  expect one.texts(css(".heap-name small")) == ["Best: 4 toys"]
+  expect other.texts(css(".heap-name small")) == ["Best: 2 toys"]
+}
+
+test "a throw does the same at any frame rate, and if the tab is hidden during its slide" {
+  set_time_limit(4m)
+  (tab, first) = start()
+  tab.set_frame_rate(each(1, 60))
+  click_on(tab, first, at(6, 13))
+  expect becomes_true(30s, () => tab.texts(css(".grains dd"))[1] != "0")
+  expect tab.is_visible("There it goes…")
+  tab.hide()
+  wait(1m)
+  tab.show()
+  wait_for_slide(tab)
+
+  var played = copy first
+  played.play(lob(6, 13))
+  expect tab.texts(css(".grains dd"))[1] == played.heap.spilled.with_commas()
+  expect tab.is_visible("An enormous avalanche! 445 cells gave way, 39% of the heap.")
 }
