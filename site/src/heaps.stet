@@ -2,6 +2,7 @@
 // link gives a friend the same one.
 import router
 import storage
+import ./game { Game }
 import ./puzzle { last_number }
 import ./scores { Score, Scores }
 
@@ -18,7 +19,7 @@ pub fn open_next() { router.push("?heap={@number % last_number + 1}") }
 
 pub fn open_previous() { router.push("?heap={max(@number - 1, 1)}") }
 
-pub fn record(rescued: Score) {
+pub fn record(game: Game) {
   heap = @number
-  @saved.change(it => it.record(heap, rescued))
+  @saved.change(it => it.record(heap, game))
 }

@@ -1,5 +1,6 @@
 // The best score on each heap.
 import json { Json }
+import ./game { Game }
 import ./puzzle { toy_depths }
 
 // How many toys a game rescued.
@@ -23,9 +24,13 @@ pub fn Scores.best_on(self, heap: Int) -> Score? {
   Score.of(try @best.get(heap))
 }
 
-pub fn Scores.record(edit self, heap: Int, rescued: Score) {
-  claim @best_on(heap) == max(rescued, old @best_on(heap) else 0)
+// It takes the game and not a number, so that nothing can save a score that wasn't earned.
+pub fn Scores.record(edit self, heap: Int, game: Game) {
+  require game.is_over()
+  spec earned = game.toys.count(toy => toy.has_no_sand_above(game.heap))
+  claim @best_on(heap) == max(earned, old @best_on(heap) else 0)
   claim every other: Int { other == heap or @best_on(other) == old @best_on(other) }
 
+  rescued: Score = game.rescued().size
   @best[heap] = max(rescued, @best_on(heap) else 0)
 }

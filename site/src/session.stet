@@ -136,5 +136,5 @@ fn come_to_rest() {
   avalanche = @game.avalanches.last() else panic("a slide has just ended")
   if not avalanche.uncovered.is_empty() { sounds.cheer() }
   if not avalanche.buried.is_empty() { sounds.groan() }
-  if @game.is_over() and not @is_demo { heaps.record(@game.rescued().size) }
+  if @game.is_over() and not @is_demo { heaps.record(@game) }
 }
