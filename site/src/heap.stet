@@ -130,6 +130,12 @@ pub spec fn Fall.is_to_neighbor(self) -> Bool {
 // Every grain that moves goes through here.
 fn Heap.carry(edit self, fall: Fall) {
   proved require fall.from.is_in_box() and 0 <= fall.grains <= @height(fall.from)
+  claim @differs_by([fall], old self)
+
+  // Sand that's carried downhill, and not so much of it as to reverse the slope, loses energy.
+  claim if 0 < fall.grains < old @height(fall.from) - old @height(fall.to) {
+    @energy() < old @energy()
+  }
 
   @stacks[fall.from.index()] -= fall.grains
   if fall.to.is_in_box() {
@@ -154,6 +160,9 @@ pub fn Heap.strike(edit self, pebble: Pebble) -> List<Fall> {
 
   var falls = List<Fall>()
   for done, step in patch {
+    invariant @differs_by(falls, old self)
+
+    // These are the running totals of the dent's depths.
     invariant falls.sum(fall => fall.grains) <= [0, 1, 3, 4, 6, 9, 11, 12, 14, 15][done]
     invariant if falls.is_empty() {
       identical(self, old self) and (done <= 4 or @height(pebble.target) == 0)
