@@ -81,6 +81,7 @@ pub fn Game.advance(edit self) -> List<Fall> {
 
   // Each call either ends the slide or uses up some of the heap's energy, so it can't stall.
   claim if @is_sliding() { 0 <= @heap.energy() < old @heap.energy() }
+  claim @is_sliding() == not result.is_empty()
 
   // A cell sheds sand only when its slope exceeds the limit.
   claim @heap.differs_by(result, old @heap)

@@ -54,10 +54,13 @@ pub fn Toy.is_clear(self, heap: Heap) -> Bool {
 pub fn Toy.is_showing(self, heap: Heap) -> Bool { @cover(heap).has(0) }
 
 // This is the same toy in the same place. It has stayed put in each cell where there's sand on it,
-// and lies on the surface in the others.
+// and lies on the surface in the others. It remembers having been seen or found.
 pub spec fn Toy.has_settled_from(self, before: Toy, heap: Heap) -> Bool {
   @kind == before.kind
     and @place == before.place
+    and @was_found == (before.was_found or before.has_no_sand_above(heap))
+    and @was_seen
+      == (before.was_seen or any i in 0..9 { before.surface(heap, i) <= before.levels[i] })
     and every i in 0..9 { @levels[i] == min(before.levels[i], before.surface(heap, i)) }
 }
 
@@ -65,8 +68,6 @@ pub spec fn Toy.has_settled_from(self, before: Toy, heap: Heap) -> Bool {
 // where the next slide can bury it.
 pub fn Toy.settled(self, heap: Heap) -> Toy {
   claim result.has_settled_from(self, heap)
-  claim result.was_found == (@was_found or @has_no_sand_above(heap))
-  claim result.was_seen == (@was_seen or any i in 0..9 { @surface(heap, i) <= @levels[i] })
 
   // It never rises, and sinking neither frees it nor buries it.
   claim every i in 0..9 { result.levels[i] <= @levels[i] }
