@@ -1,8 +1,32 @@
 import test_tabs { css, role, wait }
-import ./helpers { at }
+import ./helpers { at, lob }
 import ./player { click_on, mixed_throws, pebbles_left, start, throw }
 
 with test_tabs
+
+test verdict {
+  0 => "The heap keeps its secrets"
+  1 => "It’s a start"
+  2 => "It’s a start"
+  3 => "A good day’s digging"
+  4 => "A good day’s digging"
+  5 => "So close!"
+  6 => "Everyone’s home for tea!"
+}
+
+test "a game that clears no toy still gets its results, its chart and a score" {
+  set_time_limit(3m)
+  (tab, first) = start()
+  var game = first
+  for _ in 0..10 { throw(tab, edit game, lob(0, 26)) }
+  wait(2s)
+  expect tab.texts(css("dialog h2")) == ["0 of 6 toys rescued"] and tab.count(css(".rescued")) == 0
+  expect tab.texts(css(".missed small")) == [
+    "still buried", "still buried", "still buried", "peeking out", "still buried", "still buried",
+  ]
+  expect tab.count(css(".chart li")) == 10
+  expect tab.texts(css(".heap-name small")) == ["Best: 0 toys"]
+}
 
 test "after ten throws, the page shows the rescued toys and charts the avalanches" {
   set_time_limit(3m)
