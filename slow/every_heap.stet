@@ -1,7 +1,7 @@
 // Checks that every numbered heap can be won, and is still the heap that it was. It takes minutes,
 // so the gate leaves it out.
 //
-//     stet run slow/every_heap.stet
+//     stet build slow/every_heap.stet && tmp/every_heap
 import parallel
 import /site/src/fingerprint { checksum, fingerprint }
 import /site/src/puzzle { Puzzle, last_number }
