@@ -113,3 +113,19 @@ test "spilled sand piles up on its own side of the lawn, until the game starts o
   tab.click("Start over")
   expect color_at(tab, right).a == 0
 }
+
+test "the aim stays under a pointer that rests while the sand slides" {
+  set_time_limit(2m)
+  (tab, first) = start()
+  var game = copy first
+  click_on(tab, game, at(6, 13))
+  point_at(tab, game, at(8, 4))
+  wait_for_slide(tab)
+  wait(2s)
+  game.play(lob(6, 13))
+
+  // The slide has lowered the sand here, so the pointer is now two rows farther back.
+  expect camera.cell_at(game.heap, camera.top_of(first.heap, at(8, 4))) == at(8, 2)
+  expect color_at(tab, camera.top_of(game.heap, at(7, 1))).b == 255
+  expect color_at(tab, camera.top_of(game.heap, at(7, 5))).b < 200
+}
