@@ -1,5 +1,7 @@
+import random
 import test_tabs { css, wait }
-import ./grid { box_cells }
+import ./commentary
+import ./grid { box_cells, patch }
 import ./helpers { at, lob }
 import ./player {
   click_on, color_at, on_screen, pebbles_left, point_at, start, throw, wait_for_slide,
@@ -128,4 +130,35 @@ test "the aim stays under a pointer that rests while the sand slides" {
   expect camera.cell_at(game.heap, camera.top_of(first.heap, at(8, 4))) == at(8, 2)
   expect color_at(tab, camera.top_of(game.heap, at(7, 1))).b == 255
   expect color_at(tab, camera.top_of(game.heap, at(7, 5))).b < 200
+}
+
+test "whenever the pointer last moved, a click throws at the cells that are marked" {
+  set_time_limit(4m)
+  (tab, first) = start()
+  var game = copy first, rng = random.new(each(1, 2))
+  var point = camera.top_of(game.heap, at(6, 13))
+  point_at(tab, game, at(6, 13))
+  for _ in 0..5 {
+    // The sand may have sunk from under the pointer altogether.
+    target = camera.cell_at(game.heap, point)
+    expect tab.count(css("#scene.aiming")) == (if target is none { 0 } else { 1 })
+    marks = patch.map(step => camera.top_of(game.heap, (target else at(0, 0)).plus(step)))
+    shown = marks.map(mark => color_at(tab, mark))
+    tab.pointer_down()
+    expect marks.map(mark => color_at(tab, mark)) == shown
+    tab.pointer_up()
+    if target is some(cell) {
+      expect shown[4].b == 255
+      game.play(lob(cell.x, cell.y))
+    }
+
+    // The pointer goes to its next place during the flight, during the slide, or after both.
+    wait(Duration.from_ms(rng.below(2500)))
+    point = camera.top_of(first.heap, at(rng.between(-12, 12), rng.between(0, 8)))
+    (x, y) = on_screen(tab, point)
+    tab.point_at(player.scene(), x, y)
+    wait_for_slide(tab)
+    wait(2s)
+    expect tab.texts(css(".commentary strong")) == [commentary.headline(game)]
+  }
 }
