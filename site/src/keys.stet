@@ -23,10 +23,13 @@ var listener = Listener()
 
 pub fn press(event: KeyEvent) {
   order = @listener.press(event, commands) else return
-  match (order, session.aim) {
+  match (order, session.target) {
     (:stand(stance), _) => session.stand_at(stance)
-    (_, none) => session.aim_at(first_aim)
-    (:nudge(step), some(aim)) => if aim.plus(step).is_in_box() { session.aim_at(aim.plus(step)) }
+    (_, none) => session.aim_at(:cell(first_aim))
+    (:nudge(step), some(target)) => {
+      next = target.plus(step)
+      if next.is_in_box() { session.aim_at(:cell(next)) }
+    }
 
     // A key that's held down would otherwise use up every pebble.
     (:throw, some(_)) => if not event.repeat { session.throw() }

@@ -1,4 +1,5 @@
 // The game that's on the page, and its clock.
+import ./camera { Point }
 import ./dust { Dust }
 import ./flight { Flight }
 import ./grid { Cell }
@@ -12,6 +13,10 @@ import ./sounds
 const first_waves_per_second = 16.0
 const wave_acceleration = 34.0
 
+// A pointer is kept as a place in the picture and not as a cell, since the sand can slide from
+// under it while it's still.
+pub type Aim = pointer(Point) | cell(Cell)
+
 live puzzle = Puzzle.numbered(heaps.number)
 pub var game = @puzzle.start
 
@@ -19,7 +24,7 @@ pub var game = @puzzle.start
 pub var rested = @game
 
 pub var stance = Stance.middle
-pub var aim: Cell? = none
+var aim: Aim? = none
 pub var airborne: Flight? = none
 pub var bounce: Flight? = none
 pub var dust = Dust()
@@ -34,9 +39,15 @@ pub live can_throw = @airborne is none and @game.can_throw()
 pub live is_busy = @airborne is not none or @game.is_sliding()
 pub live pebbles_thrown = @game.avalanches.size + (if @is_busy { 1 } else { 0 })
 
+pub live target: Cell? = match @aim {
+  some(:pointer(point)) => camera.cell_at(@game.heap, point)
+  some(:cell(cell)) => cell
+  none => none
+}
+
 // The pebble that a throw would send now.
 pub live aimed: Pebble? = if @can_throw {
-  @aim.map(target => Pebble { stance: @stance, target })
+  @target.map(target => Pebble { stance: @stance, target })
 } else {
   none
 }
@@ -61,8 +72,8 @@ pub fn stand_at(place: Stance) {
   if not @is_demo { @stance = place }
 }
 
-pub fn aim_at(cell: Cell?) {
-  if not @is_demo { @aim = cell }
+pub fn aim_at(place: Aim?) {
+  if not @is_demo { @aim = place }
 }
 
 pub fn throw() {
@@ -80,7 +91,7 @@ task play_solution {
 
   for pebble in copy @puzzle.solution {
     @stance = pebble.stance
-    @aim = pebble.target
+    @aim = :cell(pebble.target)
     await sleep(900ms)
     @airborne = Flight { pebble }
     await until not @is_busy

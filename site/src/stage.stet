@@ -26,10 +26,7 @@ fn measure(stage: HTMLElement) {
 fn follow(event: PointerEvent) {
   if @held_pointer is some(id) and id != event.id { return }
   scale = F64(camera.width) / event.width
-  session.aim_at(camera.cell_at(session.game.heap, Point {
-    x: event.x * scale,
-    y: event.y * scale,
-  }))
+  session.aim_at(:pointer(Point { x: event.x * scale, y: event.y * scale }))
 }
 
 fn press(event: PointerEvent) {
