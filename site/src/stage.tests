@@ -162,3 +162,12 @@ test "whenever the pointer last moved, a click throws at the cells that are mark
     expect tab.texts(css(".commentary strong")) == [commentary.headline(game)]
   }
 }
+
+test "at the summit, the arrow points at the fence and not along it" {
+  (tab, game) = start()
+  point_at(tab, game, at(0, 0))
+
+  // Its barbs trail down both sides of the tip.
+  tip = camera.top_of(game.heap, at(0, 0))
+  expect [-4.7, 4.7].map(x => color_at(tab, Point { x: tip.x + x, y: tip.y + 7.7 }).b) == [255, 255]
+}
