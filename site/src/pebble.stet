@@ -34,5 +34,13 @@ pub fn Pebble.landing(self, from: Cell) -> Cell {
   Cell { x: ahead.x, y: max(ahead.y, 0) }
 }
 
+// The cells at the tail and the tip of the arrow that shows which way the grains will go.
+pub fn Pebble.arrow(self) -> (Cell, Cell) {
+  // An arrow with no length would point nowhere.
+  claim result.0 != result.1
+
+  (@target, @landing(@target))
+}
+
 // How many grains a pebble digs out, at a step from where it lands.
 pub fn dent_depth(step: Step) -> Int { 3 - step.x.abs() - step.y.abs() }

@@ -24,7 +24,8 @@ pub fn draw_aim(pen: Pen, heap: Heap, pebble: Pebble) {
     disc(pen, "#fff", point.x, point.y, 3.0)
   }
 
-  draw_arrow(pen, top_of(heap, pebble.target), top_of(heap, pebble.landing(pebble.target)))
+  (tail, tip) = pebble.arrow()
+  draw_arrow(pen, top_of(heap, tail), top_of(heap, tip))
 }
 
 fn draw_arrow(pen: Pen, from: Point, to: Point) {
