@@ -39,7 +39,9 @@ pub fn Pebble.arrow(self) -> (Cell, Cell) {
   // An arrow with no length would point nowhere.
   claim result.0 != result.1
 
-  (@target, @landing(@target))
+  // Grains at the foot of the fence can go no farther back, so there it follows the next row's.
+  tail = Cell { x: @target.x, y: max(@target.y, 1) }
+  (tail, @landing(tail))
 }
 
 // How many grains a pebble digs out, at a step from where it lands.
