@@ -35,3 +35,12 @@ test "nothing that's done at random breaks the page" {
   (tab, _) = start()
   tab.run_random_steps(40)
 }
+
+test "a double click on the help's button doesn't go through to the sand behind it" {
+  (tab, _) = start()
+  tab.resize(1920, 1080)
+  tab.click("How to play")
+  tab.double_click("Got it")
+  expect not tab.is_visible("How the heap works")
+  expect pebbles_left(tab) == "10 pebbles left"
+}
