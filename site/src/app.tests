@@ -1,6 +1,7 @@
-import test_tabs { css, open_tab, wait }
+import test_tabs { BrowserTab, css, open_tab, role, wait }
 import ./helpers { at }
-import ./player { pebbles_left, point_at, start }
+import ./camera { Point }
+import ./player { mixed_throws, on_screen, pebbles_left, point_at, start, throw }
 
 with test_tabs
 
@@ -43,4 +44,70 @@ test "a double click on the help's button doesn't go through to the sand behind 
   tab.double_click("Got it")
   expect not tab.is_visible("How the heap works")
   expect pebbles_left(tab) == "10 pebbles left"
+}
+
+// `place` is measured from the window's corner, and `target` is what's on top there.
+fn press_at(tab: BrowserTab, target: Str, place: Point, is_finger: Bool) {
+  box = tab.bounding_box(target)
+  if is_finger {
+    tab.finger_down(target, place.x - box.x, place.y - box.y)
+    tab.finger_up()
+  } else {
+    tab.point_at(target, place.x - box.x, place.y - box.y)
+    tab.pointer_down()
+    tab.pointer_up()
+  }
+}
+
+fn in_window(tab: BrowserTab, point: Point) -> Point {
+  box = tab.bounding_box(player.scene())
+  (x, y) = on_screen(tab, point)
+  Point { x: box.x + x, y: box.y + y }
+}
+
+// Closes the open dialog with two quick presses on a button, or else on the sand that shows beside
+// it.
+fn expect_no_stray_throw(tab: BrowserTab, button: Str?, is_finger: Bool) {
+  var place = in_window(tab, Point { x: 200.0, y: 400.0 })
+  if button is some(label) {
+    box = tab.bounding_box(label)
+    place = Point { x: box.x + box.width / 2.0, y: box.y + box.height / 2.0 }
+  }
+
+  press_at(tab, css("dialog"), place, is_finger)
+  wait(300ms)
+  expect tab.count(role(:dialog)) == 0
+  press_at(tab, player.scene(), Point { x: place.x - 3.0, y: place.y - 3.0 }, is_finger)
+  expect pebbles_left(tab) == "10 pebbles left"
+
+  // There's sand there, and a press that's meant for it still throws.
+  wait(300ms)
+  press_at(tab, player.scene(), place, is_finger)
+  expect pebbles_left(tab) == "9 pebbles left"
+}
+
+test "no double click or double tap that closes the help throws a pebble" {
+  set_time_limit(3m)
+  (tab, _) = start()
+  tab.resize(1920, 1080)
+  tab.click("How to play")
+  expect_no_stray_throw(tab, each(some("Got it"), none), each(false, true))
+}
+
+test "no double click that leaves the results throws the new game's first pebble" {
+  set_time_limit(4m)
+  (tab, first) = start()
+  var game = first
+  for pebble in mixed_throws() { throw(tab, edit game, pebble) }
+  tab.resize(2560, 1400)
+  wait(2s)
+  expect_no_stray_throw(tab, each("Try again", "Next heap"), false)
+}
+
+test "a click elsewhere on the sand throws, however soon it comes after a dialog" {
+  (tab, game) = start()
+  tab.click("How to play")
+  tab.click("Got it")
+  player.click_on(tab, game, at(0, 10))
+  expect pebbles_left(tab) == "9 pebbles left"
 }
