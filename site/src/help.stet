@@ -3,6 +3,7 @@ import icons { Icon }
 import widgets/dialog { Dialog }
 import widgets/shortcuts
 import ./keys
+import ./stage
 
 pub view Help() {
   var is_open = false
@@ -16,7 +17,12 @@ pub view Help() {
     <Icon name={icons.circle_question_mark}/>
   </button>
   if @is_open {
-    <Dialog class="help" aria-label="Help" on.close={@is_open = false}>
+    <Dialog
+      class="help"
+      aria-label="Help"
+      on.close={@is_open = false}
+      on.pointerdown={stage.note_dialog_press(event)}
+    >
       <h2 tabindex="-1" autofocus>"How the heap works"</h2>
       <div class="stack"><Rules/></div>
       <details>

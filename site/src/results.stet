@@ -4,6 +4,7 @@ import ./chart { Chart }
 import ./game { Game }
 import ./heaps
 import ./session
+import ./stage
 import ./toy { Toy }
 import ./toy_art { ToyIcon }
 
@@ -35,7 +36,12 @@ pub view Results(game: Game) {
 
   <button class="primary" on.click={open()}>"See the results"</button>
   if @is_open {
-    <Dialog class="results" aria-label="Results" on.close={@is_open = false}>
+    <Dialog
+      class="results"
+      aria-label="Results"
+      on.close={@is_open = false}
+      on.pointerdown={stage.note_dialog_press(event)}
+    >
       <Rescued game={game}/>
       <Chart avalanches={game.avalanches}/>
       <footer>
