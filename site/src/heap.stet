@@ -67,19 +67,30 @@ pub fn slope_per_grain(way: Step) -> Int {
 }
 
 fn Heap.slope_along(self, cell: Cell, way: Step) -> Int {
+  proved require cell.is_on_grid() and -1 <= way.x <= 1 and -1 <= way.y <= 1
+  claim never panics
+
   neighbor = cell.plus(way)
   if neighbor.is_behind_fence() { return 0 }
   (@height(cell) - @height(neighbor)) * slope_per_grain(way)
 }
 
 fn Heap.steepest_way(self, cell: Cell) -> Step {
+  proved require cell.is_on_grid()
   claim ways_down.has(result)
   claim every way in ways_down { @slope_along(cell, way) <= @slope_along(cell, result) }
 
   ways_down.max_by(way => @slope_along(cell, way)) else panic("there are eight ways down")
 }
 
-pub fn Heap.slope(self, cell: Cell) -> Int { @slope_along(cell, @steepest_way(cell)) }
+pub fn Heap.slope(self, cell: Cell) -> Int {
+  require cell.is_on_grid()
+
+  // The shading is drawn from this, so it has to pass the limit just where the sand gives way.
+  claim if cell.is_in_box() { (result > slope_limit) == @exceeds_limit(cell) }
+
+  @slope_along(cell, @steepest_way(cell))
+}
 
 // The limit as a player would put it, which the claims below hold the code to. A cell may stand 10
 // grains above one that shares a side with it, and 14 above one that shares a corner.
