@@ -27,11 +27,23 @@ pub data Puzzle { start: Game, solution: List<Pebble> }
 
 pub fn Puzzle.numbered(number: Int) -> Puzzle {
   claim result.start.toys.size == 6 and result.start.throws_taken() == 0
+  claim hides_its_toys(result.start)
 
   // This offset makes the first heap a gentle one.
   var rng = random.new(number + 1)
   loop {
     if attempt(edit rng) is some(puzzle) { return puzzle }
+  }
+}
+
+// No part of any toy shows, and there's one at each of six different depths.
+spec fn hides_its_toys(game: Game) -> Bool {
+  is_covered = every toy in game.toys {
+    every i in 0..9 { toy.surface(game.heap, i) > toy.levels[i] }
+  }
+
+  is_covered and every depth in [1, 3, 6, 9, 14, 20] {
+    any toy in game.toys { toy.surface(game.heap, 4) - toy.levels[4] == depth }
   }
 }
 
@@ -44,12 +56,21 @@ pub fn Puzzle.solved(self) -> Game {
 
 // Gives none if the throws didn't bare enough of the heap for all the toys.
 fn attempt(edit rng: Rng) -> Puzzle? {
-  heap = pile_up(edit rng)
+  claim if result is some(puzzle) { hides_its_toys(puzzle.start) }
+
+  // A game starts at rest, so that's the surface that the toys have to lie under.
+  var heap = pile_up(edit rng)
+  heap.settle()
   solution = List.filled_by(throws_per_game, _ => any_pebble(edit rng))
   stages = heaps_after_each(heap, solution)
   var places = inner_cells, toys = List<Toy>()
   rng.shuffle(edit places)
   for i, kind in rng.sample(Kind.all, toy_depths.size) {
+    invariant toys.size == i
+    invariant every j, toy in toys {
+      every cell in 0..9 { toy.surface(heap, cell) - toy.levels[cell] == toy_depths[j] }
+    }
+
     place = try places.first_where(cell => {
       has_room(cell, toys) and ends_clear(Toy.buried(kind, heap, cell, toy_depths[i]), stages)
     })
@@ -57,7 +78,9 @@ fn attempt(edit rng: Rng) -> Puzzle? {
     toys.push(Toy.buried(kind, heap, place, toy_depths[i]))
   }
 
+  spec deepest_first = toys
   toys.sort_by(toy => toy.place.x)
+  prove every i in 0..6 { toys.has(deepest_first[i]) }
   Puzzle { start: Game(heap, toys), solution }
 }
 
