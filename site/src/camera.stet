@@ -37,6 +37,7 @@ pub fn Point.distance_to(self, other: Point) -> F64 { (@x - other.x).hypot(@y - 
 
 // The cell that shows at a point, or none if the point is off the sand.
 pub fn cell_at(heap: Heap, point: Point) -> Cell? {
-  nearest = try box_cells.min_by(cell => top_of(heap, cell).distance_to(point))
+  nearest =
+    box_cells.min_by(cell => top_of(heap, cell).distance_to(point)) else panic("the box has cells")
   if top_of(heap, nearest).distance_to(point) <= cell_width { nearest } else { none }
 }

@@ -165,9 +165,9 @@ spec fn Game.has_clear(self, kind: Kind) -> Bool {
 }
 
 fn Game.end_slide(edit self) {
-  proved require @heap.is_at_rest()
+  proved require @is_sliding() and @heap.is_at_rest()
 
-  slide = @slide else return
+  slide = @slide else panic("a slide is under way")
   clear = @clear_kinds()
   avalanche = Avalanche {
     throw_number: @avalanches.size + 1,
