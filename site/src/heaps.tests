@@ -74,3 +74,20 @@ test "saved text that can't be read counts as no scores" {
   tab.reload()
   expect shows_fresh_heap(tab, 1) and tab.texts(css(".heap-name > *")) == ["Heap 1"]
 }
+
+fn best_on(tab: BrowserTab, heap_number: Int) -> Text {
+  tab.visit("/?heap={heap_number}")
+  tab.texts(css(".heap-name small")).first() else "none"
+}
+
+test "a score that can't be read takes no other with it, before a game is recorded or after" {
+  set_time_limit(4m)
+  (tab, first) = start()
+  var game = first
+  tab.store(:local, "scores", "\{\"best\":[[2,5],[3,{each("2.5", "1e30", `"sand"`)}],[4,6]]}")
+  expect [2, 3, 4, 1].map(n => best_on(tab, n)) == ["Best: 5 toys", "none", "Best: 6 toys", "none"]
+  for pebble in mixed_throws() { throw(tab, edit game, pebble) }
+  tab.reload()
+  expect [1, 2, 3, 4].map(n => best_on(tab, n))
+    == ["Best: 2 toys", "Best: 5 toys", "none", "Best: 6 toys"]
+}
