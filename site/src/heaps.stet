@@ -8,7 +8,7 @@ import ./scores { Score, Scores }
 
 type HeapNumber = Int where 1 <= it <= last_number
 
-live saved = storage.slot("scores", Scores())
+live saved = storage.slot("scores", Scores(), from_text: Scores.from_text)
 
 pub live number: Int = read_number(router.query("heap")) else 1
 pub live best: Score? = @saved.value.best_on(@number)

@@ -13,6 +13,8 @@ pub Scores is Json
 
 pub fn Scores.new() -> Scores { Scores {} }
 
+pub fn Scores.from_text(text: Str) -> Scores? { json.try_decode<Scores>(text) }
+
 // A saved number that no game could earn counts as no score.
 pub fn Scores.best_on(self, heap: Int) -> Score? {
   claim if @best.get(heap) is some(saved) and 0 <= saved <= 6 {
