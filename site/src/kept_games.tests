@@ -1,0 +1,99 @@
+import test_tabs { BrowserTab, becomes_true, css, role, wait }
+import ./game { Game }
+import ./player { click_on, mixed_throws, pebbles_left, start, throw, wait_for_slide }
+import ./puzzle { Puzzle }
+
+with test_tabs
+
+// Makes the first few of the mixed throws, and returns the game so far.
+fn throw_first(count: Int, tab: BrowserTab, take game: Game) -> Game {
+  for pebble in mixed_throws()[..count] { throw(tab, edit game, pebble) }
+  game
+}
+
+fn standing(tab: BrowserTab) -> Text {
+  spilled = tab.texts(css(".grains dd"))[1]
+  "{pebbles_left(tab)}, {spilled} spilled, {tab.texts(css("#toys-clear"))[0]}"
+}
+
+const fresh = "10 pebbles left, 0 spilled, 0 of 6 toys clear"
+
+fn heading(tab: BrowserTab) -> Text { tab.texts(css(".heap-name > *")).join(", ") }
+
+test "a game goes on after a reload, and ends as it would have" {
+  set_time_limit(4m)
+  (tab, first) = start()
+  var game = throw_first(3, tab, first)
+  tab.reload()
+  expect standing(tab) == "7 pebbles left, 4,800 spilled, 2 of 6 toys clear"
+  expect tab.texts(css(".grains dd"))[0] == "75,231"
+  expect tab.texts(css(".commentary > *"))
+    == ["A small slip: 15 cells gave way.", "Oh no, you buried the car."]
+
+  for pebble in mixed_throws()[3..] { throw(tab, edit game, pebble) }
+  wait(2s)
+  expect tab.texts(css(".rescued b")) == ["robot", "teddy"]
+  expect tab.texts(css(".grains dd"))[1] == "5,273"
+  expect tab.texts(css(".chart li b")).join(" ") == "0 0 1 12 15 31 78 107 321 445"
+}
+
+test "each heap keeps its own game through Back and Forward, until it's started over" {
+  set_time_limit(4m)
+  (tab, first) = start()
+  click_on(tab, first, mixed_throws()[0].target)
+  tab.click("Go to the next heap")
+  expect standing(tab) == fresh and tab.texts(css(".grains dd"))[0] == "81,959"
+  _ = throw_first(2, tab, Puzzle.numbered(2).start)
+  tab.back()
+  expect standing(tab) == "9 pebbles left, 3,665 spilled, 2 of 6 toys clear"
+  tab.forward()
+  expect standing(tab) == "8 pebbles left, 2,553 spilled, 1 of 6 toys clear"
+  tab.click("Start over")
+  tab.reload()
+  expect heading(tab) == "Heap 2" and standing(tab) == fresh
+  tab.click("Go to the previous heap")
+  expect standing(tab) == "9 pebbles left, 3,665 spilled, 2 of 6 toys clear"
+}
+
+test "a game that's left during its tenth throw is recorded on coming back, and then forgotten" {
+  set_time_limit(4m)
+  (tab, first) = start()
+  click_on(tab, throw_first(9, tab, first), mixed_throws()[9].target)
+  tab.click("Go to the next heap")
+  wait(5s)
+  expect heading(tab) == "Heap 2" and standing(tab) == fresh
+  tab.click("Go to the previous heap")
+  wait(2s)
+  expect tab.texts(css("dialog h2")) == ["2 of 6 toys rescued"]
+  expect tab.stored(:local, "scores") == `{"best":[[1,2]]}`
+  tab.click("Close")
+  expect heading(tab) == "Heap 1, Best: 2 toys"
+  tab.reload()
+  wait(2s)
+  expect heading(tab) == "Heap 1, Best: 2 toys" and standing(tab) == fresh
+  expect tab.count(role(:dialog)) == 0
+}
+
+test "the demonstration isn't kept" {
+  set_time_limit(4m)
+  (tab, first) = start()
+  _ = throw_first(10, tab, first)
+  wait(2s)
+  tab.click("Show me how")
+  expect becomes_true(30s, () => pebbles_left(tab) == "7 pebbles left")
+  wait_for_slide(tab)
+  tab.reload()
+  expect heading(tab) == "Heap 1, Best: 2 toys" and standing(tab) == fresh
+}
+
+test "two tabs on one heap each play their own game, and the one that threw last is kept" {
+  set_time_limit(4m)
+  (one, first) = start()
+  (other, _) = start()
+  _ = throw_first(2, one, first)
+  expect standing(other) == fresh
+  _ = throw_first(1, other, first)
+  expect pebbles_left(one) == "8 pebbles left"
+  one.reload()
+  expect standing(one) == "9 pebbles left, 3,665 spilled, 2 of 6 toys clear"
+}
