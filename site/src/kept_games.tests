@@ -1,5 +1,11 @@
-import test_tabs { BrowserTab, becomes_true, css, role, wait }
+import math { pi }
+import random
+import test_tabs { BrowserTab, TestColor, becomes_true, css, open_tab, role, wait }
+import ./camera { Point }
+import ./flight
 import ./game { Game }
+import ./grid { box_cells }
+import ./pebble { Pebble, Stance }
 import ./player { click_on, mixed_throws, pebbles_left, start, throw, wait_for_slide }
 import ./puzzle { Puzzle }
 
@@ -96,4 +102,75 @@ test "two tabs on one heap each play their own game, and the one that threw last
   expect pebbles_left(one) == "8 pebbles left"
   one.reload()
   expect standing(one) == "9 pebbles left, 3,665 spilled, 2 of 6 toys clear"
+}
+
+type Route = reload | arrows | back | link | new_tab
+
+// Leaves a heap and comes back to it, and returns the tab that it's in now.
+fn leave_and_return(tab: BrowserTab, heap_number: Int, route: Route) -> BrowserTab {
+  match route {
+    :reload => tab.reload()
+    :arrows => for way in ["next", "previous"] { tab.click("Go to the {way} heap") }
+    :back => {
+      tab.click("Go to the next heap")
+      tab.back()
+    }
+
+    :link => for number in [1, heap_number] { tab.visit("/?heap={number}") }
+    :new_tab => {
+      tab.close()
+      return start(heap_number: heap_number).0
+    }
+  }
+
+  tab
+}
+
+// The colors of the sand, the toys, the piles on the lawn and the places where the child can stand.
+fn picture(tab: BrowserTab, game: Game) -> List<TestColor> {
+  cells = List.filled_by(8, i => box_cells[140 * i]) + game.toys.map(toy => toy.place)
+  lawn = List.filled_by(16, i => {
+    (angle, reach) = (pi * (F64(i) + 0.5) / 16.0, camera.rim_radius + 1.7)
+    foot = camera.project(reach * angle.cos(), reach * angle.sin(), 0.0)
+    Point { ..foot, y: foot.y + camera.lawn_drop }
+  })
+
+  shirts = Stance.all.map(it => Point { ..flight.feet(it), y: flight.feet(it).y - 55.0 })
+  points = cells.map(cell => camera.top_of(game.heap, cell)) + lawn + shirts
+  points.map(point => player.color_at(tab, point))
+}
+
+test "a player who leaves during or after every throw sees just what one who stays does" {
+  set_time_limit(8m)
+  heap_number = each(3, 4)
+  var rng = random.new(heap_number)
+  var (leaver, game) = start(heap_number: heap_number)
+  stayer = open_tab("/?heap={heap_number}", browser: "another")
+  stayer.set_frame_rate(4)
+  for i in 0..10 {
+    target = box_cells[rng.below(box_cells.size)]
+    pebble = Pebble { stance: Stance.all[rng.below(3)], target }
+    for tab in [leaver, stayer] {
+      tab.click(pebble.stance.label)
+      click_on(tab, game, target)
+    }
+
+    // The pebble is in the air, has just landed, or has had time to finish. A game that had
+    // finished would be recorded, and not kept.
+    if i < 9 { wait([0ms, 1200ms, 8s][rng.below(3)]) }
+    leaver = leave_and_return(leaver, heap_number, Route.all[(i + heap_number) % 5])
+    game.play(pebble)
+
+    // It's at rest straight away, with nothing played again.
+    expect leaver.texts(css(".grains dd"))[1] == game.heap.spilled.with_commas()
+    expect not leaver.is_visible("There it goes…")
+    at_once = picture(leaver, game)
+    stayer.hover(css("h1"))
+    wait_for_slide(stayer)
+    wait(2s)
+    expect leaver.screen() == stayer.screen()
+    expect at_once == picture(stayer, game)
+  }
+
+  expect leaver.count(role(:dialog)) == 1
 }
