@@ -2,8 +2,8 @@
 // link gives a friend the same one.
 import router
 import storage
-import ./game { Game }
 import ./puzzle { last_number }
+import ./round { Round }
 import ./scores { Score, Scores }
 
 type HeapNumber = Int where 1 <= it <= last_number
@@ -19,7 +19,4 @@ pub fn open_next() { router.push("?heap={@number % last_number + 1}") }
 
 pub fn open_previous() { router.push("?heap={max(@number - 1, 1)}") }
 
-pub fn record(game: Game) {
-  heap = @number
-  @saved.change(it => it.record(heap, game))
-}
+pub fn record(round: Round) { @saved.change(it => it.record(round)) }

@@ -23,16 +23,22 @@ const toy_spacing = 6
 const inner_cells: List<Cell> =
   box_cells.filter(cell => cell.y >= 3 and are_within(cell, Cell { x: 0, y: 0 }, radius - 3))
 
-pub data Puzzle { start: Game, solution: List<Pebble> }
+pub type Puzzle {
+  pub readonly number: Int,
+  pub readonly start: Game,
+  pub readonly solution: List<Pebble>,
+}
+  claim @start.throws_taken() == 0
 
 pub fn Puzzle.numbered(number: Int) -> Puzzle {
+  claim result.number == number
   claim result.start.toys.size == 6 and result.start.throws_taken() == 0
   claim hides_its_toys(result.start)
 
   // This offset makes the first heap a gentle one.
   var rng = random.new(number + 1)
   loop {
-    if attempt(edit rng) is some(puzzle) { return puzzle }
+    if attempt(number, edit rng) is some(puzzle) { return puzzle }
   }
 }
 
@@ -55,7 +61,7 @@ pub fn Puzzle.solved(self) -> Game {
 }
 
 // Gives none if the throws didn't bare enough of the heap for all the toys.
-fn attempt(edit rng: Rng) -> Puzzle? {
+fn attempt(number: Int, edit rng: Rng) -> Puzzle? {
   claim if result is some(puzzle) { hides_its_toys(puzzle.start) }
 
   // A game starts at rest, so that's the surface that the toys have to lie under.
@@ -81,7 +87,7 @@ fn attempt(edit rng: Rng) -> Puzzle? {
   spec deepest_first = toys
   toys.sort_by(toy => toy.place.x)
   prove every i in 0..6 { toys.has(deepest_first[i]) }
-  Puzzle { start: Game(heap, toys), solution }
+  Puzzle { number, start: Game(heap, toys), solution }
 }
 
 fn any_pebble(edit rng: Rng) -> Pebble {

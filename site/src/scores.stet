@@ -1,7 +1,7 @@
 // The best score on each heap.
 import json { Json }
-import ./game { Game }
 import ./puzzle { toy_depths }
+import ./round { Round }
 
 // How many toys a game rescued.
 pub type Score = Int where 0 <= it <= toy_depths.size
@@ -52,14 +52,16 @@ pub fn Scores.best_on(self, heap: Int) -> Score? {
   Score.of(try @best.get(heap))
 }
 
-// It takes the game and not a number, so that nothing can save a score that wasn't earned.
-pub fn Scores.record(edit self, heap: Int, game: Game) {
-  require game.is_over()
-  spec earned = game.toys.count(toy => toy.has_no_sand_above(game.heap))
+// It takes the round and not numbers, so that nothing can save a score that wasn't earned, or save
+// one under another heap.
+pub fn Scores.record(edit self, round: Round) {
+  require round.game.is_over() and not round.is_demo
+  spec heap = round.puzzle.number
+  spec earned = round.game.toys.count(toy => toy.has_no_sand_above(round.game.heap))
   claim @best_on(heap) == max(earned, old @best_on(heap) else 0)
   claim every other: Int { other == heap or @best_on(other) == old @best_on(other) }
 
-  @raise(heap, game.rescued().size)
+  @raise(round.puzzle.number, round.game.rescued().size)
 }
 
 fn Scores.raise(edit self, heap: Int, score: Score) {

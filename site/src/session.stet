@@ -6,6 +6,7 @@ import ./grid { Cell }
 import ./heaps
 import ./pebble { Pebble, Stance }
 import ./puzzle { Puzzle }
+import ./round { Round }
 import ./sounds
 
 // A slide starts slowly enough to follow, and speeds up so that the longest take only a few
@@ -18,7 +19,9 @@ const wave_acceleration = 34.0
 pub type Aim = pointer(Point) | cell(Cell)
 
 live puzzle = Puzzle.numbered(heaps.number)
-pub var game = @puzzle.start
+var round = Round(@puzzle)
+pub live game = @round.game
+pub live is_demo = @round.is_demo
 
 // The game as it was when the sand last stopped.
 pub var rested = @game
@@ -29,15 +32,12 @@ pub var airborne: Flight? = none
 pub var bounce: Flight? = none
 pub var dust = Dust()
 
-// While this is true, the page plays the heap's solution and the player only watches.
-pub var is_demo = false
-
 var slide_seconds = 0.0
 var waves_due = 0.0
 
-pub live can_throw = @airborne is none and @game.can_throw()
-pub live is_busy = @airborne is not none or @game.is_sliding()
-pub live pebbles_thrown = @game.avalanches.size + (if @is_busy { 1 } else { 0 })
+pub live can_throw = @round.can_throw()
+pub live is_busy = @round.is_busy()
+pub live pebbles_thrown = @round.throws.size
 
 pub live target: Cell? = match @aim {
   some(:pointer(point)) => camera.cell_at(@game.heap, point)
@@ -58,14 +58,15 @@ task follow_address {
   start_over()
 }
 
-pub fn start_over() {
-  @game = @puzzle.start
-  @rested = @puzzle.start
+pub fn start_over() { begin(Round(@puzzle)) }
+
+fn begin(take next: Round) {
+  @round = next
+  @rested = @game
   @aim = none
   @airborne = none
   @bounce = none
   @dust = Dust()
-  @is_demo = false
 }
 
 pub fn stand_at(place: Stance) {
@@ -78,13 +79,15 @@ pub fn aim_at(place: Aim?) {
 
 pub fn throw() {
   sounds.prepare()
-  if not @is_demo and @aimed is some(pebble) { @airborne = Flight { pebble } }
+  if not @is_demo and @aimed is some(pebble) { release(pebble) }
 }
 
-pub fn start_demo() {
-  start_over()
-  @is_demo = true
+fn release(pebble: Pebble) {
+  @round.release(pebble)
+  @airborne = Flight { pebble }
 }
+
+pub fn start_demo() { begin(Round(@puzzle, is_demo: true)) }
 
 task play_solution {
   run while @is_demo
@@ -93,7 +96,7 @@ task play_solution {
     @stance = pebble.stance
     @aim = :cell(pebble.target)
     await sleep(900ms)
-    @airborne = Flight { pebble }
+    release(pebble)
     await until not @is_busy
   }
 }
@@ -124,7 +127,7 @@ fn land(pebble: Pebble) {
   @bounce = Flight { pebble }
   @slide_seconds = 0.0
   @waves_due = 0.0
-  shoved = @game.throw(pebble)
+  shoved = @round.land()
   @dust.splash(@game.heap, shoved)
   sounds.thud()
 }
@@ -134,7 +137,7 @@ fn slide(seconds: F64) {
   @waves_due += (first_waves_per_second + wave_acceleration * @slide_seconds) * seconds
   while @waves_due >= 1.0 and @game.is_sliding() {
     @waves_due -= 1.0
-    falls = @game.advance()
+    falls = @round.advance()
     @dust.tumble(@game.heap, falls)
     sounds.hiss(falls.size)
   }
@@ -147,5 +150,5 @@ fn come_to_rest() {
   avalanche = @game.avalanches.last() else panic("a slide has just ended")
   if not avalanche.uncovered.is_empty() { sounds.cheer() }
   if not avalanche.buried.is_empty() { sounds.groan() }
-  if @game.is_over() and not @is_demo { heaps.record(@game) }
+  if @game.is_over() and not @is_demo { heaps.record(@round) }
 }
