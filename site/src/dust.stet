@@ -45,6 +45,11 @@ pub fn Dust.tumble(edit self, heap: Heap, falls: [Fall]) {
 
 fn Dust.mark(edit self, fall: Fall) {
   @streaks[fall.from] = 1.0
+  @pile(fall)
+}
+
+// Spilled grains are all that's left of a fall once the dust has settled.
+pub fn Dust.pile(edit self, fall: Fall) {
   if not fall.to.is_in_box() { @piles.get_or_insert(fall.to, 0) += fall.grains }
 }
 

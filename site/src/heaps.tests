@@ -21,7 +21,8 @@ test "a pebble in the air doesn't land on the next heap, and the address follows
   wait(3s)
   expect shows_fresh_heap(tab, 2) and tab.address() == "/?heap=2"
   tab.click("Go to the previous heap")
-  expect shows_fresh_heap(tab, 1)
+  expect tab.texts(css(".heap-name b")) == ["Heap 1"] and pebbles_left(tab) == "9 pebbles left"
+  expect tab.texts(css(".grains dd")) == ["76,366", "3,665", "80,031"]
   tab.back()
   expect shows_fresh_heap(tab, 2)
 }

@@ -1,5 +1,5 @@
 // One go at a numbered heap: the pebbles that have left the hand, and the game that they've made.
-import ./game { Game }
+import ./game { Game, throws_per_game }
 import ./heap { Fall }
 import ./pebble { Pebble }
 import ./puzzle { Puzzle }
@@ -22,6 +22,22 @@ pub fn Round.new(take puzzle: Puzzle, is_demo: Bool = false) -> Round {
   claim result.is_demo == is_demo and result.throws.is_empty()
 
   Round { game: puzzle.start, puzzle, is_demo }
+}
+
+// The round that these throws make, with its sand at rest, and all the grains that moved in it.
+pub fn Round.resumed(puzzle: Puzzle, throws: [Pebble]) -> (Round, List<Fall>) {
+  require throws.size <= throws_per_game
+  claim identical(result.0.puzzle, puzzle) and result.0.throws == throws
+  claim not result.0.is_busy() and not result.0.is_demo
+
+  var round = Round(puzzle), falls = List<Fall>()
+  for pebble in throws {
+    round.release(pebble)
+    falls.append(round.land())
+    while round.is_busy() { falls.append(round.advance()) }
+  }
+
+  (round, falls)
 }
 
 // Whether a pebble is in the air or the sand is sliding.

@@ -4,6 +4,7 @@ import ./dust { Dust }
 import ./flight { Flight }
 import ./grid { Cell }
 import ./heaps
+import ./kept_games
 import ./pebble { Pebble, Stance }
 import ./puzzle { Puzzle }
 import ./round { Round }
@@ -55,10 +56,22 @@ pub live aimed: Pebble? = if @can_throw {
 task follow_address {
   restart on heaps.number
 
-  start_over()
+  resume()
 }
 
-pub fn start_over() { begin(Round(@puzzle)) }
+// Opens the heap as it was left, without showing or sounding its throws again.
+fn resume() {
+  (kept, falls) = Round.resumed(@puzzle, kept_games.throws_on(@puzzle.number))
+  begin(kept)
+  for fall in falls { @dust.pile(fall) }
+  if @round.throws.last() is some(pebble) { @stance = pebble.stance }
+  record_if_over()
+}
+
+pub fn start_over() {
+  kept_games.forget(@puzzle.number)
+  begin(Round(@puzzle))
+}
 
 fn begin(take next: Round) {
   @round = next
@@ -79,7 +92,10 @@ pub fn aim_at(place: Aim?) {
 
 pub fn throw() {
   sounds.prepare()
-  if not @is_demo and @aimed is some(pebble) { release(pebble) }
+  if not @is_demo and @aimed is some(pebble) {
+    release(pebble)
+    kept_games.keep(@round)
+  }
 }
 
 fn release(pebble: Pebble) {
@@ -150,5 +166,11 @@ fn come_to_rest() {
   avalanche = @game.avalanches.last() else panic("a slide has just ended")
   if not avalanche.uncovered.is_empty() { sounds.cheer() }
   if not avalanche.buried.is_empty() { sounds.groan() }
-  if @game.is_over() and not @is_demo { heaps.record(@round) }
+  record_if_over()
+}
+
+fn record_if_over() {
+  if not @game.is_over() or @is_demo { return }
+  heaps.record(@round)
+  kept_games.forget(@round.puzzle.number)
 }

@@ -46,7 +46,7 @@ fn throw_nine(tab: BrowserTab, take played: Game) -> Game {
 
 fn last_target() -> Cell { mixed_throws()[9].target }
 
-test "a game that's left during its last throw earns no score, on its own heap or the next" {
+test "a game that's left during its last throw earns no score while it's away, on any heap" {
   set_time_limit(4m)
   (tab, first) = start()
   click_on(tab, throw_nine(tab, first), last_target())

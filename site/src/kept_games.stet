@@ -1,0 +1,27 @@
+// The game that's under way on each heap. Each has a key of its own, so that neither damage nor
+// another tab's save can reach from one heap to the next.
+import json { Json }
+import ./game { throws_per_game }
+import ./pebble { Pebble }
+import ./round { Round }
+
+// The throws are enough to play a game again, and any ten or fewer make one that could be played.
+data KeptGame { throws: List<Pebble> } where throws.size <= throws_per_game
+KeptGame is Json { is_saved = true }
+
+fn key(heap: Int) -> Text { "game/{heap}" }
+
+// A game that can't be read has no throws.
+pub fn throws_on(heap: Int) -> List<Pebble> {
+  text = Storage.get(:local, key(heap)) else return []
+  json.try_decode<KeptGame>(text)?.throws else []
+}
+
+// It saves all of the round's throws, and so never adds to another tab's.
+pub fn keep(round: Round) {
+  require not round.is_demo
+
+  _ = Storage.set(:local, key(round.puzzle.number), json.encode(KeptGame { throws: round.throws }))
+}
+
+pub fn forget(heap: Int) { _ = Storage.set(:local, key(heap), none) }
