@@ -1,6 +1,7 @@
 import widgets/tooltips { Tooltips }
 import ./commentary
 import ./controls { StancePicker, Toolbar }
+import ./heaps
 import ./help { Legend }
 import ./results { Results }
 import ./shelf { Shelf }
@@ -22,9 +23,9 @@ view Page() {
       <div class="caption">
         <Commentary/>
         if session.is_demo {
-          <button class="primary" on.click={session.start_over()}>"My turn"</button>
+          <button class="primary" on.click={session.play_again()}>"My turn"</button>
         } else if session.rested.is_over() {
-          <Results game={session.rested}/>
+          <Results key={heaps.number} game={session.rested}/>
         } else {
           <StancePicker/>
         }

@@ -19,4 +19,8 @@ pub fn open_next() { router.push("?heap={@number % last_number + 1}") }
 
 pub fn open_previous() { router.push("?heap={max(@number - 1, 1)}") }
 
-pub fn record(round: Round) { @saved.change(it => it.record(round)) }
+// Returns false if the browser wouldn't save the score.
+pub fn record(round: Round) -> Bool {
+  @saved.change(it => it.record(round))
+  not @saved.has_failed
+}

@@ -21,7 +21,16 @@ pub fn throws_on(heap: Int) -> List<Pebble> {
 pub fn keep(round: Round) {
   require not round.is_demo
 
-  _ = Storage.set(:local, key(round.puzzle.number), json.encode(KeptGame { throws: round.throws }))
+  heap = round.puzzle.number
+  is_saved = Storage.set(:local, key(heap), json.encode(KeptGame { throws: round.throws }))
+
+  // An earlier save would pass for this game, with a pebble given back.
+  if not is_saved { forget(heap) }
 }
 
 pub fn forget(heap: Int) { _ = Storage.set(:local, key(heap), none) }
+
+// If another tab has thrown on the heap since, its game stays.
+pub fn forget_own(round: Round) {
+  if throws_on(round.puzzle.number) == round.throws { forget(round.puzzle.number) }
+}

@@ -104,6 +104,128 @@ test "two tabs on one heap each play their own game, and the one that threw last
   expect standing(one) == "9 pebbles left, 3,665 spilled, 2 of 6 toys clear"
 }
 
+// Saves a game as the page does, without the wait of playing it.
+fn keep_first(count: Int, tab: BrowserTab, heap_number: Int) {
+  kept = KeptGame { throws: mixed_throws()[..count] }
+  tab.store(:local, key(heap_number), json.encode(kept))
+}
+
+fn saved_throws(count: Int, stance: Str, x: Str, y: Str) -> Text {
+  pebble = "\{\"stance\":\"{stance}\",\"target\":\{\"x\":{x},\"y\":{y}}}"
+  "\{\"throws\":[{List.filled(count, pebble).join(",")}]}"
+}
+
+test "a damaged game opens its heap fresh and playable, and harms no other" {
+  set_time_limit(6m)
+  (tab, first) = start()
+  _ = throw_first(2, tab, first)
+  tab.click("Go to the next heap")
+  _ = throw_first(2, tab, Puzzle.numbered(2).start)
+  damaged = [
+    "sand",
+    saved_throws(11, "middle", "6", "13"),
+    saved_throws(2, "middle", "40", "40"),
+    saved_throws(2, "middle", "26", "26"),
+    saved_throws(2, "middle", "9223372036854775807", "13"),
+    saved_throws(2, "behind", "6", "13"),
+  ]
+
+  for text in damaged {
+    tab.store(:local, "game/1", text)
+    tab.click("Go to the previous heap")
+    expect heading(tab) == "Heap 1" and standing(tab) == fresh
+    _ = throw_first(1, tab, first)
+    expect standing(tab) == "9 pebbles left, 3,665 spilled, 2 of 6 toys clear"
+
+    // The throw has replaced the damaged text, and in just the form that the others imitate.
+    expect tab.stored(:local, "game/1") == saved_throws(1, "middle", "6", "13")
+    tab.click("Go to the next heap")
+    expect standing(tab) == "8 pebbles left, 2,553 spilled, 1 of 6 toys clear"
+  }
+}
+
+test "tabs on different heaps that throw together leave each other's games alone" {
+  set_time_limit(4m)
+  (one, first) = start()
+  (other, second) = start(heap_number: 2)
+  played = throw_first(1, other, second)
+  click_on(one, first, mixed_throws()[0].target)
+  click_on(other, played, mixed_throws()[1].target)
+  one.visit("/?heap=2")
+  other.visit("/?heap=1")
+  expect standing(one) == "8 pebbles left, 2,553 spilled, 1 of 6 toys clear"
+  expect standing(other) == "9 pebbles left, 3,665 spilled, 2 of 6 toys clear"
+}
+
+// Opens the first heap after nine of the mixed throws, and sends the tenth into the air.
+fn throw_tenth() -> BrowserTab {
+  (tab, first) = start()
+  keep_first(9, tab, 1)
+  tab.reload()
+  (round, _) = Round.resumed(Puzzle.numbered(1), mixed_throws()[..9])
+  click_on(tab, round.game, mixed_throws()[9].target)
+  tab
+}
+
+test "finishing a game, and what follows its results, leaves a game that another tab threw in later" {
+  set_time_limit(4m)
+  (other, first) = start()
+  one = throw_tenth()
+  _ = throw_first(1, other, first)
+  wait(3s)
+  expect one.texts(css("dialog h2")) == ["2 of 6 toys rescued"]
+  if each(false, true) {
+    one.click("Show me how")
+    wait(3s)
+    one.click("My turn")
+  } else {
+    one.click("Try again")
+  }
+
+  expect standing(one) == fresh
+  other.reload()
+  expect heading(other) == "Heap 1, Best: 2 toys"
+  expect standing(other) == "9 pebbles left, 3,665 spilled, 2 of 6 toys clear"
+}
+
+test "the results open on going from one finished game straight to another" {
+  set_time_limit(4m)
+  (tab, _) = start()
+  for heap_number in [1, 2] { keep_first(10, tab, heap_number) }
+  tab.reload()
+  wait(2s)
+  tab.click("Close")
+  tab.click("Go to the next heap")
+  wait(2s)
+  expect tab.texts(css("dialog h2")) == ["4 of 6 toys rescued"]
+  expect tab.stored(:local, "scores") == `{"best":[[1,2],[2,4]]}`
+}
+
+test "play goes on if the browser won't save, and an earlier save doesn't give a pebble back" {
+  set_time_limit(4m)
+  (tab, first) = start()
+  var game = throw_first(1, tab, first)
+  tab.set_storage_full(true)
+  for pebble in mixed_throws()[1..3] { throw(tab, edit game, pebble) }
+  expect standing(tab) == "7 pebbles left, 4,800 spilled, 2 of 6 toys clear"
+  tab.reload()
+  expect standing(tab) == fresh
+}
+
+test "a finished game is kept until its score could be saved" {
+  set_time_limit(4m)
+  tab = throw_tenth()
+  tab.set_storage_full(true)
+  wait(5s)
+  expect tab.texts(css("dialog h2")) == ["2 of 6 toys rescued"]
+  expect tab.stored(:local, "scores") is none
+  tab.set_storage_full(false)
+  tab.reload()
+  expect tab.stored(:local, "scores") == `{"best":[[1,2]]}`
+  tab.reload()
+  expect heading(tab) == "Heap 1, Best: 2 toys" and standing(tab) == fresh
+}
+
 type Route = reload | arrows | back | link | new_tab
 
 // Leaves a heap and comes back to it, and returns the tab that it's in now.

@@ -49,7 +49,7 @@ pub view Results(game: Game) {
         if game.rescued().size < game.toys.size {
           <button on.click={session.start_demo()}>"Show me how"</button>
         }
-        <button on.click={session.start_over()}>"Try again"</button>
+        <button on.click={session.play_again()}>"Try again"</button>
         <button class="primary" on.click={heaps.open_next()}>"Next heap"</button>
       </footer>
     </Dialog>

@@ -70,8 +70,11 @@ fn resume() {
 
 pub fn start_over() {
   kept_games.forget(@puzzle.number)
-  begin(Round(@puzzle))
+  play_again()
 }
+
+// This follows the results or the demonstration, and leaves alone a game that another tab has kept.
+pub fn play_again() { begin(Round(@puzzle)) }
 
 fn begin(take next: Round) {
   @round = next
@@ -171,6 +174,5 @@ fn come_to_rest() {
 
 fn record_if_over() {
   if not @game.is_over() or @is_demo { return }
-  heaps.record(@round)
-  kept_games.forget(@round.puzzle.number)
+  if heaps.record(@round) { kept_games.forget_own(@round) }
 }
