@@ -1,4 +1,5 @@
 // The game that's on the page, and its clock.
+import browser
 import ./camera { Point }
 import ./dust { Dust }
 import ./flight { Flight }
@@ -57,6 +58,14 @@ task follow_address {
   restart on heaps.number
 
   resume()
+}
+
+// After a visit to another page, Back may thaw this one without loading it again.
+task follow_thaws {
+  loop {
+    shown = await window.next_pageshow()
+    if shown.persisted { resume() }
+  }
 }
 
 // Opens the heap as it was left, without showing or sounding its throws again.
