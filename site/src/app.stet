@@ -8,6 +8,10 @@ import ./shelf { Shelf }
 import ./stage { Stage }
 import ./tallies { Grains, Pebbles }
 import ./session
+import ./sounds { Audio }
+import ./web_audio { WebAudio }
+
+with Audio = WebAudio {}
 
 view Page() {
   <main>

@@ -1,13 +1,21 @@
 // The game's sounds, which are all made on the spot.
-import browser
-import random
 import storage
+
+// What the page asks the browser to play. A test can't hear, so it listens here.
+pub port Audio {
+  // Gives none if the browser has no sound.
+  switch_on() -> Speaker?
+
+  // This dies away unless it's called again, so a slide that's paused or abandoned falls silent.
+  hiss(speaker: Speaker, volume: F64)
+  ring(speaker: Speaker, frequency: F64, delay: F64, seconds: F64)
+}
+
+// Nothing can be played without one of these.
+pub data Speaker {}
 
 live muting = storage.slot("is_muted", false)
 pub live is_muted = @muting.value
-
-// The hiss of sliding sand always plays, and is silent until its volume is turned up.
-type Speaker { context: AudioContext, hiss_volume: AudioParam }
 
 var speaker: Speaker? = none
 
@@ -18,37 +26,15 @@ pub fn toggle() {
 
 // A browser allows sound only after a click or a key press, so this is called at each throw.
 pub fn prepare() {
-  if @speaker is not none or not window.supports("AudioContext") { return }
-  context = AudioContext()
-  noise = AudioBufferSourceNode(context, buffer: white_noise(context), loop_value: true)
-  filter = BiquadFilterNode(context, type: :bandpass, frequency: 1400, q: 0.5)
-  volume = GainNode(context, gain: 0)
-  noise.connect(filter)
-  filter.connect(volume)
-  volume.connect(context.destination)
-  noise.start()
-  @speaker = Speaker { context, hiss_volume: volume.gain }
-}
-
-fn white_noise(context: AudioContext) -> AudioBuffer {
-  var rng = random.new(0)
-  samples = List.filled_by(60_000, _ => F32(2.0 * rng.float() - 1.0))
-  buffer = AudioBuffer(length: samples.size, sample_rate: context.sample_rate)
-  buffer.copy_to_channel(samples, 0)
-  buffer
+  if @speaker is none { @speaker = Audio.switch_on() }
 }
 
 fn unmuted_speaker() -> Speaker? {
   if @is_muted { none } else { @speaker }
 }
 
-// This dies away unless it's called again, so a slide that's paused or abandoned falls silent.
 pub fn hiss(sliding_cells: Int) {
-  Speaker { context, hiss_volume } = unmuted_speaker() else return
-  now = context.current_time
-  hiss_volume.cancel_scheduled_values(now)
-  hiss_volume.set_target_at_time(min(0.018 * F64(sliding_cells).sqrt(), 0.25), now, 0.05)
-  hiss_volume.set_target_at_time(0, now + 0.15, 0.12)
+  Audio.hiss(unmuted_speaker() else return, min(0.018 * F64(sliding_cells).sqrt(), 0.25))
 }
 
 pub fn thud() { ring(110.0, seconds: 0.14) }
@@ -63,14 +49,5 @@ fn play_tune(frequencies: [F64], delay: F64) {
 }
 
 fn ring(frequency: F64, delay: F64 = 0.0, seconds: F64 = 0.5) {
-  context = unmuted_speaker()?.context else return
-  start = context.current_time + delay
-  tone = OscillatorNode(context, frequency: frequency, type: :triangle)
-  volume = GainNode(context)
-  volume.gain.set_value_at_time(0.18, start)
-  volume.gain.exponential_ramp_to_value_at_time(0.001, start + seconds)
-  tone.connect(volume)
-  volume.connect(context.destination)
-  tone.start(start)
-  tone.stop(start + seconds)
+  Audio.ring(unmuted_speaker() else return, frequency, delay, seconds)
 }

@@ -1,0 +1,72 @@
+import test_tabs { BrowserTab, wait }
+import ./game { Game }
+import ./pebble { Pebble }
+import ./player { mixed_throws, start, throw }
+
+type SilentAudio {}
+
+SilentAudio is Audio {
+  fn switch_on(self) -> Speaker? { Speaker {} }
+  fn hiss(self, _speaker: Speaker, _volume: F64) {}
+  fn ring(self, _speaker: Speaker, _frequency: F64, _delay: F64, _seconds: F64) {}
+}
+
+with test_tabs, Audio = SilentAudio {}
+
+// Names what the page asks to play during these steps, as a listener would. A thud is one low note,
+// a cheer is a tune that rises, and a groan is one that falls.
+fn heard(steps: fn()) -> Text {
+  (rings_before, hisses_before) = (Audio.ring.calls.size, Audio.hiss.calls.size)
+  steps()
+  notes = Audio.ring.calls[rings_before..].map(call => (call.args.delay, call.args.frequency))
+  pitches = notes.sorted_by(note => note.0).map(note => note.1)
+  var names: List<Text> = pitches.filter(pitch => pitch < 150.0).map(_ => "thud")
+  if Audio.hiss.calls[hisses_before..].any(call => call.args.volume > 0.0) { names.push("hiss") }
+  tune = pitches.filter(pitch => pitch >= 150.0)
+  if not tune.is_empty() {
+    (rising, falling) = (tune.sorted(), tune.sorted().reversed())
+    names.push(if tune == rising { "cheer" } else if tune == falling { "groan" } else { "both" })
+  }
+
+  names.join(" ")
+}
+
+fn hear_throws(pebbles: [Pebble], tab: BrowserTab, edit game: Game) -> List<Text> {
+  var sounds = List<Text>()
+  for pebble in pebbles { sounds.push(heard(() => throw(tab, edit game, pebble))) }
+  sounds
+}
+
+test "a landing thuds, a slide hisses, uncovering a toy cheers and burying one groans" {
+  set_time_limit(3m)
+  var (tab, game) = start()
+  sounds = hear_throws(mixed_throws()[..5], tab, edit game)
+  expect sounds[0] == "thud hiss cheer"
+  expect sounds[2] == "thud hiss groan"
+  expect sounds[4] == "thud"
+}
+
+test "nothing sounds while muted, before or after a reload, and turning it on brings it back" {
+  set_time_limit(3m)
+  var (tab, game) = start()
+  tab.click("Turn sound off")
+  if each(false, true) { tab.reload() }
+  expect hear_throws(mixed_throws()[..5], tab, edit game) == ["", "", "", "", ""]
+  tab.click("Turn sound on")
+  expect heard(() => throw(tab, edit game, mixed_throws()[5])).starts_with("thud hiss")
+}
+
+test "coming back to a game doesn't sound its throws again" {
+  set_time_limit(3m)
+  var (tab, game) = start()
+  expect hear_throws(mixed_throws()[..1], tab, edit game) == ["thud hiss cheer"]
+  silence = heard(() => {
+    tab.click("Go to the next heap")
+    tab.back()
+    wait(5s)
+    tab.reload()
+    wait(5s)
+  })
+
+  expect silence == "" and player.pebbles_left(tab) == "9 pebbles left"
+}
