@@ -9,6 +9,9 @@ pub port Audio {
   // This dies away unless it's called again, so a slide that's paused or abandoned falls silent.
   hiss(speaker: Speaker, volume: F64)
   ring(speaker: Speaker, frequency: F64, delay: F64, seconds: F64)
+
+  // This silences even the notes that have already been asked for.
+  set_muted(speaker: Speaker, is_muted: Bool)
 }
 
 // Nothing can be played without one of these.

@@ -9,6 +9,7 @@ SilentAudio is Audio {
   fn switch_on(self) -> Speaker? { Speaker {} }
   fn hiss(self, _speaker: Speaker, _volume: F64) {}
   fn ring(self, _speaker: Speaker, _frequency: F64, _delay: F64, _seconds: F64) {}
+  fn set_muted(self, _speaker: Speaker, _is_muted: Bool) {}
 }
 
 with test_tabs, Audio = SilentAudio {}
@@ -54,6 +55,24 @@ test "nothing sounds while muted, before or after a reload, and turning it on br
   expect hear_throws(mixed_throws()[..5], tab, edit game) == ["", "", "", "", ""]
   tab.click("Turn sound on")
   expect heard(() => throw(tab, edit game, mixed_throws()[5])).starts_with("thud hiss")
+}
+
+fn is_speaker_muted() -> Bool { Audio.set_muted.calls.last()?.args.is_muted else false }
+
+test "turning the sound off, in this tab or another, cuts off a tune that has begun" {
+  set_time_limit(3m)
+  var (tab, game) = start()
+  expect hear_throws(mixed_throws()[..1], tab, edit game) == ["thud hiss cheer"]
+  expect not is_speaker_muted()
+  if each(false, true) {
+    tab.store(:local, "is_muted", "true")
+  } else {
+    tab.click("Turn sound off")
+  }
+
+  expect is_speaker_muted()
+  tab.click("Turn sound on")
+  expect not is_speaker_muted()
 }
 
 test "coming back to a game doesn't sound its throws again" {
