@@ -32,6 +32,12 @@ pub fn prepare() {
   if @speaker is none { @speaker = Audio.switch_on() }
 }
 
+task follow_muting {
+  restart on @is_muted
+
+  if @speaker is some(speaker) { Audio.set_muted(speaker, @is_muted) }
+}
+
 fn unmuted_speaker() -> Speaker? {
   if @is_muted { none } else { @speaker }
 }
