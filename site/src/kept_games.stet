@@ -9,6 +9,12 @@ import ./round { Round }
 data KeptGame { throws: List<Pebble> } where throws.size <= throws_per_game
 KeptGame is Json { is_saved = true }
 
+pub proof fn throws_read_back(throws: List<Pebble>) {
+  require throws.size <= 10
+
+  claim json.try_decode<KeptGame>(json.encode(KeptGame { throws }))?.throws == throws
+}
+
 fn key(heap: Int) -> Text { "game/{heap}" }
 
 // A game that can't be read has no throws.

@@ -188,6 +188,17 @@ test "finishing a game, and what follows its results, leaves a game that another
   expect standing(other) == "9 pebbles left, 3,665 spilled, 2 of 6 toys clear"
 }
 
+test "starting over forgets the heap's game, whichever tab threw last" {
+  set_time_limit(4m)
+  (one, first) = start()
+  (other, _) = start()
+  _ = throw_first(2, one, first)
+  _ = throw_first(1, other, first)
+  one.click("Start over")
+  one.reload()
+  expect standing(one) == fresh and pebbles_left(other) == "9 pebbles left"
+}
+
 test "the results open on going from one finished game straight to another" {
   set_time_limit(4m)
   (tab, _) = start()
