@@ -231,6 +231,23 @@ fn Heap.shed(edit self, cell: Cell) -> Fall? {
   fall
 }
 
+// A hint tries hundreds of throws, and each wave of each looks at every cell. This rules out nearly
+// all of them quickly, and leaves the steep ones and the grid's edge to `is_too_steep`.
+fn Heap.is_plainly_steady(self, index: Int) -> Bool {
+  proved require 0 <= index < columns * rows
+  claim if result { not @exceeds_limit(Cell.at_index(index)) }
+
+  height = @stacks[index]
+  if height <= 10 { return true }
+  (behind, ahead) = (index - columns, index + columns)
+  if behind <= 0 or ahead >= columns * rows - 1 { return false }
+  if index % columns == 0 or index % columns == columns - 1 { return false }
+  sides = min(min(@stacks[index - 1], @stacks[index + 1]), min(@stacks[behind], @stacks[ahead]))
+  back_corners = min(@stacks[behind - 1], @stacks[behind + 1])
+  front_corners = min(@stacks[ahead - 1], @stacks[ahead + 1])
+  height - sides <= 10 and height - min(back_corners, front_corners) <= 14
+}
+
 fn Heap.steep_cells(self) -> List<Cell> {
   claim every cell: Cell { result.has(cell) == @exceeds_limit(cell) }
 
@@ -240,6 +257,7 @@ fn Heap.steep_cells(self) -> List<Cell> {
       found.has(cell) == (@exceeds_limit(cell) and cell.index() < index)
     }
 
+    if @is_plainly_steady(index) { continue }
     cell = Cell.at_index(index)
     if @is_too_steep(cell) { found.push(cell) }
   }
