@@ -1,8 +1,12 @@
-// One go at a numbered heap: the pebbles that have left the hand, and the game that they've made.
+// One go at a numbered heap: the pebbles that have left the hand, the game that they've made, and
+// the hints that it was shown.
 import ./game { Game, throws_per_game }
 import ./heap { Fall }
+import ./hint { Hint }
 import ./pebble { Pebble }
 import ./puzzle { Puzzle }
+
+pub const hints_per_game = 3
 
 pub type Round {
   pub readonly puzzle: Puzzle,
@@ -11,6 +15,9 @@ pub type Round {
   // The last of these may still be in the air.
   pub readonly throws: List<Pebble> = [],
   pub readonly game: Game,
+  // Every hint that has been shown, in the order that they were paid for.
+  pub readonly hints: List<Hint> = [],
+  pub readonly showing: Hint? = none,
 }
   claim @throws.size == @game.throws_taken()
     or (@throws.size == @game.throws_taken() + 1 and @game.can_throw())
@@ -52,9 +59,10 @@ pub fn Round.can_throw(self) -> Bool {
 // A throw counts from here, as the pebble leaves the hand.
 pub fn Round.release(edit self, pebble: Pebble) {
   require @can_throw()
-  claim identical(self, Round { ..old self, throws: old @throws + [pebble] })
+  claim identical(self, Round { ..old self, throws: old @throws + [pebble], showing: none })
 
   @throws.push(pebble)
+  @showing = none
 }
 
 // Lands the pebble that's in the air, and returns the grains that it shoved.
@@ -70,6 +78,37 @@ pub fn Round.advance(edit self) -> List<Fall> {
   claim identical(self, Round { ..old self, game: @game })
 
   @game.advance()
+}
+
+pub fn Round.hints_left(self) -> Int { hints_per_game - @hints.size }
+
+// The hint about this toy that's been paid for since the last throw.
+pub fn Round.paid_for(self, toy: Int) -> Hint? {
+  @hints.first_where(hint => hint.turn == @throws.size and hint.toy == toy)
+}
+
+pub fn Round.can_ask(self, toy: Int) -> Bool {
+  asked = @game.toys.get(toy) else return false
+  if @is_demo or not @can_throw() or asked.is_clear(@game.heap) { return false }
+  @hints_left() > 0 or @paid_for(toy) is not none
+}
+
+// Pays for a new hint and shows it. A hint may come from saved text, so this tries its throw, and
+// returns false if it isn't true or can't be had now.
+pub fn Round.spend(edit self, hint: Hint) -> Bool {
+  if hint.turn != @throws.size or not @can_ask(hint.toy) { return false }
+  if @paid_for(hint.toy) is not none { return false }
+  if Hint.for_throw(@game, hint.toy, hint.pebble) != hint { return false }
+  @hints.push(hint)
+  @showing = hint
+  true
+}
+
+// Returns false if no hint about this toy has been paid for since the last throw.
+pub fn Round.show_again(edit self, toy: Int) -> Bool {
+  hint = @paid_for(toy) else return false
+  @showing = hint
+  true
 }
 
 // A game depends on nothing but its heap and its throws. So one that's played again from its throws

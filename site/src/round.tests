@@ -1,0 +1,72 @@
+import ./hint_search { best_hint }
+import ./player { mixed_throws }
+
+// The first heap's toys.
+const boat = 0
+const duck = 1
+const rocket = 2
+const robot = 3
+const car = 4
+
+fn play(edit round: Round, pebble: Pebble) {
+  round.release(pebble)
+  _ = round.land()
+  while round.is_busy() { _ = round.advance() }
+}
+
+fn after_throws(count: Int, is_demo: Bool = false) -> Round {
+  var round = Round(Puzzle.numbered(1), is_demo: is_demo)
+  for pebble in mixed_throws()[..count] { play(edit round, pebble) }
+  round
+}
+
+fn hint_for(round: Round, toy: Int) -> Hint {
+  best_hint(round.game, toy) else panic("the test asks only where there's a hint")
+}
+
+fn askable(round: Round) -> List<Int> {
+  List.filled_by(8, i => i - 1).filter(toy => round.can_ask(toy))
+}
+
+test "three hints can be spent, and each is free to see again until the next throw" {
+  set_time_limit(2m)
+  var round = after_throws(2)
+  before = copy round.game
+  (first, second) = (hint_for(round, boat), hint_for(round, rocket))
+  expect askable(round) == [boat, rocket, robot] and not round.show_again(boat)
+  expect round.spend(first) and round.spend(second) and round.showing == second
+  expect not round.spend(first) and round.hints_left() == 1
+  expect round.show_again(boat) and round.showing == first and round.hints_left() == 1
+  expect round.spend(hint_for(round, robot)) and round.hints_left() == 0
+  expect askable(round) == [boat, rocket, robot] and round.game == before
+
+  round.release(mixed_throws()[2])
+  expect round.showing is none and not round.show_again(boat)
+  _ = round.land()
+  while round.is_busy() { _ = round.advance() }
+  expect askable(round).is_empty() and not round.spend(hint_for(round, car))
+}
+
+test "a hint that isn't true of this position is refused" {
+  set_time_limit(2m)
+  var round = after_throws(2)
+  hint = hint_for(round, rocket)
+  wrong = [
+    Hint { ..hint, depth: 4 },
+    Hint { ..hint, turn: 1 },
+    Hint { ..hint, toy: duck },
+    Hint { ..hint, toy: 6 },
+    Hint { ..hint, pebble: mixed_throws()[2] },
+  ]
+
+  for other in wrong { expect not round.spend(other) }
+  expect round.hints_left() == 3 and round.showing is none and round.spend(hint)
+}
+
+test "there's no asking during a throw, after the last one, or in the demonstration" {
+  var flying = after_throws(0)
+  expect askable(flying) == [0, 1, 2, 3, 4, 5]
+  flying.release(mixed_throws()[0])
+  expect askable(flying).is_empty()
+  expect askable(after_throws(10)).is_empty() and askable(after_throws(0, is_demo: true)).is_empty()
+}
