@@ -45,6 +45,9 @@ view HeapPicker() {
     if heaps.best is some(best) {
       <small class="muted">"Best: {best.with_noun("toy", "toys")}"</small>
     }
+    if heaps.best_with_hints is some(best) {
+      <small class="muted">"With hints: {best.with_noun("toy", "toys")}"</small>
+    }
   </div>
   <button class="ghost icon" aria-label="Go to the next heap" on.click={heaps.open_next()}>
     <Icon name={icons.chevron_right}/>

@@ -1,5 +1,5 @@
-// Which heap is being played, and the best score on each. The heap's number is in the address, so a
-// link gives a friend the same one.
+// Which heap is being played, and the best scores on each. The heap's number is in the address, so
+// a link gives a friend the same one.
 import router
 import storage
 import ./puzzle { last_number }
@@ -11,7 +11,8 @@ type HeapNumber = Int where 1 <= it <= last_number
 live saved = storage.slot("scores", Scores(), from_text: Scores.from_text)
 
 pub live number: Int = read_number(router.query("heap")) else 1
-pub live best: Score? = @saved.value.best_on(@number)
+pub live best: Score? = @saved.value.best_on(@number, :unaided)
+pub live best_with_hints: Score? = @saved.value.shown_with_hints(@number)
 
 fn read_number(text: Text?) -> HeapNumber? { HeapNumber.of(try text?.to_int()) }
 

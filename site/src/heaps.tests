@@ -68,6 +68,22 @@ test "the least and the most that a game can earn are shown" {
   }
 }
 
+test "the best with hints is shown only if it's higher, or there's no other" {
+  set_time_limit(2m)
+  tab = open_tab("/")
+  cases: List<(Text, List<Text>)> = [
+    (`{"best":[[1,2]],"with_hints":[[1,3]]}`, ["Best: 2 toys", "With hints: 3 toys"]),
+    (`{"best":[[1,3]],"with_hints":[[1,3]]}`, ["Best: 3 toys"]),
+    (`{"best":[[1,4]],"with_hints":[[1,3]]}`, ["Best: 4 toys"]),
+    (`{"best":[[2,4]],"with_hints":[[1,0],[2,5]]}`, ["With hints: 0 toys"]),
+  ]
+
+  for (text, shown) in cases {
+    tab.store(:local, "scores", text)
+    expect tab.texts(css(".heap-name small")) == shown
+  }
+}
+
 test "saved text that can't be read counts as no scores" {
   set_time_limit(2m)
   tab = open_tab("/")

@@ -37,13 +37,33 @@ fn score_for(heap: Int, entry: Entry) -> Score? {
   if entry is :good(named, score) and named == heap { score } else { none }
 }
 
-test "each heap shows its own good entry, whatever is beside it, and keeps it when saved again" (
-  entries: List<Entry>,
-) {
-  scores = Scores.from_text("\{\"best\":[{entries.map(written).join(",")}]}") else Scores()
+fn listed(entries: [Entry]) -> Text { "[{entries.map(written).join(",")}]" }
+
+fn expect_best_of(entries: [Entry], class: Class, text: Str) {
+  scores = Scores.from_text(text) else Scores()
   saved_again = Scores.from_text(json.encode(scores)) else Scores()
   for heap in 1..=4 {
     best = entries.filter_map(entry => score_for(heap, entry)).max()
-    expect scores.best_on(heap) == best and saved_again.best_on(heap) == best
+    expect scores.best_on(heap, class) == best and saved_again.best_on(heap, class) == best
   }
+}
+
+test "each heap shows its own good entry, whatever is beside it, and keeps it when saved again" (
+  entries: List<Entry>,
+) {
+  text = "\{\"best\":{listed(entries)}}"
+  expect_best_of(entries, :unaided, text)
+  expect_best_of([], :with_hints, text)
+}
+
+test "scores with hints and without are read apart, however either is damaged" (
+  unaided: List<Entry>,
+  hinted: List<Entry>,
+  junk: Junk,
+) {
+  both = "\{\"best\":{listed(unaided)},\"with_hints\":{listed(hinted)}}"
+  expect_best_of(unaided, :unaided, both)
+  expect_best_of(hinted, :with_hints, both)
+  expect_best_of(unaided, :unaided, "\{\"best\":{listed(unaided)},\"with_hints\":{junk.json}}")
+  expect_best_of(hinted, :with_hints, "\{\"best\":{junk.json},\"with_hints\":{listed(hinted)}}")
 }
