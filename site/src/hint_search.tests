@@ -1,13 +1,6 @@
 import ./helpers { at, heap_of }
-import ./player { mixed_throws }
-import ./puzzle { Puzzle }
+import ./player { after_throws }
 import ./toy { Toy }
-
-fn after_throws(count: Int, heap_number: Int = 1) -> Game {
-  var game = Puzzle.numbered(heap_number).start
-  for pebble in mixed_throws()[..count] { game.play(pebble) }
-  game
-}
 
 // Toys go by the numbers on their flags here.
 fn answer(game: Game, number: Int) -> Text {

@@ -2,12 +2,24 @@
 // another tab's save can reach from one heap to the next.
 import json { Json }
 import ./game { throws_per_game }
+import ./heap { Fall }
+import ./hint { Hint }
 import ./pebble { Pebble }
-import ./round { Round }
+import ./puzzle { Puzzle }
+import ./round { Round, hints_per_game }
 
-// The throws are enough to play a game again, and any ten or fewer make one that could be played.
-data KeptGame { throws: List<Pebble> } where throws.size <= throws_per_game
-KeptGame is Json { is_saved = true }
+// These are enough to play a game again. `showing` is the toy whose hint is on the page.
+data KeptGame { throws: List<Pebble>, hints: List<Hint> = [], showing: Int? = none }
+  where throws.size <= throws_per_game and hints.size <= hints_per_game
+
+KeptGame is Json {
+  is_saved = true
+  omits_defaults = true
+}
+
+fn as_kept(round: Round) -> KeptGame {
+  KeptGame { throws: round.throws, hints: round.hints, showing: round.showing?.toy }
+}
 
 pub proof fn throws_read_back(throws: List<Pebble>) {
   require throws.size <= 10
@@ -17,26 +29,43 @@ pub proof fn throws_read_back(throws: List<Pebble>) {
 
 fn key(heap: Int) -> Text { "game/{heap}" }
 
-// A game that can't be read has no throws.
-pub fn throws_on(heap: Int) -> List<Pebble> {
-  text = Storage.get(:local, key(heap)) else return []
-  json.try_decode<KeptGame>(text)?.throws else []
+fn kept_on(heap: Int) -> KeptGame? {
+  json.try_decode<KeptGame>(try Storage.get(:local, key(heap)))
 }
 
-// It saves all of the round's throws, and so never adds to another tab's.
+// The round that was left on this heap, and all the grains that moved in it. Gives none if there
+// isn't one that can be read, and that somebody could have played.
+pub fn reopen(puzzle: Puzzle) -> (Round, List<Fall>)? {
+  kept = try kept_on(puzzle.number)
+  Round.resumed(puzzle, kept.throws, kept.hints, kept.showing)
+}
+
+// It saves the whole round, and so never adds to another tab's.
 pub fn keep(round: Round) {
+  // An earlier save would pass for this game, with a pebble or a hint given back.
+  if not save(round) { forget(round.puzzle.number) }
+}
+
+// Looking again at a paid hint is no move, so it doesn't take the heap from another tab. Nor is the
+// game worth forgetting if this can't be saved.
+pub fn keep_showing(round: Round) {
+  if is_kept(round) { _ = save(round) }
+}
+
+fn save(round: Round) -> Bool {
   require not round.is_demo
 
-  heap = round.puzzle.number
-  is_saved = Storage.set(:local, key(heap), json.encode(KeptGame { throws: round.throws }))
-
-  // An earlier save would pass for this game, with a pebble given back.
-  if not is_saved { forget(heap) }
+  Storage.set(:local, key(round.puzzle.number), json.encode(as_kept(round)))
 }
 
 pub fn forget(heap: Int) { _ = Storage.set(:local, key(heap), none) }
 
-// If another tab has thrown on the heap since, its game stays.
 pub fn forget_own(round: Round) {
-  if throws_on(round.puzzle.number) == round.throws { forget(round.puzzle.number) }
+  if is_kept(round) { forget(round.puzzle.number) }
+}
+
+// It isn't if another tab has thrown or spent a hint on the heap since.
+fn is_kept(round: Round) -> Bool {
+  kept = kept_on(round.puzzle.number) else return false
+  kept.throws == round.throws and kept.hints == round.hints
 }

@@ -6,7 +6,7 @@ import ./flight
 import ./game { Game }
 import ./grid { box_cells }
 import ./pebble { Pebble, Stance }
-import ./player { click_on, mixed_throws, pebbles_left, start, throw, wait_for_slide }
+import ./player { after_throws, click_on, mixed_throws, pebbles_left, start, throw, wait_for_slide }
 import ./puzzle { Puzzle }
 
 with test_tabs
@@ -162,8 +162,7 @@ fn throw_tenth() -> BrowserTab {
   (tab, first) = start()
   keep_first(9, tab, 1)
   tab.reload()
-  (round, _) = Round.resumed(Puzzle.numbered(1), mixed_throws()[..9])
-  click_on(tab, round.game, mixed_throws()[9].target)
+  click_on(tab, after_throws(9), mixed_throws()[9].target)
   tab
 }
 

@@ -59,3 +59,10 @@ pub fn mixed_throws() -> List<Pebble> {
   ]
   targets.map(((x, y)) => lob(x, y))
 }
+
+// The game after the first few of the mixed throws.
+pub fn after_throws(count: Int, heap_number: Int = 1) -> Game {
+  var game = Puzzle.numbered(heap_number).start
+  for pebble in mixed_throws()[..count] { game.play(pebble) }
+  game
+}

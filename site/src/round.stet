@@ -31,20 +31,45 @@ pub fn Round.new(take puzzle: Puzzle, is_demo: Bool = false) -> Round {
   Round { game: puzzle.start, puzzle, is_demo }
 }
 
-// The round that these throws make, with its sand at rest, and all the grains that moved in it.
-pub fn Round.resumed(puzzle: Puzzle, throws: [Pebble]) -> (Round, List<Fall>) {
+// The round that these throws and hints make, with its sand at rest, and all the grains that moved
+// in it. `showing` is the toy whose hint is on the page. Gives none if no game has those hints.
+pub fn Round.resumed(
+  puzzle: Puzzle,
+  throws: [Pebble],
+  hints: [Hint],
+  showing: Int?,
+) -> (Round, List<Fall>)? {
   require throws.size <= throws_per_game
-  claim identical(result.0.puzzle, puzzle) and result.0.throws == throws
-  claim not result.0.is_busy() and not result.0.is_demo
+  claim if hints.is_empty() and showing is none { result is not none }
+  claim if result is some((round, _)) {
+    identical(round.puzzle, puzzle)
+      and round.throws == throws
+      and round.hints == hints
+      and round.showing?.toy == showing
+      and not round.is_busy()
+      and not round.is_demo
+  }
 
   var round = Round(puzzle), falls = List<Fall>()
   for pebble in throws {
+    round.spend_those_due(hints)
     round.release(pebble)
     falls.append(round.land())
     while round.is_busy() { falls.append(round.advance()) }
   }
 
+  round.spend_those_due(hints)
+  if showing is some(toy) { _ = round.show_again(toy) }
+
+  // Whatever was refused along the way is missing now.
+  if round.hints != hints or round.showing?.toy != showing { return none }
   (round, falls)
+}
+
+fn Round.spend_those_due(edit self, hints: [Hint]) {
+  for hint in hints {
+    if hint.turn == @throws.size { _ = @spend(hint) }
+  }
 }
 
 // Whether a pebble is in the air or the sand is sliding.

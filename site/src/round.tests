@@ -14,7 +14,7 @@ fn play(edit round: Round, pebble: Pebble) {
   while round.is_busy() { _ = round.advance() }
 }
 
-fn after_throws(count: Int, is_demo: Bool = false) -> Round {
+fn round_after(count: Int, is_demo: Bool = false) -> Round {
   var round = Round(Puzzle.numbered(1), is_demo: is_demo)
   for pebble in mixed_throws()[..count] { play(edit round, pebble) }
   round
@@ -30,7 +30,7 @@ fn askable(round: Round) -> List<Int> {
 
 test "three hints can be spent, and each is free to see again until the next throw" {
   set_time_limit(2m)
-  var round = after_throws(2)
+  var round = round_after(2)
   before = copy round.game
   (first, second) = (hint_for(round, boat), hint_for(round, rocket))
   expect askable(round) == [boat, rocket, robot] and not round.show_again(boat)
@@ -49,7 +49,7 @@ test "three hints can be spent, and each is free to see again until the next thr
 
 test "a hint that isn't true of this position is refused" {
   set_time_limit(2m)
-  var round = after_throws(2)
+  var round = round_after(2)
   hint = hint_for(round, rocket)
   wrong = [
     Hint { ..hint, depth: 4 },
@@ -64,9 +64,51 @@ test "a hint that isn't true of this position is refused" {
 }
 
 test "there's no asking during a throw, after the last one, or in the demonstration" {
-  var flying = after_throws(0)
+  var flying = round_after(0)
   expect askable(flying) == [0, 1, 2, 3, 4, 5]
   flying.release(mixed_throws()[0])
   expect askable(flying).is_empty()
-  expect askable(after_throws(10)).is_empty() and askable(after_throws(0, is_demo: true)).is_empty()
+  expect askable(round_after(10)).is_empty() and askable(round_after(0, is_demo: true)).is_empty()
+}
+
+fn resumed_from(round: Round, hints: [Hint], showing: Int?) -> Round? {
+  (try Round.resumed(round.puzzle, round.throws, hints, showing)).0
+}
+
+// It was shown the rocket's hint after one throw, and the boat's and the robot's after two.
+fn hinted_round() -> Round {
+  var round = round_after(1)
+  expect round.spend(hint_for(round, rocket))
+  play(edit round, mixed_throws()[1])
+  for toy in [boat, robot] { expect round.spend(hint_for(round, toy)) }
+  round
+}
+
+test "a round comes back with the same hints spent, paid for and showing" {
+  set_time_limit(2m)
+  var round = hinted_round()
+  expect resumed_from(round, round.hints, robot) == round
+  expect round.show_again(boat) and resumed_from(round, round.hints, boat) == round
+  play(edit round, mixed_throws()[2])
+  expect resumed_from(round, round.hints, none) == round
+}
+
+test "a round doesn't come back with hints that nobody could have been shown" {
+  set_time_limit(2m)
+  round = hinted_round()
+  (early, first, second) = (round.hints[0], round.hints[1], round.hints[2])
+  impossible: List<List<Hint>> = [
+    [early, first, second, hint_for(round, rocket)],
+    [first, first, second],
+    [first, early, second],
+    [Hint { ..early, depth: 1 }, first, second],
+    [Hint { ..early, turn: -1 }, first, second],
+    [first, second, Hint { ..early, turn: 3 }],
+    [Hint { ..first, toy: Int.max_value() }, second],
+  ]
+
+  for hints in impossible { expect resumed_from(round, hints, robot) is none }
+  for showing in [some(rocket), some(-1), none] {
+    expect resumed_from(round, round.hints, showing) is none
+  }
 }

@@ -70,7 +70,7 @@ task follow_thaws {
 
 // Opens the heap as it was left, without showing or sounding its throws again.
 fn resume() {
-  (kept, falls) = Round.resumed(@puzzle, kept_games.throws_on(@puzzle.number))
+  (kept, falls) = kept_games.reopen(@puzzle) else (Round(@puzzle), [])
   begin(kept)
   for fall in falls { @dust.pile(fall) }
   if @round.throws.last() is some(pebble) { @stance = pebble.stance }
