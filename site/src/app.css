@@ -46,10 +46,17 @@ aside {
   gap: 0.5rem 1rem;
 }
 
+.words {
+  display: flex;
+  flex: 1 1 18rem;
+  align-items: start;
+  gap: 0.75rem;
+}
+
 /* There's room for three lines, so that the page doesn't jump as the words change. */
 .commentary {
   display: grid;
-  flex: 1 1 18rem;
+  flex: 1;
   align-content: start;
   min-height: 3lh;
   margin: 0;

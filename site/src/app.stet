@@ -1,8 +1,10 @@
+import site
 import widgets/tooltips { Tooltips }
 import ./commentary
 import ./controls { StancePicker, Toolbar }
 import ./heaps
 import ./help { Legend }
+import ./hints { Hints, ThrowIt }
 import ./results { Results }
 import ./shelf { Shelf }
 import ./stage { Stage }
@@ -10,6 +12,9 @@ import ./tallies { Grains, Pebbles }
 import ./session
 import ./sounds { Audio }
 import ./web_audio { WebAudio }
+
+// The search is several times faster as Wasm, and only its worker has to download that.
+const config = site.Config { wasm: ["site/src/hint_search"] }
 
 with Audio = WebAudio {}
 
@@ -25,11 +30,14 @@ view Page() {
     <div class="play">
       <Stage/>
       <div class="caption">
-        <Commentary/>
+        <div class="words">
+          <Commentary/>
+          if session.hint is not none { <ThrowIt/> }
+        </div>
         if session.is_demo {
           <button class="primary" on.click={session.play_again()}>"My turn"</button>
         } else if session.rested.is_over() {
-          <Results key={heaps.number} game={session.rested}/>
+          <Results key={heaps.number} game={session.rested} hints_used={session.hints_used}/>
         } else {
           <StancePicker/>
         }
@@ -37,6 +45,7 @@ view Page() {
     </div>
     <aside>
       <Pebbles/>
+      if not session.is_demo { <Hints/> }
       <Shelf/>
       <Legend/>
       <Grains/>
@@ -52,6 +61,9 @@ view Commentary() {
       <span class="muted">"It doesn’t count toward your best score."</span>
     } else if session.is_busy {
       <strong>"There it goes…"</strong>
+    } else if session.hint is some(hint) {
+      <strong>{commentary.hint_headline(hint)}</strong>
+      <span>{commentary.hint_detail(session.rested, hint)}</span>
     } else {
       <strong>{commentary.headline(session.rested)}</strong>
       <span class="muted">{commentary.detail(session.rested)}</span>

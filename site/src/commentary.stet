@@ -2,6 +2,8 @@
 import ./avalanche { Avalanche }
 import ./game { Game }
 import ./grid { box_cells }
+import ./hint { Hint }
+import ./pebble { Stance }
 import ./toy { Kind }
 
 pub fn headline(game: Game) -> Text {
@@ -53,4 +55,29 @@ const tips = [
 fn advice(game: Game) -> Text {
   if game.is_over() { return "That was the last pebble." }
   tips[(game.avalanches.size - 1) % tips.size]
+}
+
+// A toy that's still hidden goes by the number on its flag.
+pub fn toy_name(game: Game, index: Int) -> Text {
+  toy = game.toys[index]
+  if toy.is_known(game.heap) { "the {toy.kind.name}" } else { "toy {index + 1}" }
+}
+
+table standing(stance: Stance) -> Str {
+  :left   => "on the left"
+  :middle => "in the middle"
+  :right  => "on the right"
+}
+
+pub fn hint_headline(hint: Hint) -> Text { "Hint: stand {standing(hint.pebble.stance)}." }
+
+pub fn hint_detail(game: Game, hint: Hint) -> Text {
+  name = toy_name(game, hint.toy)
+  if hint.depth == 0 { return "A throw at the blue ring uncovers {name}." }
+  "A throw at the blue ring leaves {name} at {hint.depth.with_noun("grain", "grains")} deep."
+}
+
+pub fn no_hint(game: Game, toy: Int) -> Text {
+  help = if game.is_last_pebble() { "uncovers" } else { "helps" }
+  "No safe throw nearby {help} {toy_name(game, toy)}, so no hint was spent."
 }

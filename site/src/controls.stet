@@ -22,7 +22,11 @@ pub view StancePicker() {
 pub view Toolbar() {
   <div class="row toolbar">
     <HeapPicker/>
-    <button class="ghost" disabled={session.pebbles_thrown == 0} on.click={session.start_over()}>
+    <button
+      class="ghost"
+      disabled={session.pebbles_thrown == 0 and session.hints_used == 0}
+      on.click={session.start_over()}
+    >
       <Icon name={icons.rotate_ccw}/>
       "Start over"
     </button>

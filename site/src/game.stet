@@ -45,6 +45,8 @@ pub fn Game.can_throw(self) -> Bool {
   not @is_sliding() and not @is_over()
 }
 
+pub fn Game.is_last_pebble(self) -> Bool { @avalanches.size == throws_per_game - 1 }
+
 // The claims below show that this goes up by one when a pebble lands, and at no other time.
 pub spec fn Game.throws_taken(self) -> Int {
   @avalanches.size + (if @is_sliding() { 1 } else { 0 })

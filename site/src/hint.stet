@@ -1,5 +1,5 @@
 // A throw that helps with one toy, and what it takes to count as one.
-import ./game { Game, throws_per_game }
+import ./game { Game }
 import ./grid { Cell }
 import ./pebble { Pebble }
 
@@ -22,8 +22,7 @@ pub fn Hint.for_throw(game: Game, toy: Int, pebble: Pebble) -> Hint? {
   }
 
   depth = after.toys[toy].depth(after.heap)
-  is_last_pebble = game.avalanches.size == throws_per_game - 1
-  if depth >= before.depth(game.heap) or (is_last_pebble and depth > 0) { return none }
+  if depth >= before.depth(game.heap) or (game.is_last_pebble() and depth > 0) { return none }
   Hint { turn: game.avalanches.size, toy, pebble, depth }
 }
 

@@ -3,9 +3,17 @@ import ./game { Game }
 import ./grid { Cell, box_cells }
 import ./hint { Hint, distance_squared, reach }
 import ./pebble { Pebble, Stance }
+import ./puzzle { Puzzle }
+
+// A game can't be passed to Wasm, so this plays it again from its heap's number and its throws.
+export fn best_hint_after(heap_number: Int, throws: [Pebble], toy: Int) -> Hint? {
+  var game = Puzzle.numbered(heap_number).start
+  for pebble in throws { game.play(pebble) }
+  best_hint(game, toy)
+}
 
 // Gives none if no throw qualifies.
-export fn best_hint(game: Game, toy: Int) -> Hint? {
+pub fn best_hint(game: Game, toy: Int) -> Hint? {
   require 0 <= toy < game.toys.size
 
   var best: Hint? = none

@@ -1,5 +1,5 @@
 // What a player does with the page, for the page tests.
-import test_tabs { BrowserTab, TestColor, becomes_true, css, open_tab, wait }
+import test_tabs { BrowserTab, TestColor, becomes_true, css, open_blank_tab, open_tab, wait }
 import ./camera { Point }
 import ./game { Game }
 import ./grid { Cell }
@@ -66,3 +66,33 @@ pub fn after_throws(count: Int, heap_number: Int = 1) -> Game {
   for pebble in mixed_throws()[..count] { game.play(pebble) }
   game
 }
+
+// Opens the page on those throws, kept in the form that it had before there were hints.
+pub fn start_after(count: Int, heap_number: Int = 1) -> (BrowserTab, Game) {
+  tab = open_blank_tab()
+  keep_old_throws(tab, count, heap_number)
+  tab.visit("/?heap={heap_number}")
+  tab.set_frame_rate(4)
+  wait(500ms)
+  (tab, after_throws(count, heap_number: heap_number))
+}
+
+fn keep_old_throws(tab: BrowserTab, count: Int, heap_number: Int) {
+  throws = mixed_throws()[..count].map(pebble => {
+    "\{\"stance\":\"middle\",\"target\":\{\"x\":{pebble.target.x},\"y\":{pebble.target.y}}}"
+  })
+
+  tab.store(:local, "game/{heap_number}", "\{\"throws\":[{throws.join(",")}]}")
+}
+
+// Toys go by the numbers on their flags.
+pub fn ask_button(number: Int) -> Text { css(".asks button:nth-child({number})") }
+
+pub fn ask(tab: BrowserTab, number: Int) {
+  tab.click(ask_button(number))
+  expect becomes_true(5s, () => not tab.has_text(css("#hint-status"), "Looking"))
+}
+
+pub fn hints_left(tab: BrowserTab) -> Text { tab.texts(css("#hints-left"))[0] }
+
+pub fn words(tab: BrowserTab) -> Text { tab.texts(css(".commentary > *")).join(" ") }

@@ -18,7 +18,7 @@ table verdict(rescued: Int) -> Str {
 
 // A button for the results, which also open by themselves once the last slide has had a moment to
 // be seen.
-pub view Results(game: Game) {
+pub view Results(game: Game, hints_used: Int) {
   var is_open = false
   var has_opened = false
 
@@ -42,7 +42,7 @@ pub view Results(game: Game) {
       on.close={@is_open = false}
       on.pointerdown={stage.note_dialog_press(event)}
     >
-      <Rescued game={game}/>
+      <Rescued game={game} hints_used={hints_used}/>
       <Chart avalanches={game.avalanches}/>
       <footer>
         <button class="ghost" on.click={@is_open = false}>"Close"</button>
@@ -56,11 +56,14 @@ pub view Results(game: Game) {
   }
 }
 
-view Rescued(game: Game) {
+view Rescued(game: Game, hints_used: Int) {
   live rescued = game.rescued()
 
   <hgroup>
-    <h2 tabindex="-1" autofocus>"{@rescued.size} of {game.toys.size} toys rescued"</h2>
+    <h2 tabindex="-1" autofocus>
+      "{@rescued.size} of {game.toys.size} toys rescued"
+      if hints_used > 0 { ", with {hints_used.with_noun("hint", "hints")}" }
+    </h2>
     <p>{verdict(@rescued.size)}</p>
   </hgroup>
   <ul>

@@ -1,10 +1,12 @@
 // The game that's on the page, and its clock.
 import browser
+import worker
 import ./camera { Point }
 import ./dust { Dust }
 import ./flight { Flight }
 import ./grid { Cell }
 import ./heaps
+import ./hint_search { best_hint_after }
 import ./kept_games
 import ./pebble { Pebble, Stance }
 import ./puzzle { Puzzle }
@@ -20,6 +22,9 @@ const wave_acceleration = 34.0
 // under it while it's still.
 pub type Aim = pointer(Point) | cell(Cell)
 
+// What has become of the last question about a toy, unless it was answered with a hint.
+pub type Question = looking(toy: Int) | no_throw(toy: Int) | could_not_look
+
 live puzzle = Puzzle.numbered(heaps.number)
 var round = Round(@puzzle)
 pub live game = @round.game
@@ -33,6 +38,7 @@ var aim: Aim? = none
 pub var airborne: Flight? = none
 pub var bounce: Flight? = none
 pub var dust = Dust()
+pub var question: Question? = none
 
 var slide_seconds = 0.0
 var waves_due = 0.0
@@ -40,6 +46,9 @@ var waves_due = 0.0
 pub live can_throw = @round.can_throw()
 pub live is_busy = @round.is_busy()
 pub live pebbles_thrown = @round.throws.size
+pub live hint = @round.showing
+pub live hints_used = @round.hints.size
+pub live hints_left = @round.hints_left()
 
 pub live target: Cell? = match @aim {
   some(:pointer(point)) => camera.cell_at(@game.heap, point)
@@ -86,6 +95,7 @@ pub fn start_over() {
 pub fn play_again() { begin(Round(@puzzle)) }
 
 fn begin(take next: Round) {
+  drop_question()
   @round = next
   @rested = @game
   @aim = none
@@ -104,15 +114,58 @@ pub fn aim_at(place: Aim?) {
 
 pub fn throw() {
   sounds.prepare()
-  if not @is_demo and @aimed is some(pebble) {
-    release(pebble)
-    kept_games.keep(@round)
-  }
+  if not @is_demo and @aimed is some(pebble) { throw_own(pebble) }
+}
+
+pub fn throw_hint() {
+  sounds.prepare()
+  pebble = @hint?.pebble else return
+  @stance = pebble.stance
+  throw_own(pebble)
+}
+
+fn throw_own(pebble: Pebble) {
+  drop_question()
+  release(pebble)
+  kept_games.keep(@round)
 }
 
 fn release(pebble: Pebble) {
   @round.release(pebble)
   @airborne = Flight { pebble }
+}
+
+pub fn can_ask(toy: Int) -> Bool { @round.can_ask(toy) }
+
+pub fn has_paid_for(toy: Int) -> Bool { @round.paid_for(toy) is not none }
+
+pub fn ask(toy: Int) {
+  if not can_ask(toy) or @question == :looking(toy) { return }
+  drop_question()
+  if @round.show_again(toy) { kept_games.keep_showing(@round) } else { look(toy) }
+}
+
+// Whatever changes the round has to stop this first, by `drop_question`.
+action look(toy: Int) {
+  restart if running
+
+  @question = :looking(toy)
+  (heap_number, throws) = (@round.puzzle.number, @round.throws)
+  match await worker.run(() => best_hint_after(heap_number, throws, toy)) {
+    some(some(found)) => {
+      if not @round.spend(found) { panic("the hint was found for this position") }
+      kept_games.keep(@round)
+      @question = none
+    }
+
+    some(none) => @question = :no_throw(toy)
+    none => @question = :could_not_look
+  }
+}
+
+fn drop_question() {
+  look.stop()
+  @question = none
 }
 
 pub fn start_demo() { begin(Round(@puzzle, is_demo: true)) }

@@ -17,7 +17,7 @@ pub view Shelf() {
 
 view ToyRow(number: Int, toy: Toy, heap: Heap) {
   live is_clear = toy.is_clear(heap)
-  live is_known = toy.was_seen or toy.is_showing(heap)
+  live is_known = toy.is_known(heap)
 
   <li class.clear={@is_clear} class.lost={toy.was_found and not @is_clear}>
     <div class="portrait" aria-hidden="true">

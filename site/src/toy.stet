@@ -53,6 +53,9 @@ pub fn Toy.is_clear(self, heap: Heap) -> Bool {
 
 pub fn Toy.is_showing(self, heap: Heap) -> Bool { @cover(heap).has(0) }
 
+// Until then it's hidden, and the page mustn't name it.
+pub fn Toy.is_known(self, heap: Heap) -> Bool { @was_seen or @is_showing(heap) }
+
 // This is the same toy in the same place. It has stayed put in each cell where there's sand on it,
 // and lies on the surface in the others. It remembers having been seen or found.
 pub spec fn Toy.has_settled_from(self, before: Toy, heap: Heap) -> Bool {

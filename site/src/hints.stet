@@ -1,0 +1,56 @@
+// Asking for a hint, and taking it.
+import ./commentary
+import ./session
+
+pub view Hints() {
+  live game = session.rested
+
+  <section>
+    <h2 id="hints-left">"{session.hints_left.with_noun("hint", "hints")} left"</h2>
+    <div class="asks" role="group" aria-labelledby="hints-left">
+      for i, toy in @game.toys {
+        name = if toy.is_known(@game.heap) { ", the {toy.kind.name}" } else { "" }
+        <button
+          aria-label="Ask about toy {i + 1}{name}"
+          class.paid={session.has_paid_for(i)}
+          class.showing={session.hint?.toy == i}
+          disabled={not session.can_ask(i)}
+          on.click={session.ask(i)}
+        >
+          "{i + 1}"
+        </button>
+      }
+    </div>
+    <p id="hint-status" role="status">
+      match session.question {
+        some(:looking(toy)) => {
+          <span class="spinner" aria-hidden="true"></span>
+          "Looking for a throw for {commentary.toy_name(@game, toy)}…"
+        }
+        some(:no_throw(toy)) => "{commentary.no_hint(@game, toy)}"
+        some(:could_not_look) => "The page couldn’t look. Check your connection, and ask again."
+        none => <span class="muted" aria-hidden="true">{invitation()}</span>
+      }
+    </p>
+  </section>
+}
+
+fn invitation() -> Str {
+  if session.hints_left > 0 { return "Stuck? Ask about a toy by its number." }
+  if session.hint is none {
+    "You’re on your own now."
+  } else {
+    "The blue ones are free to see again."
+  }
+}
+
+pub view ThrowIt() {
+  fn take_hint() {
+    session.throw_hint()
+
+    // The button goes with the hint, and would take the focus with it.
+    Window.focus("scene")
+  }
+
+  <button class="throw-it" on.click={take_hint()}>"Throw it"</button>
+}

@@ -1,0 +1,255 @@
+import json { Json }
+import test_tabs { BrowserTab, css, role, wait }
+import ./game { Game }
+import ./helpers { at }
+import ./pebble { Pebble, Stance }
+import ./player {
+  after_throws, ask, ask_button, click_on, hints_left, mixed_throws, pebbles_left, start,
+  start_after, throw, wait_for_slide, words,
+}
+
+with test_tabs
+
+fn from(stance: Stance, x: Int, y: Int) -> Pebble { Pebble { stance, target: at(x, y) } }
+
+fn counts(tab: BrowserTab) -> Text { "{pebbles_left(tab)}, {hints_left(tab)}" }
+
+fn status(tab: BrowserTab) -> Text { tab.texts(css("#hint-status")).join("") }
+
+fn bests(tab: BrowserTab) -> List<Text> { tab.texts(css(".heap-name small")) }
+
+fn askable(tab: BrowserTab) -> List<Int> {
+  [1, 2, 3, 4, 5, 6].filter(number => tab.is_enabled(ask_button(number)))
+}
+
+fn expect_hint(tab: BrowserTab, pebble: Pebble, effect: Str) {
+  place = if pebble.stance == :middle { "in the middle" } else { "on the {pebble.stance.name}" }
+  expect words(tab) == "Hint: stand {place}. A throw at the blue ring {effect}."
+  expect tab.is_visible("Throw it")
+}
+
+fn has_no_hint(tab: BrowserTab) -> Bool {
+  not words(tab).contains("Hint") and not tab.is_visible("Throw it")
+}
+
+data KeptThrows is Json { throws: List<Pebble> }
+
+// Presses "Throw it", which has to make this throw.
+fn follow(tab: BrowserTab, edit game: Game, pebble: Pebble) {
+  tab.click("Throw it")
+  expect has_no_hint(tab) and askable(tab).is_empty()
+  expect tab.texts(css(".segmented [aria-pressed=true]")) == [pebble.stance.label]
+  kept = tab.stored_keys(:local).filter(key => key.starts_with("game/"))[0]
+  expect json.decode<KeptThrows>(tab.stored(:local, kept) else "").throws.last() == pebble
+  wait_for_slide(tab)
+  game.play(pebble)
+}
+
+test "a hint before any throw moves nothing, names no hidden toy, outlasts a reload and comes true" {
+  set_time_limit(3m)
+  var (tab, game) = start()
+  expect counts(tab) == "10 pebbles left, 3 hints left" and tab.is_disabled("Start over")
+  ask(tab, 3)
+  for _ in 0..2 {
+    expect_hint(tab, from(:right, -5, 11), "leaves toy 3 at 1 grain deep")
+    expect not tab.screen().lower_ascii().contains("rocket")
+    expect counts(tab) == "10 pebbles left, 2 hints left" and tab.is_enabled("Start over")
+    expect tab.texts(css(".grains dd"))[0] == "80,031"
+    tab.reload()
+  }
+
+  follow(tab, edit game, from(:right, -5, 11))
+  expect words(tab).contains(" 381 cells gave way") and tab.texts(css(".grains dd"))[1] == "2,864"
+  expect tab.texts(css(".shelf .clear strong")) == ["1. boat", "2. duck"]
+  expect tab.texts(css(".shelf small"))[2] == "Peeking out, 1 grain deep"
+  expect tab.screen().contains("rocket")
+}
+
+test "two hints clear every toy, and then there's none to ask about" {
+  set_time_limit(3m)
+  var (tab, game) = start_after(1)
+  ask(tab, 3)
+  expect_hint(tab, from(:right, -5, 11), "uncovers toy 3")
+  follow(tab, edit game, from(:right, -5, 11))
+  expect words(tab).contains(" 328 cells gave way") and tab.is_visible("5 of 6 toys clear")
+  expect askable(tab) == [4] and tab.name_of(ask_button(4)) == "Ask about toy 4, the robot"
+  ask(tab, 4)
+  expect_hint(tab, from(:right, 3, 15), "uncovers the robot")
+  follow(tab, edit game, from(:right, 3, 15))
+  expect words(tab).starts_with("Thud. The slope held.") and tab.is_visible("6 of 6 toys clear")
+  expect counts(tab) == "7 pebbles left, 1 hint left" and askable(tab).is_empty()
+}
+
+test "a hint spares a toy that's clear" {
+  set_time_limit(3m)
+  var (tab, game) = start_after(1, heap_number: 29)
+  ask(tab, 5)
+  follow(tab, edit game, from(:left, 13, 7))
+  expect words(tab).contains(" 121 cells gave way") and tab.texts(css(".grains dd"))[1] == "5,263"
+  expect tab.texts(css(".shelf .clear strong")).map(name => name.first_bytes(1)).join("") == "3456"
+}
+
+test "a hint that's paid for is free until the next throw, even with none left" {
+  set_time_limit(3m)
+  var (tab, game) = start_after(2)
+  ask(tab, 1)
+  expect_hint(tab, from(:left, -14, 10), "uncovers the boat")
+  expect hints_left(tab) == "2 hints left"
+  ask(tab, 3)
+  expect_hint(tab, from(:left, -4, 7), "leaves the rocket at 5 grains deep")
+  expect hints_left(tab) == "1 hint left"
+  ask(tab, 1)
+  expect_hint(tab, from(:left, -14, 10), "uncovers the boat")
+  expect hints_left(tab) == "1 hint left"
+  ask(tab, 4)
+  for _ in 0..2 {
+    expect_hint(tab, from(:right, 3, 15), "uncovers the robot")
+    expect hints_left(tab) == "0 hints left" and tab.texts(css(".asks .paid")) == ["1", "3", "4"]
+    tab.reload()
+  }
+
+  ask(tab, 1)
+  for _ in 0..2 {
+    expect_hint(tab, from(:left, -14, 10), "uncovers the boat")
+    tab.reload()
+  }
+
+  throw(tab, edit game, mixed_throws()[2])
+  expect has_no_hint(tab) and askable(tab).is_empty()
+  tab.click("Start over")
+  expect counts(tab) == "10 pebbles left, 3 hints left" and askable(tab).size == 6
+}
+
+test "a question with no answer costs nothing, and a game with a hint has a best of its own" {
+  set_time_limit(5m)
+  var (tab, game) = start_after(9)
+  ask(tab, 3)
+  expect status(tab) == "No safe throw nearby uncovers the rocket, so no hint was spent."
+  expect has_no_hint(tab) and hints_left(tab) == "3 hints left"
+  throw(tab, edit game, mixed_throws()[9])
+  expect not status(tab).contains("No safe throw")
+  wait(2s)
+  expect tab.texts(css("dialog h2")) == ["2 of 6 toys rescued"] and bests(tab) == ["Best: 2 toys"]
+
+  tab.click("Try again")
+  game = after_throws(0)
+  for pebble in mixed_throws()[..9] { throw(tab, edit game, pebble) }
+  ask(tab, 1)
+  expect_hint(tab, from(:left, -14, 10), "uncovers the boat")
+
+  // The boat's hint stays while another question goes unanswered.
+  ask(tab, 3)
+  expect status(tab).starts_with("No safe throw") and hints_left(tab) == "2 hints left"
+  tab.click("Throw it")
+  wait_for_slide(tab)
+  wait(2s)
+  expect tab.texts(css("dialog h2")) == ["3 of 6 toys rescued, with 1 hint"]
+  expect tab.texts(css(".rescued b")) == ["boat", "robot", "teddy"]
+  expect bests(tab) == ["Best: 2 toys", "With hints: 3 toys"]
+  tab.click("Try again")
+  expect counts(tab) == "10 pebbles left, 3 hints left"
+  tab.reload()
+  expect bests(tab) == ["Best: 2 toys", "With hints: 3 toys"]
+}
+
+test "a hint that's ignored still counts, in a game that's left during its last throw" {
+  set_time_limit(5m)
+  var (tab, game) = start()
+  ask(tab, 1)
+  expect words(tab).starts_with("Hint: stand in the middle.")
+  expect tab.stored(:local, "game/1")?.contains(`"target":{"x":-13,"y":10}`) == true
+  for pebble in mixed_throws()[..9] { throw(tab, edit game, pebble) }
+  click_on(tab, game, mixed_throws()[9].target)
+  tab.click("Go to the next heap")
+  wait(2s)
+  expect hints_left(tab) == "3 hints left" and bests(tab).is_empty()
+  tab.click("Go to the previous heap")
+  wait(2s)
+  expect tab.texts(css("dialog h2")) == ["2 of 6 toys rescued, with 1 hint"]
+  expect bests(tab) == ["With hints: 2 toys"]
+
+  tab.click("Show me how")
+  expect tab.count(css("#hints-left")) == 0 and tab.count(css(".asks button")) == 0
+  tab.click("My turn")
+  expect hints_left(tab) == "3 hints left"
+}
+
+test "a game and a score from before there were hints count as without them" {
+  set_time_limit(4m)
+  var (tab, game) = start_after(3)
+  tab.store(:local, "scores", `{"best":[[1,4]]}`)
+  expect counts(tab) == "7 pebbles left, 3 hints left"
+  for pebble in mixed_throws()[3..9] { throw(tab, edit game, pebble) }
+  ask(tab, 1)
+  tab.click("Throw it")
+  wait_for_slide(tab)
+  expect bests(tab) == ["Best: 4 toys"]
+  expect tab.stored(:local, "scores") == `{"best":[[1,4]],"with_hints":[[1,3]]}`
+}
+
+type Interruption = throw | start_over | next_heap | reload
+
+test "a question is dropped, and costs nothing, if the player moves on before its answer" {
+  set_time_limit(3m)
+  (tab, game) = start_after(2)
+  tab.click(ask_button(3))
+  expect status(tab) == "Looking for a throw for the rocket…"
+  interruption = each(Interruption.all)
+  match interruption {
+    :throw => click_on(tab, game, mixed_throws()[2].target)
+    :start_over => tab.click("Start over")
+    :next_heap => tab.click("Go to the next heap")
+    :reload => tab.reload()
+  }
+
+  for _ in 0..2 {
+    expect has_no_hint(tab) and hints_left(tab) == "3 hints left"
+    expect status(tab) == "Stuck? Ask about a toy by its number."
+    wait(4s)
+  }
+
+  tab.visit("/")
+  expect has_no_hint(tab) and hints_left(tab) == "3 hints left"
+  expect pebbles_left(tab) == match interruption {
+    :throw => "7 pebbles left"
+    :start_over => "10 pebbles left"
+    :next_heap | :reload => "8 pebbles left"
+  }
+}
+
+test "of several questions in a row, only the last is answered and paid for" {
+  set_time_limit(3m)
+  (tab, _) = start_after(2)
+  for number in [3, 4, 1, 1] { tab.click(ask_button(number)) }
+  wait(1s)
+  expect_hint(tab, from(:left, -14, 10), "uncovers the boat")
+
+  // A paid hint comes at once, and the search that it interrupts doesn't replace it later.
+  for number in [4, 1] { tab.click(ask_button(number)) }
+  wait(1s)
+  expect_hint(tab, from(:left, -14, 10), "uncovers the boat")
+  expect hints_left(tab) == "2 hints left"
+}
+
+test "a hint can be asked for and thrown by keyboard or by finger, and a double press throws once" {
+  set_time_limit(3m)
+  (tab, _) = start_after(2)
+  tab.press_in(ask_button(4), "enter")
+  wait(1s)
+  expect tab.is_focused(ask_button(4))
+  tab.press_in("Throw it", "space")
+  expect tab.is_focused(player.scene())
+  wait_for_slide(tab)
+  expect counts(tab) == "7 pebbles left, 2 hints left" and tab.is_visible("4 of 6 toys clear")
+  tab.tap(ask_button(1))
+  wait(1s)
+  tab.double_click("Throw it")
+  wait_for_slide(tab)
+  expect counts(tab) == "6 pebbles left, 1 hint left" and tab.is_visible("5 of 6 toys clear")
+}
+
+test "the help explains hints" {
+  (tab, _) = start()
+  tab.click("How to play")
+  expect tab.has_text(role(:dialog), "You have three hints.")
+}
