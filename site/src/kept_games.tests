@@ -5,8 +5,12 @@ import ./camera { Point }
 import ./flight
 import ./game { Game }
 import ./grid { box_cells }
+import ./hint_search { best_hint }
 import ./pebble { Pebble, Stance }
-import ./player { after_throws, click_on, mixed_throws, pebbles_left, start, throw, wait_for_slide }
+import ./player {
+  after_throws, ask, click_on, hints_left, mixed_throws, pebbles_left, start, start_after, throw,
+  wait_for_slide, words,
+}
 import ./puzzle { Puzzle }
 
 with test_tabs
@@ -236,6 +240,84 @@ test "a finished game is kept until its score could be saved" {
   expect heading(tab) == "Heap 1, Best: 2 toys" and standing(tab) == fresh
 }
 
+fn hinting(tab: BrowserTab) -> Text {
+  showing = tab.texts(css(".asks .showing")).first() else "none"
+  "{pebbles_left(tab)}, {hints_left(tab)}, showing {showing}"
+}
+
+// A kept game without its limits.
+data Unchecked is Json { throws: List<Pebble>, hints: List<Hint>, showing: Int }
+
+test "a game that's damaged to have four hints, or a false one, opens fresh" {
+  set_time_limit(4m)
+  (tab, game) = start_after(1)
+  hints = [0, 1, 2, 3].map(toy => best_hint(game, toy) else panic("each of these has a hint"))
+  kept = KeptGame { throws: mixed_throws()[..1], hints: hints[..3], showing: 2 }
+  tab.store(:local, "game/1", json.encode(kept))
+  tab.reload()
+  expect hinting(tab) == "9 pebbles left, 0 hints left, showing 3"
+
+  damaged = [
+    json.encode(Unchecked { throws: kept.throws, hints, showing: 3 }),
+    json.encode(KeptGame { ..kept, hints: [Hint { ..hints[2], depth: 1 }] }),
+    json.encode(KeptGame { ..kept, hints: [Hint { ..hints[2], pebble: mixed_throws()[3] }] }),
+    json.encode(KeptGame { ..kept, showing: 3 }),
+  ]
+
+  for text in damaged {
+    tab.store(:local, "game/1", text)
+    tab.reload()
+    expect standing(tab) == fresh and hinting(tab) == "10 pebbles left, 3 hints left, showing none"
+  }
+}
+
+test "of two tabs, the one that last threw or spent a hint is kept whole" {
+  set_time_limit(4m)
+  (one, game) = start_after(2)
+  (other, _) = start()
+  for number in [1, 4] { ask(one, number) }
+  expect hinting(other) == "8 pebbles left, 3 hints left, showing none"
+  ask(other, 3)
+
+  // Looking again at a paid hint spends nothing.
+  ask(one, 1)
+  expect hinting(one) == "8 pebbles left, 1 hint left, showing 1"
+  expect hinting(start().0) == "8 pebbles left, 2 hints left, showing 3"
+  click_on(one, game, mixed_throws()[2].target)
+  ask(other, 3)
+  expect hinting(start().0) == "7 pebbles left, 1 hint left, showing none"
+  ask(other, 4)
+  one.reload()
+  expect hinting(one) == "8 pebbles left, 1 hint left, showing 4"
+}
+
+test "a game that ends leaves another tab's, which has the same throws and a hint too" {
+  set_time_limit(4m)
+  (other, game) = start_after(9)
+  ask(other, 1)
+  one = throw_tenth()
+  click_on(other, game, mixed_throws()[9].target)
+  other.close()
+  wait(5s)
+  expect heading(one) == "Heap 1, Best: 2 toys"
+  one.reload()
+  wait(2s)
+  expect one.texts(css("dialog h2")) == ["2 of 6 toys rescued, with 1 hint"]
+}
+
+test "if the browser won't save a hint, an earlier save doesn't give it back" {
+  set_time_limit(4m)
+  (tab, _) = start_after(2)
+  for number in [1, 4] { ask(tab, number) }
+  tab.set_storage_full(true)
+  ask(tab, 1)
+  expect hinting(start().0) == "8 pebbles left, 1 hint left, showing 4"
+  ask(tab, 3)
+  expect words(tab).contains("leaves the rocket") and hints_left(tab) == "0 hints left"
+  tab.reload()
+  expect standing(tab) == fresh and hints_left(tab) == "3 hints left"
+}
+
 type Route = reload | arrows | back | link | new_tab
 
 // Leaves a heap and comes back to it, and returns the tab that it's in now.
@@ -305,4 +387,25 @@ test "a player who leaves during or after every throw sees just what one who sta
   }
 
   expect leaver.count(role(:dialog)) == 1
+}
+
+test "a player who leaves after each question sees just what one who stays does" {
+  set_time_limit(6m)
+  var leaver = start(heap_number: 3).0
+  stayer = open_tab("/?heap=3", browser: "another")
+  stayer.set_frame_rate(4)
+
+  // Two are paid for before the first throw and one after it, and the rest are asked again.
+  for i, number in [2, 5, 2, 0, 3, 3] {
+    for tab in [leaver, stayer] {
+      if number == 0 { tab.click("Throw it") } else { ask(tab, number) }
+    }
+
+    leaver = leave_and_return(leaver, 3, Route.all[i % 5])
+    wait_for_slide(stayer)
+    wait(2s)
+    expect leaver.screen() == stayer.screen() and hinting(leaver) == hinting(stayer)
+  }
+
+  expect hinting(leaver) == "9 pebbles left, 0 hints left, showing 3"
 }
