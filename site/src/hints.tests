@@ -1,10 +1,12 @@
 import json { Json }
-import test_tabs { BrowserTab, css, role, wait }
+import test_tabs { BrowserTab, TestColor, css, role, wait }
+import ./camera { Point, top_of }
+import ./flight
 import ./game { Game }
 import ./helpers { at }
 import ./pebble { Pebble, Stance }
 import ./player {
-  after_throws, ask, ask_button, click_on, hints_left, mixed_throws, pebbles_left, start,
+  after_throws, ask, ask_button, click_on, color_at, hints_left, mixed_throws, pebbles_left, start,
   start_after, throw, wait_for_slide, words,
 }
 
@@ -22,7 +24,23 @@ fn askable(tab: BrowserTab) -> List<Int> {
   [1, 2, 3, 4, 5, 6].filter(number => tab.is_enabled(ask_button(number)))
 }
 
-fn expect_hint(tab: BrowserTab, pebble: Pebble, effect: Str) {
+fn is_blue(tab: BrowserTab, point: Point, x: F64 = 0.0) -> Bool {
+  color_at(tab, Point { ..point, x: point.x + x }) == TestColor { r: 18, g: 89, b: 214, a: 255 }
+}
+
+// Whether there's a ring round the aim, an arrow's tip, and a ring at the place to stand.
+fn marks(tab: BrowserTab, game: Game, pebble: Pebble) -> List<Bool> {
+  aim = top_of(game.heap, pebble.target)
+  [
+    is_blue(tab, aim, x: -24.0) and is_blue(tab, aim, x: 24.0),
+    is_blue(tab, top_of(game.heap, pebble.arrow().1)),
+    is_blue(tab, flight.feet(pebble.stance), x: -45.0),
+  ]
+}
+
+fn expect_hint(tab: BrowserTab, game: Game, pebble: Pebble, effect: Str) {
+  expect marks(tab, game, pebble) == [true, true, true]
+  expect Stance.all.count(stance => is_blue(tab, flight.feet(stance), x: -45.0)) == 1
   place = if pebble.stance == :middle { "in the middle" } else { "on the {pebble.stance.name}" }
   expect words(tab) == "Hint: stand {place}. A throw at the blue ring {effect}."
   expect tab.is_visible("Throw it")
@@ -38,6 +56,7 @@ data KeptThrows is Json { throws: List<Pebble> }
 fn follow(tab: BrowserTab, edit game: Game, pebble: Pebble) {
   tab.click("Throw it")
   expect has_no_hint(tab) and askable(tab).is_empty()
+  expect marks(tab, game, pebble) == [false, false, false]
   expect tab.texts(css(".segmented [aria-pressed=true]")) == [pebble.stance.label]
   kept = tab.stored_keys(:local).filter(key => key.starts_with("game/"))[0]
   expect json.decode<KeptThrows>(tab.stored(:local, kept) else "").throws.last() == pebble
@@ -51,7 +70,7 @@ test "a hint before any throw moves nothing, names no hidden toy, outlasts a rel
   expect counts(tab) == "10 pebbles left, 3 hints left" and tab.is_disabled("Start over")
   ask(tab, 3)
   for _ in 0..2 {
-    expect_hint(tab, from(:right, -5, 11), "leaves toy 3 at 1 grain deep")
+    expect_hint(tab, game, from(:right, -5, 11), "leaves toy 3 at 1 grain deep")
     expect not tab.screen().lower_ascii().contains("rocket")
     expect counts(tab) == "10 pebbles left, 2 hints left" and tab.is_enabled("Start over")
     expect tab.texts(css(".grains dd"))[0] == "80,031"
@@ -69,12 +88,12 @@ test "two hints clear every toy, and then there's none to ask about" {
   set_time_limit(3m)
   var (tab, game) = start_after(1)
   ask(tab, 3)
-  expect_hint(tab, from(:right, -5, 11), "uncovers toy 3")
+  expect_hint(tab, game, from(:right, -5, 11), "uncovers toy 3")
   follow(tab, edit game, from(:right, -5, 11))
   expect words(tab).contains(" 328 cells gave way") and tab.is_visible("5 of 6 toys clear")
   expect askable(tab) == [4] and tab.name_of(ask_button(4)) == "Ask about toy 4, the robot"
   ask(tab, 4)
-  expect_hint(tab, from(:right, 3, 15), "uncovers the robot")
+  expect_hint(tab, game, from(:right, 3, 15), "uncovers the robot")
   follow(tab, edit game, from(:right, 3, 15))
   expect words(tab).starts_with("Thud. The slope held.") and tab.is_visible("6 of 6 toys clear")
   expect counts(tab) == "7 pebbles left, 1 hint left" and askable(tab).is_empty()
@@ -93,24 +112,24 @@ test "a hint that's paid for is free until the next throw, even with none left" 
   set_time_limit(3m)
   var (tab, game) = start_after(2)
   ask(tab, 1)
-  expect_hint(tab, from(:left, -14, 10), "uncovers the boat")
+  expect_hint(tab, game, from(:left, -14, 10), "uncovers the boat")
   expect hints_left(tab) == "2 hints left"
   ask(tab, 3)
-  expect_hint(tab, from(:left, -4, 7), "leaves the rocket at 5 grains deep")
+  expect_hint(tab, game, from(:left, -4, 7), "leaves the rocket at 5 grains deep")
   expect hints_left(tab) == "1 hint left"
   ask(tab, 1)
-  expect_hint(tab, from(:left, -14, 10), "uncovers the boat")
+  expect_hint(tab, game, from(:left, -14, 10), "uncovers the boat")
   expect hints_left(tab) == "1 hint left"
   ask(tab, 4)
   for _ in 0..2 {
-    expect_hint(tab, from(:right, 3, 15), "uncovers the robot")
+    expect_hint(tab, game, from(:right, 3, 15), "uncovers the robot")
     expect hints_left(tab) == "0 hints left" and tab.texts(css(".asks .paid")) == ["1", "3", "4"]
     tab.reload()
   }
 
   ask(tab, 1)
   for _ in 0..2 {
-    expect_hint(tab, from(:left, -14, 10), "uncovers the boat")
+    expect_hint(tab, game, from(:left, -14, 10), "uncovers the boat")
     tab.reload()
   }
 
@@ -135,7 +154,7 @@ test "a question with no answer costs nothing, and a game with a hint has a best
   game = after_throws(0)
   for pebble in mixed_throws()[..9] { throw(tab, edit game, pebble) }
   ask(tab, 1)
-  expect_hint(tab, from(:left, -14, 10), "uncovers the boat")
+  expect_hint(tab, game, from(:left, -14, 10), "uncovers the boat")
 
   // The boat's hint stays while another question goes unanswered.
   ask(tab, 3)
@@ -156,8 +175,7 @@ test "a hint that's ignored still counts, in a game that's left during its last 
   set_time_limit(5m)
   var (tab, game) = start()
   ask(tab, 1)
-  expect words(tab).starts_with("Hint: stand in the middle.")
-  expect tab.stored(:local, "game/1")?.contains(`"target":{"x":-13,"y":10}`) == true
+  expect_hint(tab, game, from(:middle, -13, 10), "uncovers toy 1")
   for pebble in mixed_throws()[..9] { throw(tab, edit game, pebble) }
   click_on(tab, game, mixed_throws()[9].target)
   tab.click("Go to the next heap")
@@ -219,15 +237,15 @@ test "a question is dropped, and costs nothing, if the player moves on before it
 
 test "of several questions in a row, only the last is answered and paid for" {
   set_time_limit(3m)
-  (tab, _) = start_after(2)
+  (tab, game) = start_after(2)
   for number in [3, 4, 1, 1] { tab.click(ask_button(number)) }
   wait(1s)
-  expect_hint(tab, from(:left, -14, 10), "uncovers the boat")
+  expect_hint(tab, game, from(:left, -14, 10), "uncovers the boat")
 
   // A paid hint comes at once, and the search that it interrupts doesn't replace it later.
   for number in [4, 1] { tab.click(ask_button(number)) }
   wait(1s)
-  expect_hint(tab, from(:left, -14, 10), "uncovers the boat")
+  expect_hint(tab, game, from(:left, -14, 10), "uncovers the boat")
   expect hints_left(tab) == "2 hints left"
 }
 
@@ -246,6 +264,16 @@ test "a hint can be asked for and thrown by keyboard or by finger, and a double 
   tab.double_click("Throw it")
   wait_for_slide(tab)
   expect counts(tab) == "6 pebbles left, 1 hint left" and tab.is_visible("5 of 6 toys clear")
+}
+
+test "the player's own aim is marked apart from the hint, and isn't what Throw it throws" {
+  set_time_limit(3m)
+  var (tab, game) = start_after(2)
+  ask(tab, 1)
+  tab.press_in(player.scene(), "up")
+  expect color_at(tab, top_of(game.heap, at(0, 13))) == TestColor { r: 255, g: 255, b: 255, a: 255 }
+  expect_hint(tab, game, from(:left, -14, 10), "uncovers the boat")
+  follow(tab, edit game, from(:left, -14, 10))
 }
 
 test "the help explains hints" {

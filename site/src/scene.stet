@@ -25,6 +25,7 @@ pub fn draw(pen: Pen) {
   toy_picture.draw_flags(pen, heap, session.rested)
   dust_picture.draw_specks(pen, session.dust)
   if session.bounce is some(bounce) { throw_picture.draw_bounce(pen, heap, bounce) }
+  if session.hint is some(hint) { throw_picture.draw_hint(pen, heap, hint.pebble) }
   if session.aimed is some(pebble) { throw_picture.draw_aim(pen, heap, pebble) }
   if session.airborne is some(airborne) { throw_picture.draw_flight(pen, heap, airborne) }
   child_picture.draw(pen, flight.feet(session.stance), session.can_throw)

@@ -79,6 +79,7 @@ pub view Stage() {
       session.game,
       session.stance,
       session.aimed,
+      session.hint,
       session.airborne,
       session.bounce,
       session.dust

@@ -1,5 +1,6 @@
-// Draws the aim, and the pebble in the air.
+// Draws the aim, the hint, and the pebble in the air.
 import browser
+import math { tau }
 import ./camera { Point, top_of }
 import ./flight { Flight }
 import ./grid { patch }
@@ -8,6 +9,7 @@ import ./pebble { Pebble }
 import ./pen { Pen, disc, line, oval }
 
 const outline = "#4a2c10aa"
+const hint_blue = "#1259d6"
 
 pub fn draw_aim(pen: Pen, heap: Heap, pebble: Pebble) {
   for dot in 1..26 {
@@ -24,16 +26,44 @@ pub fn draw_aim(pen: Pen, heap: Heap, pebble: Pebble) {
     disc(pen, "#fff", point.x, point.y, 3.0)
   }
 
-  (tail, tip) = pebble.arrow()
-  draw_arrow(pen, top_of(heap, tail), top_of(heap, tip))
+  points = arrow(heap, pebble, 12.0)
+  for (color, thickness) in [(outline, 6.5), ("#fff", 3.5)] { line(pen, color, thickness, points) }
 }
 
-fn draw_arrow(pen: Pen, from: Point, to: Point) {
-  angle = (to.y - from.y).atan2(to.x - from.x)
-  barbs = [angle - 0.55, angle + 0.55].map(it => (to.x - 12.0 * it.cos(), to.y - 12.0 * it.sin()))
-  for (color, thickness) in [(outline, 6.5), ("#fff", 3.5)] {
-    line(pen, color, thickness, [(from.x, from.y), (to.x, to.y), barbs[0], (to.x, to.y), barbs[1]])
+// The player's own aim is white dots, so a hint is blue rings. Its lines are broader too, and still
+// show when that aim lies on top of them.
+pub fn draw_hint(pen: Pen, heap: Heap, pebble: Pebble) {
+  for dot in 1..14 {
+    point = flight.position(heap, pebble, F64(dot) / 14.0)
+    disc(pen, "#fff", point.x, point.y, 5.0)
+    disc(pen, hint_blue, point.x, point.y, 3.6)
   }
+
+  feet = flight.feet(pebble.stance)
+  oval(pen, "#ffffff99", feet.x, feet.y - 4.0, 46.0, 17.0)
+  for x in [-10.0, 10.0] { oval(pen, hint_blue, feet.x + x, feet.y - 5.0, 6.5, 9.0) }
+  for (color, thickness) in [("#fff", 11.0), (hint_blue, 6.5)] {
+    ring(pen, color, thickness, Point { ..feet, y: feet.y - 4.0 }, 46.0, 17.0)
+    ring(pen, color, thickness, top_of(heap, pebble.target), 24.0, 20.0)
+    line(pen, color, thickness + 1.5, arrow(heap, pebble, 17.0))
+  }
+}
+
+fn ring(pen: Pen, color: Str, thickness: F64, middle: Point, across: F64, down: F64) {
+  pen.stroke_style = color
+  pen.line_width = thickness
+  pen.begin_path()
+  pen.ellipse(middle.x, middle.y, across, down, 0, 0, tau)
+  pen.stroke()
+}
+
+// The points of one line, which runs from the tail to the tip and out along each barb.
+fn arrow(heap: Heap, pebble: Pebble, barb: F64) -> List<(F64, F64)> {
+  (tail, tip) = pebble.arrow()
+  (from, to) = (top_of(heap, tail), top_of(heap, tip))
+  angle = (to.y - from.y).atan2(to.x - from.x)
+  barbs = [angle - 0.55, angle + 0.55].map(it => (to.x - barb * it.cos(), to.y - barb * it.sin()))
+  [(from.x, from.y), (to.x, to.y), barbs[0], (to.x, to.y), barbs[1]]
 }
 
 pub fn draw_flight(pen: Pen, heap: Heap, airborne: Flight) {
