@@ -56,7 +56,6 @@ aside {
 /* There's room for three lines, so that the page doesn't jump as the words change. */
 .commentary {
   display: grid;
-  flex: 1;
   align-content: start;
   min-height: 3lh;
   margin: 0;
@@ -73,5 +72,51 @@ aside {
     flex-wrap: wrap-reverse;
     align-items: flex-end;
     justify-content: center;
+  }
+}
+
+/* On a sideways phone the picture stays put on the left, and everything else runs down beside it. */
+@media (max-height: 30rem) and (min-width: 35rem) {
+  main {
+    grid-template-columns: minmax(0, calc((100dvh - 4rem) * 1000 / 720)) minmax(19rem, 1fr);
+    gap: 0.25rem 0.75rem;
+    padding: 0.25rem 0.75rem 0.75rem;
+  }
+
+  header {
+    min-height: 3rem;
+    flex-wrap: nowrap;
+  }
+
+  h1 {
+    font-size: clamp(0.9rem, 2.4vw, 1.35rem);
+  }
+
+  hgroup p {
+    display: none;
+  }
+
+  .play {
+    display: contents;
+  }
+
+  .play > :global(.stage) {
+    position: sticky;
+    top: 0.5rem;
+    grid-row: 2 / span 2;
+    align-self: start;
+  }
+
+  .caption {
+    flex-wrap: wrap-reverse;
+    justify-content: start;
+  }
+
+  aside {
+    gap: 0.5rem;
+  }
+
+  aside :global(h2) {
+    margin-bottom: 0.25rem;
   }
 }

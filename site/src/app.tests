@@ -1,7 +1,7 @@
 import test_tabs { BrowserTab, css, open_tab, role, wait }
 import ./helpers { at }
 import ./camera { Point }
-import ./player { mixed_throws, on_screen, pebbles_left, point_at, start, throw }
+import ./player { ask, mixed_throws, on_screen, pebbles_left, point_at, start, start_after, throw }
 
 with test_tabs
 
@@ -29,6 +29,37 @@ test "the page fits a phone" {
   (tab, _) = start()
   tab.resize(340, 700)
   expect not tab.overflows_horizontally(css("html"))
+}
+
+// Each is wholly in the window, and none is on top of another.
+fn expect_seen_together(tab: BrowserTab, width: Int, height: Int, targets: [Text]) {
+  boxes = targets.map(target => tab.bounding_box(target))
+  for i, box in boxes {
+    expect box.x >= 0.0 and box.x + box.width <= F64(width)
+    expect box.y >= 0.0 and box.y + box.height <= F64(height)
+    expect not boxes[..i].any(other => other.overlaps(box))
+  }
+
+  expect not tab.overflows_horizontally(css("html"))
+}
+
+test "a phone shows the picture, the pebbles, the places and a hint together, whichever way up it is" {
+  set_time_limit(3m)
+  (width, height) = each((390, 844), (844, 390), (932, 430), (667, 375))
+  (tab, _) = start_after(2)
+  tab.store(:local, "scores", `{"best":[[1,2]],"with_hints":[[1,3]]}`)
+  tab.resize(width, height)
+  always_there = [player.scene(), css("#pebbles-left"), css(".segmented"), css(".commentary")]
+  expect_seen_together(
+    tab,
+    width,
+    height,
+    always_there + [css(".asks"), css("h1"), css(".toolbar")],
+  )
+  for number in [1, 3] {
+    ask(tab, number)
+    expect_seen_together(tab, width, height, always_there + [css(".throw-it"), css("#hint-status")])
+  }
 }
 
 test "nothing that's done at random breaks the page" {

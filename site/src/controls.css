@@ -12,3 +12,9 @@
 small {
   font-size: 0.78rem;
 }
+
+@media (max-height: 30rem) and (min-width: 35rem) {
+  .toolbar {
+    flex: none;
+  }
+}

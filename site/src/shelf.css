@@ -73,8 +73,18 @@ i {
   background: #d9b26a;
 }
 
-@media (max-height: 45rem) {
+@media (max-height: 52rem) {
   li {
     padding-block: 0.15rem;
+  }
+}
+
+@media (max-height: 47rem) {
+  .shelf {
+    gap: 0.2rem;
+  }
+
+  li {
+    grid-template-columns: 2.25rem 1fr auto;
   }
 }
