@@ -4,6 +4,7 @@ import ./toy_picture
 import ./camera
 import ./child_picture
 import ./dust_picture
+import ./flag_picture
 import ./flight
 import ./grid { Cell }
 import ./heap { Heap }
@@ -17,12 +18,14 @@ var sand_pen = scratch_pen(camera.width, camera.height)
 var sand_image = ImageData(camera.width, camera.height)
 var painted: (Heap, Map<Cell, F64>)? = none
 
-pub fn draw(pen: Pen) {
+// `page_width` is the picture's width in CSS pixels.
+pub fn draw(pen: Pen, page_width: Int) {
   heap = session.game.heap
   draw_sand(pen, heap, session.dust.streaks)
   dust_picture.draw_piles(pen, session.dust)
   toy_picture.draw(pen, heap, session.game.toys)
-  toy_picture.draw_flags(pen, heap, session.rested)
+  if session.hint is some(hint) { throw_picture.draw_hint_path(pen, heap, hint.pebble) }
+  flag_picture.draw(pen, heap, session.rested, session.hint?.pebble, page_width)
   dust_picture.draw_specks(pen, session.dust)
   if session.bounce is some(bounce) { throw_picture.draw_bounce(pen, heap, bounce) }
   if session.hint is some(hint) { throw_picture.draw_hint(pen, heap, hint.pebble) }

@@ -12,8 +12,9 @@ import ./session
 const double_press_ms = 500.0
 const double_press_pixels = 30.0
 
-// How many of the screen's pixels there are across the picture.
+// How many of the screen's pixels there are across the picture, and how many of the page's.
 var screen_width = 0.0
+var page_width = 0
 
 // The pointer that will throw when it's let go.
 var held_pointer: Int? = none
@@ -37,7 +38,8 @@ fn follow_size(stage: HTMLElement) {
 }
 
 fn measure(stage: HTMLElement) {
-  @screen_width = F64(stage.client_width) * window.device_pixel_ratio
+  @page_width = stage.client_width
+  @screen_width = F64(@page_width) * window.device_pixel_ratio
 }
 
 fn follow(event: PointerEvent) {
@@ -76,6 +78,7 @@ pub view Stage() {
 
   task paint_scene {
     restart on @screen_width,
+      @page_width,
       session.game,
       session.stance,
       session.aimed,
@@ -85,7 +88,7 @@ pub view Stage() {
       session.dust
 
     await next_draw()
-    scene.draw(fresh_pen(document.element("canvas#scene"), @screen_width))
+    scene.draw(fresh_pen(document.element("canvas#scene"), @screen_width), @page_width)
   }
 
   <div class="stage" on.mount={follow_size(element)}>

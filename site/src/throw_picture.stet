@@ -30,15 +30,17 @@ pub fn draw_aim(pen: Pen, heap: Heap, pebble: Pebble) {
   for (color, thickness) in [(outline, 6.5), ("#fff", 3.5)] { line(pen, color, thickness, points) }
 }
 
-// The player's own aim is white dots, so a hint is blue rings. Its lines are broader too, and still
-// show when that aim lies on top of them.
-pub fn draw_hint(pen: Pen, heap: Heap, pebble: Pebble) {
+pub fn draw_hint_path(pen: Pen, heap: Heap, pebble: Pebble) {
   for dot in 1..14 {
     point = flight.position(heap, pebble, F64(dot) / 14.0)
     disc(pen, "#fff", point.x, point.y, 5.0)
     disc(pen, hint_blue, point.x, point.y, 3.6)
   }
+}
 
+// The player's own aim is white dots, so a hint is blue rings. Its lines are broader too, and still
+// show when that aim lies on top of them.
+pub fn draw_hint(pen: Pen, heap: Heap, pebble: Pebble) {
   feet = flight.feet(pebble.stance)
   oval(pen, "#ffffff99", feet.x, feet.y - 4.0, 46.0, 17.0)
   for x in [-10.0, 10.0] { oval(pen, hint_blue, feet.x + x, feet.y - 5.0, 6.5, 9.0) }

@@ -1,12 +1,11 @@
-// Draws the toys in the heap, and the flags that show where they are.
+// Draws the toys in the heap.
 import browser
 import math { tau }
-import ./camera { Point, top_of }
+import ./camera { top_of }
 import ./dust_picture { draw_mound }
-import ./game { Game }
 import ./grid { patch }
 import ./heap { Heap }
-import ./pen { Pen, line, oval, slab }
+import ./pen { Pen, oval }
 import ./toy { Kind, Toy }
 import ./toy_art { art_size, ink }
 
@@ -16,20 +15,6 @@ const hole_places: List<(F64, F64)> = patch.map(step => (16.0 * F64(step.x), 15.
 pub fn draw(pen: Pen, heap: Heap, toys: [Toy]) {
   for toy in toys {
     if toy.is_showing(heap) { draw_toy(pen, heap, toy) } else { mark_cells(pen, heap, toy) }
-  }
-}
-
-// A flag stands on a hidden toy, moves aside when the toy shows, and turns green when it's clear.
-// Those go by the game as it last rested, so that flags don't flicker during a slide.
-pub fn draw_flags(pen: Pen, heap: Heap, rested: Game) {
-  for i, toy in rested.toys {
-    middle = top_of(heap, toy.place)
-    aside = Point { x: middle.x + 33.0, y: middle.y + 6.0 }
-    if toy.is_clear(rested.heap) {
-      draw_flag(pen, aside, i + 1, "#1d7a3e", "#fff")
-    } else {
-      draw_flag(pen, if toy.is_showing(rested.heap) { aside } else { middle }, i + 1, "#fff", ink)
-    }
   }
 }
 
@@ -93,15 +78,4 @@ fn draw_art(pen: Pen, kind: Kind) {
     pen.fill(path)
     pen.stroke(path)
   }
-}
-
-fn draw_flag(pen: Pen, foot: Point, number: Int, paper: Str, print: Str) {
-  oval(pen, "#4a2c1044", foot.x + 2.0, foot.y, 7.0, 3.0)
-  slab(pen, ink, foot.x - 1.0, foot.y - 41.0, 28.0, 24.0, rounding: 4.0)
-  slab(pen, paper, foot.x, foot.y - 40.0, 26.0, 22.0, rounding: 3.0)
-  line(pen, ink, 2.5, [(foot.x, foot.y), (foot.x, foot.y - 42.0)])
-  pen.fill_style = print
-  pen.font = "bold 17px system-ui, sans-serif"
-  pen.text_align = :center
-  pen.fill_text("{number}", foot.x + 13.5, foot.y - 23.0)
 }
