@@ -26,7 +26,7 @@ fn draw_pile(pen: Pen, cell: Cell, grains: Int) {
   draw_mound(pen, foot.x, foot.y + lawn_drop, 3.8 * F64(grains).cbrt())
 }
 
-pub fn draw_mound(pen: Pen, x: F64, y: F64, size: F64) {
+fn draw_mound(pen: Pen, x: F64, y: F64, size: F64) {
   light = pen.create_linear_gradient(x - 0.5 * size, 0, x + size, 0)
   light.add_color_stop(0, "#f8dc9a")
   light.add_color_stop(1, "#c9a464")
