@@ -77,6 +77,14 @@ task follow_thaws {
   }
 }
 
+// A page may run on for a moment after it's been left, and mustn't spend a hint then.
+task follow_leaving {
+  loop {
+    _ = await window.next_pagehide()
+    drop_question()
+  }
+}
+
 // Opens the heap as it was left, without showing or sounding its throws again.
 fn resume() {
   (kept, falls) = kept_games.reopen(@puzzle) else (Round(@puzzle), [])
