@@ -139,9 +139,15 @@ pub fn Game.play(edit self, pebble: Pebble) {
   // The avalanche says truly what this throw spilled, uncovered and buried.
   claim if old @can_throw() { @reports_change_from(old self) }
 
+  // So a throw that's tried for a hint does just what it will on the page.
+  claim identical(after_throw(old self, pebble), some(self))
+  claim @toys.size == old @toys.size
+
   _ = @throw(pebble)
   while @is_sliding() {
     decreases if @is_sliding() { @heap.energy() + 1 } else { 0 }
+    invariant identical(after_throw(old self, pebble), at_rest(self))
+    invariant @toys.size == old @toys.size
     invariant if old @can_throw() { @throws_taken() == old @throws_taken() + 1 }
     invariant if old @can_throw() and @slide is some(slide) {
       slide.spilled_before == old @heap.spilled
@@ -205,4 +211,27 @@ pub fn Game.rescued(self) -> List<Toy> {
   claim result.is_empty() or @heap.is_at_rest()
 
   if @is_over() { @clear_toys() } else { [] }
+}
+
+// These four are for the claims. To a proof, they give none only if a call runs out of memory.
+pub spec fn after_throw(game: Game, pebble: Pebble) -> Game? { at_rest(try struck(game, pebble)) }
+
+pub spec fn at_rest(game: Game) -> Game? {
+  decreases if game.is_sliding() { game.heap.energy() + 1 } else { 0 }
+
+  if game.is_sliding() { at_rest(try advanced(game)) } else { game }
+}
+
+fn struck(take game: Game, pebble: Pebble) -> Game? {
+  _ = game.throw(pebble)
+  game
+}
+
+fn advanced(take game: Game) -> Game? {
+  claim if result is some(next) and next.is_sliding() {
+    0 <= next.heap.energy() < old game.heap.energy()
+  }
+
+  _ = game.advance()
+  game
 }

@@ -21,10 +21,11 @@ fn as_kept(round: Round) -> KeptGame {
   KeptGame { throws: round.throws, hints: round.hints, showing: round.showing?.toy }
 }
 
-pub proof fn throws_read_back(throws: List<Pebble>) {
-  require throws.size <= 10
+pub proof fn games_read_back(throws: List<Pebble>, hints: List<Hint>, showing: Int?) {
+  require throws.size <= 10 and hints.size <= 3
 
-  claim json.try_decode<KeptGame>(json.encode(KeptGame { throws }))?.throws == throws
+  spec kept = KeptGame { throws, hints, showing }
+  claim json.try_decode<KeptGame>(json.encode(kept)) == kept
 }
 
 fn key(heap: Int) -> Text { "game/{heap}" }

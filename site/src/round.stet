@@ -1,6 +1,6 @@
 // One go at a numbered heap: the pebbles that have left the hand, the game that they've made, and
 // the hints that it was shown.
-import ./game { Game, throws_per_game }
+import ./game { Game, after_throw, at_rest, throws_per_game }
 import ./heap { Fall }
 import ./hint { Hint }
 import ./pebble { Pebble }
@@ -23,10 +23,21 @@ pub type Round {
     or (@throws.size == @game.throws_taken() + 1 and @game.can_throw())
   // The game is what these throws do to this heap, however far the last slide has got.
   claim identical(at_rest(@game), after(@puzzle.start, @throws[..@game.throws_taken()]))
+  // No more than three hints are ever shown, and none in the demonstration.
+  claim @hints.size <= (if @is_demo { 0 } else { 3 })
+  claim if @showing is some(hint) { @hints.has(hint) and hint.turn == @throws.size }
+  // One that can still be shown is true of the sand as it lies.
+  claim every hint in @hints {
+    hint.turn < @throws.size or (hint.turn == @throws.size and hint.qualifies_in(@game))
+  }
+  // A hint can't be given back, so as to have another or to count toward "Best".
+  claim every method {
+    @hints.size >= old @hints.size and @hints[..old @hints.size] == old @hints
+  }
 
 pub fn Round.new(take puzzle: Puzzle, is_demo: Bool = false) -> Round {
   claim identical(result.puzzle, old puzzle) and identical(result.game, old puzzle.start)
-  claim result.is_demo == is_demo and result.throws.is_empty()
+  claim result.is_demo == is_demo and result.throws.is_empty() and result.hints.is_empty()
 
   Round { game: puzzle.start, puzzle, is_demo }
 }
@@ -121,6 +132,17 @@ pub fn Round.can_ask(self, toy: Int) -> Bool {
 // Pays for a new hint and shows it. A hint may come from saved text, so this tries its throw, and
 // returns false if it isn't true or can't be had now.
 pub fn Round.spend(edit self, hint: Hint) -> Bool {
+  spec is_paid = any other in old @hints { other.turn == hint.turn and other.toy == hint.toy }
+  spec is_free_to_ask = not old @is_demo and old @can_throw() and old @hints.size < 3
+  claim result == (is_free_to_ask and not is_paid and hint.qualifies_in(@game))
+
+  // It moves no grain and uses no pebble.
+  claim if result {
+    identical(self, Round { ..old self, hints: old @hints + [hint], showing: hint })
+  } else {
+    identical(self, old self)
+  }
+
   if hint.turn != @throws.size or not @can_ask(hint.toy) { return false }
   if @paid_for(hint.toy) is not none { return false }
   if Hint.for_throw(@game, hint.toy, hint.pebble) != hint { return false }
@@ -131,6 +153,10 @@ pub fn Round.spend(edit self, hint: Hint) -> Bool {
 
 // Returns false if no hint about this toy has been paid for since the last throw.
 pub fn Round.show_again(edit self, toy: Int) -> Bool {
+  claim result == any hint in @hints { hint.turn == @throws.size and hint.toy == toy }
+  claim if result { @showing?.toy == toy } else { @showing == old @showing }
+  claim identical(self, Round { ..old self, showing: @showing })
+
   hint = @paid_for(toy) else return false
   @showing = hint
   true
@@ -145,28 +171,16 @@ pub proof fn same_throws_make_the_same_game(stayed: Round, returned: Round) {
   claim identical(stayed.game, returned.game)
 }
 
-// These four are for the claims. To a proof, they give none only if a call runs out of memory.
+// Throwing the hint that's showing does what it says, however the slide is spread over frames.
+pub proof fn hints_come_true(before: Round, followed: Round, hint: Hint) {
+  require before.showing == hint and identical(followed.puzzle.start, before.puzzle.start)
+  require followed.throws == before.throws + [hint.pebble] and not followed.is_busy()
+
+  claim hint.came_true(before.game, followed.game)
+}
+
+// The game that these throws make. To a proof, it's none only if a call runs out of memory.
 spec fn after(start: Game, throws: [Pebble]) -> Game? {
   last = throws.last() else return start
-  at_rest(try struck(try after(start, throws[..throws.size - 1]), last))
-}
-
-spec fn at_rest(game: Game) -> Game? {
-  decreases if game.is_sliding() { game.heap.energy() + 1 } else { 0 }
-
-  if game.is_sliding() { at_rest(try advanced(game)) } else { game }
-}
-
-fn struck(take game: Game, pebble: Pebble) -> Game? {
-  _ = game.throw(pebble)
-  game
-}
-
-fn advanced(take game: Game) -> Game? {
-  claim if result is some(next) and next.is_sliding() {
-    0 <= next.heap.energy() < old game.heap.energy()
-  }
-
-  _ = game.advance()
-  game
+  after_throw(try after(start, throws[..throws.size - 1]), last)
 }

@@ -72,6 +72,10 @@ pub fn Scores.best_on(self, heap: Int, class: Class) -> Score? {
 
 // The best with hints is only worth showing if they helped.
 pub fn Scores.shown_with_hints(self, heap: Int) -> Score? {
+  spec plain = @best_on(heap, :unaided)
+  spec helped = @best_on(heap, :with_hints)
+  claim result == (if (helped else -1) > (plain else -1) { helped } else { none })
+
   hinted = try @best_on(heap, :with_hints)
   if @best_on(heap, :unaided) is some(best) and best >= hinted { none } else { hinted }
 }

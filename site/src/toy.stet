@@ -39,7 +39,13 @@ pub fn Toy.cover(self, heap: Heap) -> List<Int> {
 }
 
 // How many grains lie on it at the deepest.
-pub fn Toy.depth(self, heap: Heap) -> Int { @cover(heap).max() else panic("a toy has nine cells") }
+pub fn Toy.depth(self, heap: Heap) -> Int {
+  claim every i in 0..9 { @surface(heap, i) - @levels[i] <= result }
+  claim result == 0 or any i in 0..9 { @surface(heap, i) - @levels[i] == result }
+  claim result >= 0 and (result == 0) == @has_no_sand_above(heap)
+
+  @cover(heap).max() else panic("a toy has nine cells")
+}
 
 pub spec fn Toy.has_no_sand_above(self, heap: Heap) -> Bool {
   every i in 0..9 { @surface(heap, i) <= @levels[i] }
