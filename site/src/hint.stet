@@ -55,5 +55,7 @@ pub fn Hint.for_throw(game: Game, toy: Int, pebble: Pebble) -> Hint? {
 }
 
 pub fn distance_squared(a: Cell, b: Cell) -> Int {
+  proved require a.is_in_box() and b.is_in_box()
+
   (a.x - b.x) * (a.x - b.x) + (a.y - b.y) * (a.y - b.y)
 }

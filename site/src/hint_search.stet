@@ -66,6 +66,7 @@ spec fn wins_tie(a: Pebble, b: Pebble, middle: Cell) -> Bool {
 
 // They're in order, so that a tie goes to the earlier.
 fn throws_near(middle: Cell) -> List<Pebble> {
+  proved require middle.is_in_box()
   claim every pebble: Pebble {
     if distance_squared(pebble.target, middle) <= 36 { result.has(pebble) }
   }

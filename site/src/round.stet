@@ -30,6 +30,8 @@ pub type Round {
   claim every hint in @hints {
     hint.turn < @throws.size or (hint.turn == @throws.size and hint.qualifies_in(@game))
   }
+  claim could_be_shown(@hints, @puzzle.start, @throws)
+  claim (@showing is none) == every hint in @hints { hint.turn < @throws.size }
   // A hint can't be given back, so as to have another or to count toward "Best".
   claim every method {
     @hints.size >= old @hints.size and @hints[..old @hints.size] == old @hints
@@ -51,7 +53,15 @@ pub fn Round.resumed(
   showing: Int?,
 ) -> (Round, List<Fall>)? {
   require throws.size <= throws_per_game
-  claim if hints.is_empty() and showing is none { result is not none }
+  spec is_real = hints.size <= 3
+    and could_be_shown(hints, puzzle.start, throws)
+    and if showing is some(toy) {
+      any hint in hints { hint.turn == throws.size and hint.toy == toy }
+    } else {
+      every hint in hints { hint.turn < throws.size }
+    }
+
+  claim (result is not none) == is_real
   claim if result is some((round, _)) {
     identical(round.puzzle, puzzle)
       and round.throws == throws
@@ -62,14 +72,16 @@ pub fn Round.resumed(
   }
 
   var round = Round(puzzle), falls = List<Fall>()
-  for pebble in throws {
-    round.spend_those_due(hints)
+  for done, pebble in throws {
+    invariant if is_real { round.has_spent_before(done, hints) }
+
+    round.spend_those_due(hints, throws)
     round.release(pebble)
     falls.append(round.land())
     while round.is_busy() { falls.append(round.advance()) }
   }
 
-  round.spend_those_due(hints)
+  round.spend_those_due(hints, throws)
   if showing is some(toy) { _ = round.show_again(toy) }
 
   // Whatever was refused along the way is missing now.
@@ -77,9 +89,41 @@ pub fn Round.resumed(
   (round, falls)
 }
 
-fn Round.spend_those_due(edit self, hints: [Hint]) {
-  for hint in hints {
-    if hint.turn == @throws.size { _ = @spend(hint) }
+// Spends the next of `hints`, for as long as they belong to this turn.
+fn Round.spend_those_due(edit self, hints: [Hint], throws: [Pebble]) {
+  proved require not @is_demo and not @is_busy()
+  proved require @throws.size <= throws.size and @throws == throws[..@throws.size]
+  spec is_real = hints.size <= 3 and could_be_shown(hints, old @puzzle.start, throws)
+  claim identical(self, Round { ..old self, hints: @hints, showing: @showing })
+  claim if is_real and old @has_spent_before(@throws.size, hints) {
+    @has_spent_before(@throws.size + 1, hints)
+  }
+
+  while hints.get(@hints.size) is some(hint) {
+    invariant identical(self, Round { ..old self, hints: @hints, showing: @showing })
+    invariant if is_real and old @has_spent_before(@throws.size, hints) {
+      @hints.size <= hints.size and @hints == hints[..@hints.size]
+    }
+
+    if not @spend(hint) { return }
+  }
+}
+
+spec fn Round.has_spent_before(self, turn: Int, hints: [Hint]) -> Bool {
+  @hints.size <= hints.size
+    and @hints == hints[..@hints.size]
+    and every i, hint in hints { (i < @hints.size) == (hint.turn < turn) }
+}
+
+// Each hint qualified when it was shown. They're in order, and no toy has two on one turn.
+spec fn could_be_shown(hints: [Hint], start: Game, throws: [Pebble]) -> Bool {
+  every i, hint in hints {
+    0 <= hint.turn <= throws.size
+      and after(start, throws[..hint.turn]) is some(game)
+      and hint.qualifies_in(game)
+      and every earlier in hints[..i] {
+        earlier.turn < hint.turn or (earlier.turn == hint.turn and earlier.toy != hint.toy)
+      }
   }
 }
 
@@ -169,6 +213,18 @@ pub proof fn same_throws_make_the_same_game(stayed: Round, returned: Round) {
   require not stayed.is_busy() and not returned.is_busy()
 
   claim identical(stayed.game, returned.game)
+}
+
+// No round that was really played is refused on coming back, and it has the same hints.
+pub proof fn rounds_come_back(stayed: Round) {
+  claim if Round.resumed(
+    stayed.puzzle,
+    stayed.throws,
+    stayed.hints,
+    stayed.showing?.toy,
+  ) returns opened {
+    opened is some((back, _)) and back.hints == stayed.hints and back.showing == stayed.showing
+  }
 }
 
 // Throwing the hint that's showing does what it says, however the slide is spread over frames.
