@@ -135,6 +135,29 @@ test "no double click that leaves the results throws the new game's first pebble
   expect_no_stray_throw(tab, each("Try again", "Next heap"), false)
 }
 
+test "the second half of a double click that closes a dialog neither spends a hint nor throws one" {
+  set_time_limit(3m)
+  (tab, _) = start_after(2)
+  ask(tab, 1)
+  (button, after) = each(
+    (player.ask_button(4), "8 pebbles left, 1 hint left"),
+    (css(".throw-it"), "7 pebbles left, 2 hints left"),
+  )
+
+  box = tab.bounding_box(button)
+  place = Point { x: box.x + 9.0, y: box.y + 9.0 }
+  is_finger = each(false, true)
+  tab.click("How to play")
+  press_at(tab, css("dialog"), place, is_finger)
+  wait(300ms)
+  expect tab.count(role(:dialog)) == 0
+  for counts in ["8 pebbles left, 2 hints left", after] {
+    press_at(tab, button, place, is_finger)
+    wait(300ms)
+    expect "{pebbles_left(tab)}, {player.hints_left(tab)}" == counts
+  }
+}
+
 test "a click elsewhere on the sand throws, however soon it comes after a dialog" {
   (tab, game) = start()
   tab.click("How to play")

@@ -1,6 +1,8 @@
 // Asking for a hint, and taking it.
 import ./commentary
+import ./game { Game }
 import ./session
+import ./stage
 
 pub view Hints() {
   live game = session.rested
@@ -15,7 +17,7 @@ pub view Hints() {
           class.paid={session.has_paid_for(i)}
           class.showing={session.hint?.toy == i}
           disabled={not session.can_ask(i)}
-          on.click={session.ask(i)}
+          on.click={if not stage.repeats_dialog_press(event) { session.ask(i) }}
         >
           "{i + 1}"
         </button>
@@ -29,13 +31,19 @@ pub view Hints() {
         }
         some(:no_throw(toy)) => "{commentary.no_hint(@game, toy)}"
         some(:could_not_look) => "The page couldn’t look. Check your connection, and ask again."
-        none => <span class="muted" aria-hidden="true">{invitation()}</span>
+
+        // This would otherwise be read out after every answer.
+        none => <span class="muted" aria-hidden="true">{invitation(@game)}</span>
       }
     </p>
   </section>
 }
 
-fn invitation() -> Str {
+fn invitation(game: Game) -> Str {
+  if game.is_over() or game.clear_toys().size == game.toys.size {
+    return "There’s nothing to ask about now."
+  }
+
   if session.hints_left > 0 { return "Stuck? Ask about a toy by its number." }
   if session.hint is none {
     "You’re on your own now."
@@ -45,12 +53,13 @@ fn invitation() -> Str {
 }
 
 pub view ThrowIt() {
-  fn take_hint() {
+  fn take_hint(event: PointerEvent) {
+    if stage.repeats_dialog_press(event) { return }
     session.throw_hint()
 
     // The button goes with the hint, and would take the focus with it.
     Window.focus("scene")
   }
 
-  <button class="throw-it" on.click={take_hint()}>"Throw it"</button>
+  <button class="throw-it" on.click={take_hint(event)}>"Throw it"</button>
 }

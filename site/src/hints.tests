@@ -97,6 +97,7 @@ test "two hints clear every toy, and then there's none to ask about" {
   follow(tab, edit game, from(:right, 3, 15))
   expect words(tab).starts_with("Thud. The slope held.") and tab.is_visible("6 of 6 toys clear")
   expect counts(tab) == "7 pebbles left, 1 hint left" and askable(tab).is_empty()
+  expect status(tab) == "There’s nothing to ask about now."
 }
 
 test "a hint spares a toy that's clear" {

@@ -20,13 +20,13 @@ var page_width = 0
 var held_pointer: Int? = none
 
 // The last press on a dialog or beside it. If that closed the dialog, the second half of a double
-// click lands on the sand that was behind it, and isn't meant as a throw.
+// click lands on the sand or the button that was behind it, and isn't meant as a throw or a hint.
 var dialog_press: PointerEvent? = none
 
 // Each dialog has to call this, since its presses don't bubble out to the page.
 pub fn note_dialog_press(event: PointerEvent) { @dialog_press = event }
 
-fn repeats_dialog_press(event: PointerEvent) -> Bool {
+pub fn repeats_dialog_press(event: PointerEvent) -> Bool {
   first = @dialog_press else return false
   distance = (event.client_x - first.client_x).hypot(event.client_y - first.client_y)
   event.time_stamp - first.time_stamp <= double_press_ms and distance <= double_press_pixels
