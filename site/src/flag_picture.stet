@@ -5,6 +5,7 @@ import ./game { Game }
 import ./heap { Heap }
 import ./pebble { Pebble }
 import ./pen { Pen, line, oval, slab }
+import ./throw_picture { hint_arrow }
 import ./toy_art { ink }
 
 // A number's font size is this many of the picture's units, unless that's too small on the page.
@@ -50,7 +51,7 @@ pub fn draw(pen: Pen, heap: Heap, rested: Game, hinted: Pebble?, page_width: Int
 // Roughly how far the hint's ring and arrow reach into the flag.
 fn overlap(flag: Flag, heap: Heap, hinted: Pebble?) -> F64 {
   pebble = hinted else return 0.0
-  (aim, tip) = (top_of(heap, pebble.target), top_of(heap, pebble.arrow().1))
+  (aim, tip) = (top_of(heap, pebble.target), hint_arrow(heap, pebble).1)
   marks = [(aim, 28.0), (aim.toward(tip, 0.5), 10.0), (tip, 16.0)]
   marks.sum(
     ((point, size)) => max(size + flag.width() / 2.0 - point.distance_to(flag.middle()), 0.0)

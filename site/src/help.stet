@@ -27,7 +27,7 @@ pub view Help() {
       <div class="stack"><Rules/></div>
       <details>
         <summary>"Playing by keyboard"</summary>
-        <p>"Tab to the heap, and then use these keys. For a hint, Tab on to a toy’s number."</p>
+        <p>"Tab to the heap, and then use these keys. For a hint, Tab on to the numbered buttons."</p>
         <shortcuts.Sheet commands={keys.commands}/>
       </details>
       <footer><button class="primary" on.click={@is_open = false}>"Got it"</button></footer>
@@ -50,7 +50,7 @@ view Rules() {
   </p>
   <p>
     <strong>"You have three hints. "</strong>
-    "Press a toy’s number to see, in blue, the throw near it that leaves it shallowest and buries no clear toy. Press “Throw it”, or throw as you like. A hint is spent once it’s shown, and is free to see again until your next throw. A game with any counts toward “With hints”, and not “Best”."
+    "Ask about a toy by the numbered buttons under your pebbles. Blue marks then show the throw near it that leaves it shallowest and buries no clear toy. Press “Throw it”, or throw as you like. A hint is spent once it’s shown, and is free to see again until your next throw. A game with any counts toward “With hints”, and not “Best”."
   </p>
   <p>
     <strong>"Every heap can be won. "</strong>

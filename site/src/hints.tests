@@ -28,12 +28,14 @@ fn is_blue(tab: BrowserTab, point: Point, x: F64 = 0.0) -> Bool {
   color_at(tab, Point { ..point, x: point.x + x }) == TestColor { r: 18, g: 89, b: 214, a: 255 }
 }
 
-// Whether there's a ring round the aim, an arrow's tip, and a ring at the place to stand.
+// Whether there's a ring round the aim, an arrow that reaches well out of it, and a ring at the
+// place to stand.
 fn marks(tab: BrowserTab, game: Game, pebble: Pebble) -> List<Bool> {
   aim = top_of(game.heap, pebble.target)
+  tip = top_of(game.heap, pebble.arrow().1)
   [
     is_blue(tab, aim, x: -24.0) and is_blue(tab, aim, x: 24.0),
-    is_blue(tab, top_of(game.heap, pebble.arrow().1)),
+    is_blue(tab, tip) and is_blue(tab, aim.toward(tip, 50.0 / aim.distance_to(tip))),
     is_blue(tab, flight.feet(pebble.stance), x: -45.0),
   ]
 }

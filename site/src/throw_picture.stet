@@ -26,7 +26,8 @@ pub fn draw_aim(pen: Pen, heap: Heap, pebble: Pebble) {
     disc(pen, "#fff", point.x, point.y, 3.0)
   }
 
-  points = arrow(heap, pebble, 12.0)
+  (tail, tip) = pebble.arrow()
+  points = arrow(top_of(heap, tail), top_of(heap, tip), 12.0)
   for (color, thickness) in [(outline, 6.5), ("#fff", 3.5)] { line(pen, color, thickness, points) }
 }
 
@@ -44,11 +45,19 @@ pub fn draw_hint(pen: Pen, heap: Heap, pebble: Pebble) {
   feet = flight.feet(pebble.stance)
   oval(pen, "#ffffff99", feet.x, feet.y - 4.0, 46.0, 17.0)
   for x in [-10.0, 10.0] { oval(pen, hint_blue, feet.x + x, feet.y - 5.0, 6.5, 9.0) }
+  (tail, tip) = hint_arrow(heap, pebble)
   for (color, thickness) in [("#fff", 11.0), (hint_blue, 6.5)] {
     ring(pen, color, thickness, Point { ..feet, y: feet.y - 4.0 }, 46.0, 17.0)
     ring(pen, color, thickness, top_of(heap, pebble.target), 24.0, 20.0)
-    line(pen, color, thickness + 1.5, arrow(heap, pebble, 17.0))
+    line(pen, color, thickness + 1.5, arrow(tail, tip, 17.0))
   }
+}
+
+// An arrow that runs down a slope can look very short, so this one is stretched to clear its ring.
+pub fn hint_arrow(heap: Heap, pebble: Pebble) -> (Point, Point) {
+  (tail, tip) = pebble.arrow()
+  (from, to) = (top_of(heap, tail), top_of(heap, tip))
+  (from, from.toward(to, max(56.0 / from.distance_to(to), 1.0)))
 }
 
 fn ring(pen: Pen, color: Str, thickness: F64, middle: Point, across: F64, down: F64) {
@@ -60,9 +69,7 @@ fn ring(pen: Pen, color: Str, thickness: F64, middle: Point, across: F64, down: 
 }
 
 // The points of one line, which runs from the tail to the tip and out along each barb.
-fn arrow(heap: Heap, pebble: Pebble, barb: F64) -> List<(F64, F64)> {
-  (tail, tip) = pebble.arrow()
-  (from, to) = (top_of(heap, tail), top_of(heap, tip))
+fn arrow(from: Point, to: Point, barb: F64) -> List<(F64, F64)> {
   angle = (to.y - from.y).atan2(to.x - from.x)
   barbs = [angle - 0.55, angle + 0.55].map(it => (to.x - barb * it.cos(), to.y - barb * it.sin()))
   [(from.x, from.y), (to.x, to.y), barbs[0], (to.x, to.y), barbs[1]]
