@@ -27,7 +27,9 @@ pub view Help() {
       <div class="stack"><Rules/></div>
       <details>
         <summary>"Playing by keyboard"</summary>
-        <p>"Tab to the heap, and then use these keys. For a hint, Tab on to the numbered buttons."</p>
+        <p>
+          "Tab to the heap, and then use these keys. For a hint, Tab on to the numbered buttons."
+        </p>
         <shortcuts.Sheet commands={keys.commands}/>
       </details>
       <footer><button class="primary" on.click={@is_open = false}>"Got it"</button></footer>

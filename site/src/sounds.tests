@@ -1,7 +1,7 @@
 import test_tabs { BrowserTab, wait }
 import ./game { Game }
 import ./pebble { Pebble }
-import ./player { mixed_throws, start, throw }
+import ./player { ask, mixed_throws, start, throw, wait_for_slide }
 
 type SilentAudio {}
 
@@ -45,6 +45,14 @@ test "a landing thuds, a slide hisses, uncovering a toy cheers and burying one g
   expect sounds[0] == "thud hiss cheer"
   expect sounds[2] == "thud hiss groan"
   expect sounds[4] == "thud"
+}
+
+test "a search is silent, and a hint that's the first throw sounds like any other" {
+  set_time_limit(3m)
+  (tab, _) = start()
+  expect heard(() => ask(tab, 3)) == ""
+  tab.click("Throw it")
+  expect heard(() => wait_for_slide(tab)) == "thud hiss cheer"
 }
 
 test "nothing sounds while muted, before or after a reload, and turning it on brings it back" {
