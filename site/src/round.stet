@@ -30,6 +30,7 @@ pub type Round {
   claim every hint in @hints {
     hint.turn < @throws.size or (hint.turn == @throws.size and hint.qualifies_in(@game))
   }
+  // These two are why a round is never refused when it's resumed.
   claim could_be_shown(@hints, @puzzle.start, @throws)
   claim (@showing is none) == every hint in @hints { hint.turn < @throws.size }
   // A hint can't be given back, so as to have another or to count toward "Best".
@@ -82,6 +83,7 @@ pub fn Round.resumed(
   }
 
   round.spend_those_due(hints, throws)
+  prove if is_real { round.hints == hints }
   if showing is some(toy) { _ = round.show_again(toy) }
 
   // Whatever was refused along the way is missing now.
@@ -89,7 +91,8 @@ pub fn Round.resumed(
   (round, falls)
 }
 
-// Spends the next of `hints`, for as long as they belong to this turn.
+// Spends the next of `hints`, for as long as they belong to this turn. `throws` is the whole
+// game's, and only the claims need it.
 fn Round.spend_those_due(edit self, hints: [Hint], throws: [Pebble]) {
   proved require not @is_demo and not @is_busy()
   proved require @throws.size <= throws.size and @throws == throws[..@throws.size]
