@@ -70,7 +70,7 @@ test "nothing that's done at random breaks the page" {
 
 test "a double click on the help's button doesn't go through to the sand behind it" {
   (tab, _) = start()
-  tab.resize(1920, 1080)
+  tab.resize(2560, 1400)
   tab.click("How to play")
   tab.double_click("Got it")
   expect not tab.is_visible("How the heap works")
@@ -120,7 +120,7 @@ fn expect_no_stray_throw(tab: BrowserTab, button: Str?, is_finger: Bool) {
 test "no double click or double tap that closes the help throws a pebble" {
   set_time_limit(3m)
   (tab, _) = start()
-  tab.resize(1920, 1080)
+  tab.resize(2560, 1400)
   tab.click("How to play")
   expect_no_stray_throw(tab, each(some("Got it"), none), each(false, true))
 }
