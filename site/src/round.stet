@@ -77,9 +77,7 @@ pub fn Round.resumed(
     invariant if is_real { round.has_spent_before(done, hints) }
 
     round.spend_those_due(hints, throws)
-    round.release(pebble)
-    falls.append(round.land())
-    while round.is_busy() { falls.append(round.advance()) }
+    falls.append(round.play(pebble))
   }
 
   round.spend_those_due(hints, throws)
@@ -89,6 +87,24 @@ pub fn Round.resumed(
   // Whatever was refused along the way is missing now.
   if round.hints != hints or round.showing?.toy != showing { return none }
   (round, falls)
+}
+
+// A whole throw at once. It returns all the grains that moved.
+fn Round.play(edit self, pebble: Pebble) -> List<Fall> {
+  require @can_throw()
+  claim identical(self, Round {
+    ..old self,
+    throws: old @throws + [pebble],
+    game: @game,
+    showing: none,
+  })
+
+  claim not @is_busy()
+
+  @release(pebble)
+  var falls = @land()
+  while @is_busy() { falls.append(@advance()) }
+  falls
 }
 
 // Spends the next of `hints`, for as long as they belong to this turn. `throws` is the whole

@@ -8,15 +8,9 @@ const rocket = 2
 const robot = 3
 const car = 4
 
-fn play(edit round: Round, pebble: Pebble) {
-  round.release(pebble)
-  _ = round.land()
-  while round.is_busy() { _ = round.advance() }
-}
-
 fn round_after(count: Int, is_demo: Bool = false) -> Round {
   var round = Round(Puzzle.numbered(1), is_demo: is_demo)
-  for pebble in mixed_throws()[..count] { play(edit round, pebble) }
+  for pebble in mixed_throws()[..count] { _ = round.play(pebble) }
   round
 }
 
@@ -79,7 +73,7 @@ fn resumed_from(round: Round, hints: [Hint], showing: Int?) -> Round? {
 fn hinted_round() -> Round {
   var round = round_after(1)
   expect round.spend(hint_for(round, rocket))
-  play(edit round, mixed_throws()[1])
+  _ = round.play(mixed_throws()[1])
   for toy in [boat, robot] { expect round.spend(hint_for(round, toy)) }
   round
 }
@@ -89,7 +83,7 @@ test "a round comes back with the same hints spent, paid for and showing" {
   var round = hinted_round()
   expect resumed_from(round, round.hints, robot) == round
   expect round.show_again(boat) and resumed_from(round, round.hints, boat) == round
-  play(edit round, mixed_throws()[2])
+  _ = round.play(mixed_throws()[2])
   expect resumed_from(round, round.hints, none) == round
 }
 
