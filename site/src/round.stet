@@ -72,6 +72,26 @@ pub fn Round.resumed(
       and not round.is_demo
   }
 
+  var (round, falls) = try Round.replayed(puzzle, throws, hints)
+  if showing is some(toy) { _ = round.show_again(toy) }
+  if round.showing?.toy != showing { return none }
+  (round, falls)
+}
+
+// Makes these throws from the start, and pays for each hint on its turn. Gives none if one of the
+// hints is refused.
+fn Round.replayed(puzzle: Puzzle, throws: [Pebble], hints: [Hint]) -> (Round, List<Fall>)? {
+  require throws.size <= throws_per_game
+  spec is_real = hints.size <= 3 and could_be_shown(hints, puzzle.start, throws)
+  claim (result is not none) == is_real
+  claim if result is some((round, _)) {
+    identical(round.puzzle, puzzle)
+      and round.throws == throws
+      and round.hints == hints
+      and not round.is_busy()
+      and not round.is_demo
+  }
+
   var round = Round(puzzle), falls = List<Fall>()
   for done, pebble in throws {
     invariant if is_real { round.has_spent_before(done, hints) }
@@ -82,10 +102,9 @@ pub fn Round.resumed(
 
   round.spend_those_due(hints, throws)
   prove if is_real { round.hints == hints }
-  if showing is some(toy) { _ = round.show_again(toy) }
 
   // Whatever was refused along the way is missing now.
-  if round.hints != hints or round.showing?.toy != showing { return none }
+  if round.hints != hints { return none }
   (round, falls)
 }
 
