@@ -1,5 +1,5 @@
-// One go at a numbered heap: the pebbles that have left the hand, the game that they've made, and
-// the hints that it was shown.
+// One go at a numbered heap: the pebbles that have left the hand, the game that they've made, the
+// hints that it was shown, and the throw that was taken back.
 import ./game { Game, after_throw, at_rest, throws_per_game }
 import ./heap { Fall }
 import ./hint { Hint }
@@ -8,39 +8,64 @@ import ./puzzle { Puzzle }
 
 pub const hints_per_game = 3
 
+// `pebble` was thrown after `turn` others, and taken back. `hints` were paid for in between. They
+// stay spent, but are about sand that's gone.
+pub data TakeBack { turn: Int, pebble: Pebble, hints: List<Hint> = [] }
+
 pub type Round {
   pub readonly puzzle: Puzzle,
   // While this is true, the page plays the heap's solution and the player only watches.
   pub readonly is_demo: Bool,
-  // The last of these may still be in the air.
+  // The throws that stand. The last of them may still be in the air.
   pub readonly throws: List<Pebble> = [],
   pub readonly game: Game,
-  // Every hint that has been shown, in the order that they were paid for.
+  // The hints that have been shown, in the order that they were paid for, apart from the
+  // take-back's.
   pub readonly hints: List<Hint> = [],
   pub readonly showing: Hint? = none,
+  pub readonly taken_back: TakeBack? = none,
 }
   claim @throws.size == @game.throws_taken()
     or (@throws.size == @game.throws_taken() + 1 and @game.can_throw())
   // The game is what these throws do to this heap, however far the last slide has got.
   claim identical(at_rest(@game), after(@puzzle.start, @throws[..@game.throws_taken()]))
   // No more than three hints are ever shown, and none in the demonstration.
-  claim @hints.size <= (if @is_demo { 0 } else { 3 })
+  claim @hints.size + hints_in(@taken_back).size <= (if @is_demo { 0 } else { 3 })
   claim if @showing is some(hint) { @hints.has(hint) and hint.turn == @throws.size }
   // One that can still be shown is true of the sand as it lies.
   claim every hint in @hints {
     hint.turn < @throws.size or (hint.turn == @throws.size and hint.qualifies_in(@game))
   }
-  // These two are why a round is never refused when it's resumed.
+  // These three are why a round is never refused when it's resumed.
   claim could_be_shown(@hints, @puzzle.start, @throws)
-  claim (@showing is none) == every hint in @hints { hint.turn < @throws.size }
+  claim if @taken_back is some(taken) {
+    not @is_demo and could_be_taken_back(taken, @puzzle.start, @throws)
+  }
+  claim if @showing is none and @taken_back?.turn != @throws.size {
+    every hint in @hints { hint.turn < @throws.size }
+  }
   // A hint can't be given back, so as to have another or to count toward "Best".
   claim every method {
-    @hints.size >= old @hints.size and @hints[..old @hints.size] == old @hints
+    if @taken_back == old @taken_back {
+      @hints.size >= old @hints.size and @hints[..old @hints.size] == old @hints
+    } else {
+      @hints + hints_in(@taken_back) == old @hints
+    }
+  }
+  // No game gets a second take-back, and a pebble comes back in no other way.
+  claim every method { old @taken_back is none or @taken_back == old @taken_back }
+  claim every method {
+    if @taken_back == old @taken_back {
+      @throws.size >= old @throws.size and @throws[..old @throws.size] == old @throws
+    } else {
+      @throws.size == old @throws.size - 1
+    }
   }
 
 pub fn Round.new(take puzzle: Puzzle, is_demo: Bool = false) -> Round {
   claim identical(result.puzzle, old puzzle) and identical(result.game, old puzzle.start)
   claim result.is_demo == is_demo and result.throws.is_empty() and result.hints.is_empty()
+  claim result.taken_back is none
 
   Round { game: puzzle.start, puzzle, is_demo }
 }
@@ -88,6 +113,7 @@ fn Round.replayed(puzzle: Puzzle, throws: [Pebble], hints: [Hint]) -> (Round, Li
     identical(round.puzzle, puzzle)
       and round.throws == throws
       and round.hints == hints
+      and round.taken_back is none
       and not round.is_busy()
       and not round.is_demo
   }
@@ -129,7 +155,7 @@ fn Round.play(edit self, pebble: Pebble) -> List<Fall> {
 // Spends the next of `hints`, for as long as they belong to this turn. `throws` is the whole
 // game's, and only the claims need it.
 fn Round.spend_those_due(edit self, hints: [Hint], throws: [Pebble]) {
-  proved require not @is_demo and not @is_busy()
+  proved require not @is_demo and not @is_busy() and @taken_back is none
   proved require @throws.size <= throws.size and @throws == throws[..@throws.size]
   spec is_real = hints.size <= 3 and could_be_shown(hints, old @puzzle.start, throws)
   claim identical(self, Round { ..old self, hints: @hints, showing: @showing })
@@ -165,6 +191,18 @@ spec fn could_be_shown(hints: [Hint], start: Game, throws: [Pebble]) -> Bool {
   }
 }
 
+// It was one of the first nine throws, and its hints were about the sand that it left.
+spec fn could_be_taken_back(taken: TakeBack, start: Game, throws: [Pebble]) -> Bool {
+  0 <= taken.turn <= throws.size
+    and taken.turn < 9
+    and could_be_shown(taken.hints, start, throws[..taken.turn] + [taken.pebble])
+    and every hint in taken.hints { hint.turn == taken.turn + 1 }
+}
+
+spec fn hints_in(taken_back: TakeBack?) -> [Hint] {
+  if taken_back is some(taken) { taken.hints } else { [] }
+}
+
 // Whether a pebble is in the air or the sand is sliding.
 pub fn Round.is_busy(self) -> Bool { @throws.size > @game.avalanches.size }
 
@@ -198,9 +236,48 @@ pub fn Round.advance(edit self) -> List<Fall> {
   @game.advance()
 }
 
-pub fn Round.hints_left(self) -> Int { hints_per_game - @hints.size }
+pub fn Round.can_take_back(self) -> Bool {
+  claim result
+    == (1 <= @throws.size <= 9 and not @is_busy() and not @is_demo and @taken_back is none)
 
-// The hint about this toy that's been paid for since the last throw.
+  @can_throw() and not @throws.is_empty() and not @is_demo and @taken_back is none
+}
+
+// Undoes the last throw, and returns all the grains that moved in those that stand.
+pub fn Round.take_back(edit self) -> List<Fall> {
+  require @can_take_back()
+  claim @taken_back is some(taken)
+    and @throws + [taken.pebble] == old @throws
+    and taken.turn == @throws.size
+  claim identical(@puzzle, old @puzzle) and @can_throw() and @showing is none
+  claim @hints_used() == old @hints_used()
+
+  turn = @throws.size - 1
+  (before, falls) = Round.replayed(@puzzle, @throws[..turn], []) else panic("no hint is refused")
+  first_lost = @hints.find_where(hint => hint.turn > turn) else @hints.size
+  @taken_back = TakeBack { turn, pebble: @throws[turn], hints: @hints[first_lost..] }
+  @throws.truncate(turn)
+  @hints.truncate(first_lost)
+  @game = before.game
+  @showing = none
+  falls
+}
+
+// The throw that was taken back, until another is made in its place.
+pub fn Round.just_taken_back(self) -> Pebble? {
+  taken = try @taken_back
+  if taken.turn == @throws.size { taken.pebble } else { none }
+}
+
+pub fn Round.hints_used(self) -> Int {
+  claim result == @hints.size + hints_in(@taken_back).size
+
+  @hints.size + (@taken_back?.hints.size else 0)
+}
+
+pub fn Round.hints_left(self) -> Int { hints_per_game - @hints_used() }
+
+// The hint about this toy that's been paid for on this turn.
 pub fn Round.paid_for(self, toy: Int) -> Hint? {
   @hints.first_where(hint => hint.turn == @throws.size and hint.toy == toy)
 }
@@ -215,7 +292,7 @@ pub fn Round.can_ask(self, toy: Int) -> Bool {
 // returns false if it isn't true or can't be had now.
 pub fn Round.spend(edit self, hint: Hint) -> Bool {
   spec is_paid = any other in old @hints { other.turn == hint.turn and other.toy == hint.toy }
-  spec is_free_to_ask = not old @is_demo and old @can_throw() and old @hints.size < 3
+  spec is_free_to_ask = not old @is_demo and old @can_throw() and old @hints_used() < 3
   claim result == (is_free_to_ask and not is_paid and hint.qualifies_in(@game))
 
   // It moves no grain and uses no pebble.
@@ -233,7 +310,7 @@ pub fn Round.spend(edit self, hint: Hint) -> Bool {
   true
 }
 
-// Returns false if no hint about this toy has been paid for since the last throw.
+// Returns false if no hint about this toy has been paid for on this turn.
 pub fn Round.show_again(edit self, toy: Int) -> Bool {
   claim result == any hint in @hints { hint.turn == @throws.size and hint.toy == toy }
   claim if result { @showing?.toy == toy } else { @showing == old @showing }

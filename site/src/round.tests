@@ -106,3 +106,48 @@ test "a round doesn't come back with hints that nobody could have been shown" {
     expect resumed_from(round, round.hints, showing) is none
   }
 }
+
+test "taking back any of the first nine throws leaves the game as it was, and works once" {
+  set_time_limit(2m)
+  count = each(1..=9)
+  var round = round_after(count)
+  expect round.can_take_back()
+  falls = round.take_back()
+  before = round_after(count - 1)
+  expect round.game == before.game and round.throws == before.throws
+  expect falls.filter(fall => not fall.to.is_in_box()).sum(fall => Int(fall.grains))
+    == before.game.heap.spilled
+
+  expect round.just_taken_back() == mixed_throws()[count - 1]
+  for pebble in mixed_throws()[count - 1..] {
+    expect not round.can_take_back()
+    _ = round.play(pebble)
+    expect round.just_taken_back() is none
+  }
+
+  expect round.game == round_after(10).game
+}
+
+test "there's no taking back before a throw, during one, after the tenth, or in the demonstration" {
+  var flying = round_after(1)
+  flying.release(mixed_throws()[1])
+  expect not flying.can_take_back()
+  _ = flying.land()
+  expect not flying.can_take_back()
+  expect not round_after(0).can_take_back() and not round_after(10).can_take_back()
+  expect not round_after(1, is_demo: true).can_take_back()
+}
+
+test "taking back gives no hint back, and only those from before the throw are still paid for" {
+  set_time_limit(2m)
+  var round = hinted_round()
+  (early, late) = (round.hints[0], round.hints[1])
+  _ = round.take_back()
+  expect round.showing is none and round.hints_left() == 0 and askable(round) == [rocket]
+  expect not round.spend(hint_for(round, boat))
+  expect round.show_again(rocket) and round.showing == early
+
+  // Another throw makes it the same turn again, with other sand.
+  _ = round.play(mixed_throws()[3])
+  expect not round.show_again(late.toy) and askable(round).is_empty()
+}

@@ -87,7 +87,7 @@ pub fn Scores.record(edit self, round: Round) {
   spec heap = round.puzzle.number
   spec earned = round.game.toys.count(toy => toy.has_no_sand_above(round.game.heap))
   claim every class: Class {
-    if (class == :with_hints) == (round.hints.size > 0) {
+    if (class == :with_hints) == (round.hints_used() > 0) {
       @best_on(heap, class) == max(earned, old @best_on(heap, class) else 0)
     } else {
       @best_on(heap, class) == old @best_on(heap, class)
@@ -101,9 +101,9 @@ pub fn Scores.record(edit self, round: Round) {
   }
 
   // A game that was shown a hint never changes "Best".
-  claim if round.hints.size > 0 { identical(@best, old @best) }
+  claim if round.hints_used() > 0 { identical(@best, old @best) }
 
-  class: Class = if round.hints.is_empty() { :unaided } else { :with_hints }
+  class: Class = if round.hints_used() == 0 { :unaided } else { :with_hints }
   @raise(round.puzzle.number, class, round.game.rescued().size)
 }
 

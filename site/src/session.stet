@@ -47,7 +47,7 @@ pub live can_throw = @round.can_throw()
 pub live is_busy = @round.is_busy()
 pub live pebbles_thrown = @round.throws.size
 pub live hint = @round.showing
-pub live hints_used = @round.hints.size
+pub live hints_used = @round.hints_used()
 pub live hints_left = @round.hints_left()
 
 pub live target: Cell? = match @aim {
