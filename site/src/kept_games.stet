@@ -6,10 +6,10 @@ import ./heap { Fall }
 import ./hint { Hint }
 import ./pebble { Pebble }
 import ./puzzle { Puzzle }
-import ./round { Round, hints_per_game }
+import ./round { Round, TakeBack, hints_per_game }
 
 // These are enough to play a game again. `showing` is the toy whose hint is on the page.
-data KeptGame { throws: List<Pebble>, hints: List<Hint> = [], showing: Int? = none }
+data KeptGame { throws: List<Pebble>, hints: List<Hint> = [], showing: Int? = none, taken_back: TakeBack? = none }
   where throws.size <= throws_per_game and hints.size <= hints_per_game
 
 KeptGame is Json {
@@ -18,13 +18,13 @@ KeptGame is Json {
 }
 
 fn as_kept(round: Round) -> KeptGame {
-  KeptGame { throws: round.throws, hints: round.hints, showing: round.showing?.toy }
+  KeptGame { throws: round.throws, hints: round.hints, showing: round.showing?.toy, taken_back: round.taken_back }
 }
 
-pub proof fn games_read_back(throws: List<Pebble>, hints: List<Hint>, showing: Int?) {
+pub proof fn games_read_back(throws: List<Pebble>, hints: List<Hint>, showing: Int?, taken_back: TakeBack?) {
   require throws.size <= 10 and hints.size <= 3
 
-  spec kept = KeptGame { throws, hints, showing }
+  spec kept = KeptGame { throws, hints, showing, taken_back }
   claim json.try_decode<KeptGame>(json.encode(kept)) == kept
 }
 
@@ -38,12 +38,12 @@ fn kept_on(heap: Int) -> KeptGame? {
 // isn't one that can be read, and that somebody could have played.
 pub fn reopen(puzzle: Puzzle) -> (Round, List<Fall>)? {
   kept = try kept_on(puzzle.number)
-  Round.resumed(puzzle, kept.throws, kept.hints, kept.showing)
+  Round.resumed(puzzle, kept.throws, kept.hints, kept.showing, kept.taken_back)
 }
 
 // It saves the whole round, and so never adds to another tab's.
 pub fn keep(round: Round) {
-  // An earlier save would pass for this game, with a pebble or a hint given back.
+  // An earlier save would pass for this game, with a pebble, a hint or the take-back given back.
   if not save(round) { forget(round.puzzle.number) }
 }
 
@@ -65,8 +65,8 @@ pub fn forget_own(round: Round) {
   if is_kept(round) { forget(round.puzzle.number) }
 }
 
-// It isn't if another tab has thrown or spent a hint on the heap since.
+// It isn't if another tab has thrown, taken back or spent a hint on the heap since.
 fn is_kept(round: Round) -> Bool {
   kept = kept_on(round.puzzle.number) else return false
-  kept.throws == round.throws and kept.hints == round.hints
+  kept.throws == round.throws and kept.hints == round.hints and kept.taken_back == round.taken_back
 }

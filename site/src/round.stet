@@ -70,21 +70,24 @@ pub fn Round.new(take puzzle: Puzzle, is_demo: Bool = false) -> Round {
   Round { game: puzzle.start, puzzle, is_demo }
 }
 
-// The round that these throws and hints make, with its sand at rest, and all the grains that moved
-// in it. `showing` is the toy whose hint is on the page. Gives none if no game has those hints.
+// The round that these moves make, with its sand at rest, and all the grains that moved in the
+// throws that stand. `showing` is the toy whose hint is on the page. Gives none if no game has
+// those hints or that take-back.
 pub fn Round.resumed(
   puzzle: Puzzle,
   throws: [Pebble],
   hints: [Hint],
   showing: Int?,
+  taken_back: TakeBack?,
 ) -> (Round, List<Fall>)? {
   require throws.size <= throws_per_game
-  spec is_real = hints.size <= 3
+  spec is_real = hints.size + hints_in(taken_back).size <= 3
     and could_be_shown(hints, puzzle.start, throws)
+    and (if taken_back is some(taken) { could_be_taken_back(taken, puzzle.start, throws) })
     and if showing is some(toy) {
       any hint in hints { hint.turn == throws.size and hint.toy == toy }
     } else {
-      every hint in hints { hint.turn < throws.size }
+      taken_back?.turn == throws.size or every hint in hints { hint.turn < throws.size }
     }
 
   claim (result is not none) == is_real
@@ -93,11 +96,13 @@ pub fn Round.resumed(
       and round.throws == throws
       and round.hints == hints
       and round.showing?.toy == showing
+      and round.taken_back == taken_back
       and not round.is_busy()
       and not round.is_demo
   }
 
   var (round, falls) = try Round.replayed(puzzle, throws, hints)
+  if taken_back is some(taken) { round = try round.with_take_back(taken) }
   if showing is some(toy) { _ = round.show_again(toy) }
   if round.showing?.toy != showing { return none }
   (round, falls)
@@ -132,6 +137,19 @@ fn Round.replayed(puzzle: Puzzle, throws: [Pebble], hints: [Hint]) -> (Round, Li
   // Whatever was refused along the way is missing now.
   if round.hints != hints { return none }
   (round, falls)
+}
+
+// Gives none if the throw couldn't have been taken back in this round, or its hints weren't true of
+// the sand that it left.
+fn Round.with_take_back(take self, taken: TakeBack) -> Round? {
+  proved require not @is_demo and @taken_back is none
+
+  if not (0 <= taken.turn <= @throws.size) or taken.turn >= throws_per_game - 1 { return none }
+  if taken.hints.size > @hints_left() { return none }
+  if taken.hints.any(hint => hint.turn != taken.turn + 1) { return none }
+  _ = try Round.replayed(@puzzle, @throws[..taken.turn] + [taken.pebble], taken.hints)
+  showing = if taken.turn == @throws.size { none } else { @showing }
+  Round { ..self, taken_back: taken, showing }
 }
 
 // A whole throw at once. It returns all the grains that moved.
@@ -330,15 +348,20 @@ pub proof fn same_throws_make_the_same_game(stayed: Round, returned: Round) {
   claim identical(stayed.game, returned.game)
 }
 
-// No round that was really played is refused on coming back, and it has the same hints.
+// No round that was really played is refused on coming back. It has the same hints, and its
+// take-back is still used, or still to use.
 pub proof fn rounds_come_back(stayed: Round) {
   claim if Round.resumed(
     stayed.puzzle,
     stayed.throws,
     stayed.hints,
     stayed.showing?.toy,
+    stayed.taken_back,
   ) returns opened {
-    opened is some((back, _)) and back.hints == stayed.hints and back.showing == stayed.showing
+    opened is some((back, _))
+      and back.hints == stayed.hints
+      and back.showing == stayed.showing
+      and back.taken_back == stayed.taken_back
   }
 }
 

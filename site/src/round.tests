@@ -66,7 +66,7 @@ test "there's no asking during a throw, after the last one, or in the demonstrat
 }
 
 fn resumed_from(round: Round, hints: [Hint], showing: Int?) -> Round? {
-  (try Round.resumed(round.puzzle, round.throws, hints, showing)).0
+  (try Round.resumed(round.puzzle, round.throws, hints, showing, round.taken_back)).0
 }
 
 // It was shown the rocket's hint after one throw, and the boat's and the robot's after two.
@@ -150,4 +150,50 @@ test "taking back gives no hint back, and only those from before the throw are s
   // Another throw makes it the same turn again, with other sand.
   _ = round.play(mixed_throws()[3])
   expect not round.show_again(late.toy) and askable(round).is_empty()
+}
+
+fn comes_back(round: Round) -> Bool {
+  resumed_from(round, round.hints, round.showing?.toy) == round
+}
+
+test "a round comes back with its take-back used, and the hints from both sides of it spent" {
+  set_time_limit(2m)
+  var round = round_after(1)
+  expect round.spend(hint_for(round, rocket))
+  _ = round.play(mixed_throws()[1])
+  expect round.spend(hint_for(round, boat))
+  _ = round.take_back()
+  expect comes_back(round)
+  expect round.show_again(rocket) and comes_back(round)
+  _ = round.play(mixed_throws()[3])
+  expect comes_back(round)
+  expect round.spend(hint_for(round, boat)) and round.hints_left() == 0 and comes_back(round)
+}
+
+test "a round doesn't come back with a take-back that nobody could have made" {
+  set_time_limit(2m)
+  var round = hinted_round()
+  third = hint_for(round, rocket)
+  _ = round.take_back()
+  taken = round.taken_back else panic("it has just been taken back")
+  impossible: List<TakeBack> = [
+    TakeBack { turn: 2, pebble: taken.pebble },
+    TakeBack { turn: -1, pebble: taken.pebble },
+    TakeBack { turn: Int.max_value(), pebble: taken.pebble },
+    TakeBack { ..taken, pebble: taken.hints[0].pebble },
+    TakeBack { ..taken, hints: taken.hints + [third] },
+    TakeBack { ..taken, hints: [Hint { ..third, depth: 4 }] },
+    TakeBack { ..taken, hints: [third, third] },
+    TakeBack { ..taken, hints: round.hints },
+  ]
+
+  for other in [taken] + impossible {
+    opened = Round.resumed(round.puzzle, round.throws, round.hints, rocket, other)
+    expect (opened is not none) == (other == taken)
+  }
+
+  for turn in [8, 9] {
+    late = TakeBack { turn, pebble: taken.pebble }
+    expect (Round.resumed(round.puzzle, mixed_throws()[..9], [], none, late) is none) == (turn == 9)
+  }
 }
