@@ -64,6 +64,9 @@ view Commentary() {
     } else if session.hint is some(hint) {
       <strong>{commentary.hint_headline(hint)}</strong>
       <span>{commentary.hint_detail(session.rested, hint)}</span>
+    } else if session.has_just_taken_back {
+      <strong>"That throw was taken back."</strong>
+      <span class="muted">"You have the pebble again. Every throw from here is final."</span>
     } else {
       <strong>{commentary.headline(session.rested)}</strong>
       <span class="muted">{commentary.detail(session.rested)}</span>

@@ -24,7 +24,9 @@ pub view Toolbar() {
     <HeapPicker/>
     <button
       class="ghost"
-      disabled={session.pebbles_thrown == 0 and session.hints_used == 0}
+      disabled={
+        session.pebbles_thrown == 0 and session.hints_used == 0 and not session.has_taken_back
+      }
       on.click={session.start_over()}
     >
       <Icon name={icons.rotate_ccw}/>

@@ -9,8 +9,12 @@ import ./puzzle { Puzzle }
 import ./round { Round, TakeBack, hints_per_game }
 
 // These are enough to play a game again. `showing` is the toy whose hint is on the page.
-data KeptGame { throws: List<Pebble>, hints: List<Hint> = [], showing: Int? = none, taken_back: TakeBack? = none }
-  where throws.size <= throws_per_game and hints.size <= hints_per_game
+data KeptGame {
+  throws: List<Pebble>,
+  hints: List<Hint> = [],
+  showing: Int? = none,
+  taken_back: TakeBack? = none,
+} where throws.size <= throws_per_game and hints.size <= hints_per_game
 
 KeptGame is Json {
   is_saved = true
@@ -18,10 +22,20 @@ KeptGame is Json {
 }
 
 fn as_kept(round: Round) -> KeptGame {
-  KeptGame { throws: round.throws, hints: round.hints, showing: round.showing?.toy, taken_back: round.taken_back }
+  KeptGame {
+    throws: round.throws,
+    hints: round.hints,
+    showing: round.showing?.toy,
+    taken_back: round.taken_back,
+  }
 }
 
-pub proof fn games_read_back(throws: List<Pebble>, hints: List<Hint>, showing: Int?, taken_back: TakeBack?) {
+pub proof fn games_read_back(
+  throws: List<Pebble>,
+  hints: List<Hint>,
+  showing: Int?,
+  taken_back: TakeBack?,
+) {
   require throws.size <= 10 and hints.size <= 3
 
   spec kept = KeptGame { throws, hints, showing, taken_back }

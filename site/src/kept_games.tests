@@ -1,14 +1,11 @@
-import math { pi }
 import random
-import test_tabs { BrowserTab, TestColor, becomes_true, css, open_tab, role, wait }
-import ./camera { Point }
-import ./flight
+import test_tabs { BrowserTab, becomes_true, css, open_tab, role, wait }
 import ./game { Game }
 import ./grid { box_cells }
 import ./hint_search { best_hint }
 import ./pebble { Pebble, Stance }
 import ./player {
-  after_throws, ask, click_on, hints_left, mixed_throws, pebbles_left, start, start_after, throw,
+  after_throws, ask, click_on, hints_left, mixed_throws, pebbles_left, picture, start, start_after, throw,
   wait_for_slide, words,
 }
 import ./puzzle { Puzzle }
@@ -338,20 +335,6 @@ fn leave_and_return(tab: BrowserTab, heap_number: Int, route: Route) -> BrowserT
   }
 
   tab
-}
-
-// The colors of the sand, the toys, the piles on the lawn and the places where the child can stand.
-fn picture(tab: BrowserTab, game: Game) -> List<TestColor> {
-  cells = List.filled_by(8, i => box_cells[140 * i]) + game.toys.map(toy => toy.place)
-  lawn = List.filled_by(16, i => {
-    (angle, reach) = (pi * (F64(i) + 0.5) / 16.0, camera.rim_radius + 1.7)
-    foot = camera.project(reach * angle.cos(), reach * angle.sin(), 0.0)
-    Point { ..foot, y: foot.y + camera.lawn_drop }
-  })
-
-  shirts = Stance.all.map(it => Point { ..flight.feet(it), y: flight.feet(it).y - 55.0 })
-  points = cells.map(cell => camera.top_of(game.heap, cell)) + lawn + shirts
-  points.map(point => player.color_at(tab, point))
 }
 
 test "a player who leaves during or after every throw sees just what one who stays does" {

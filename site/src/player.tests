@@ -1,10 +1,12 @@
 // What a player does with the page, for the page tests.
+import math { pi }
 import test_tabs { BrowserTab, TestColor, becomes_true, css, open_blank_tab, open_tab, wait }
 import ./camera { Point }
+import ./flight
 import ./game { Game }
-import ./grid { Cell }
+import ./grid { Cell, box_cells }
 import ./helpers { lob }
-import ./pebble { Pebble }
+import ./pebble { Pebble, Stance }
 import ./puzzle { Puzzle }
 
 pub fn scene() -> Text { css("#scene") }
@@ -25,6 +27,20 @@ pub fn on_screen(tab: BrowserTab, point: Point) -> (F64, F64) {
 pub fn color_at(tab: BrowserTab, point: Point) -> TestColor {
   (x, y) = on_screen(tab, point)
   tab.color_at(scene(), x, y)
+}
+
+// The colors of the sand, the toys, the piles on the lawn and the places where the child can stand.
+pub fn picture(tab: BrowserTab, game: Game) -> List<TestColor> {
+  cells = List.filled_by(8, i => box_cells[140 * i]) + game.toys.map(toy => toy.place)
+  lawn = List.filled_by(16, i => {
+    (angle, reach) = (pi * (F64(i) + 0.5) / 16.0, camera.rim_radius + 1.7)
+    foot = camera.project(reach * angle.cos(), reach * angle.sin(), 0.0)
+    Point { ..foot, y: foot.y + camera.lawn_drop }
+  })
+
+  shirts = Stance.all.map(it => Point { ..flight.feet(it), y: flight.feet(it).y - 55.0 })
+  points = cells.map(cell => camera.top_of(game.heap, cell)) + lawn + shirts
+  points.map(point => color_at(tab, point))
 }
 
 pub fn point_at(tab: BrowserTab, game: Game, cell: Cell) {

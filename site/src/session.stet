@@ -5,6 +5,7 @@ import ./camera { Point }
 import ./dust { Dust }
 import ./flight { Flight }
 import ./grid { Cell }
+import ./heap { Fall }
 import ./heaps
 import ./hint_search { best_hint_after }
 import ./kept_games
@@ -49,6 +50,9 @@ pub live pebbles_thrown = @round.throws.size
 pub live hint = @round.showing
 pub live hints_used = @round.hints_used()
 pub live hints_left = @round.hints_left()
+pub live can_take_back = @round.can_take_back()
+pub live has_taken_back = @round.taken_back is not none
+pub live has_just_taken_back = @round.just_taken_back() is not none
 
 pub live target: Cell? = match @aim {
   some(:pointer(point)) => camera.cell_at(@game.heap, point)
@@ -88,9 +92,9 @@ task follow_leaving {
 // Opens the heap as it was left, without showing or sounding its throws again.
 fn resume() {
   (kept, falls) = kept_games.reopen(@puzzle) else (Round(@puzzle), [])
-  begin(kept)
-  for fall in falls { @dust.pile(fall) }
-  if @round.throws.last() is some(pebble) { @stance = pebble.stance }
+  begin(kept, falls: falls)
+  last_thrown = @round.just_taken_back() else @round.throws.last()
+  if last_thrown is some(pebble) { @stance = pebble.stance }
   record_if_over()
 }
 
@@ -102,14 +106,20 @@ pub fn start_over() {
 // This follows the results or the demonstration, and leaves alone a game that another tab has kept.
 pub fn play_again() { begin(Round(@puzzle)) }
 
-fn begin(take next: Round) {
+fn begin(take next: Round, falls: [Fall] = []) {
   drop_question()
   @round = next
-  @rested = @game
   @aim = none
+  show_at_rest(falls)
+}
+
+// `falls` are all the grains that have moved in the game, of which only the spilled piles show.
+fn show_at_rest(falls: [Fall]) {
+  @rested = @game
   @airborne = none
   @bounce = none
   @dust = Dust()
+  for fall in falls { @dust.pile(fall) }
 }
 
 pub fn stand_at(place: Stance) {
@@ -141,6 +151,13 @@ fn throw_own(pebble: Pebble) {
 fn release(pebble: Pebble) {
   @round.release(pebble)
   @airborne = Flight { pebble }
+}
+
+pub fn take_back() {
+  if not @can_take_back { return }
+  drop_question()
+  show_at_rest(@round.take_back())
+  kept_games.keep(@round)
 }
 
 pub fn can_ask(toy: Int) -> Bool { @round.can_ask(toy) }

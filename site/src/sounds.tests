@@ -97,3 +97,15 @@ test "coming back to a game doesn't sound its throws again" {
 
   expect silence == "" and player.pebbles_left(tab) == "9 pebbles left"
 }
+
+test "taking a throw back is silent, even if that clears a toy or hides one" {
+  set_time_limit(3m)
+  var (tab, game) = start()
+  _ = hear_throws(mixed_throws()[..each(1, 3)], tab, edit game)
+  silence = heard(() => {
+    tab.click("Take back")
+    wait(5s)
+  })
+
+  expect silence == "" and tab.is_visible("That throw was taken back.")
+}

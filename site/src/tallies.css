@@ -1,4 +1,16 @@
+/* "Take back" stands beside both rows, so it costs a phone no height. */
+.hand {
+  display: grid;
+  grid-template-columns: minmax(0, 1fr) auto;
+}
+
+.hand > :global(.take-back) {
+  grid-area: 1 / 2 / span 2;
+  margin-inline-start: 0.75rem;
+}
+
 .pebbles {
+  grid-column: 1;
   display: grid;
   grid-template-columns: repeat(10, minmax(0, 2rem));
   gap: 5px;

@@ -1,17 +1,19 @@
 // The counts of pebbles and of grains.
 import ./game { throws_per_game }
 import ./session
+import ./take_back { TakeBackButton }
 
 pub view Pebbles() {
   live left = throws_per_game - session.pebbles_thrown
 
-  <section>
+  <section class="hand">
     <h2 id="pebbles-left">"{@left.with_noun("pebble", "pebbles")} left"</h2>
     <div class="pebbles" aria-hidden="true">
       for number in 1..=throws_per_game {
         <span class="pebble" class.thrown={number > @left}></span>
       }
     </div>
+    if not session.is_demo { <TakeBackButton/> }
   </section>
 }
 

@@ -1,0 +1,146 @@
+import test_tabs { BrowserTab, becomes_true, css, wait }
+import ./game { Game }
+import ./helpers { at }
+import ./pebble { Pebble }
+import ./player {
+  after_throws, click_on, mixed_throws, pebbles_left, start, throw, wait_for_slide, words,
+}
+
+with test_tabs
+
+const taken_back =
+  "That throw was taken back. You have the pebble again. Every throw from here is final."
+
+fn at_the_boat() -> Pebble { Pebble { stance: :left, target: at(-14, 10) } }
+
+// Makes the first few of the mixed throws in a new game.
+fn throw_first(count: Int, tab: BrowserTab, heap_number: Int = 1) {
+  var game = after_throws(0, heap_number: heap_number)
+  for pebble in mixed_throws()[..count] { throw(tab, edit game, pebble) }
+}
+
+fn button(tab: BrowserTab) -> Text {
+  state = tab.texts(css("#take-back-state"))[0]
+  "{state}, {if tab.is_disabled("Take back") { "disabled" } else { "enabled" }}"
+}
+
+fn counts(tab: BrowserTab) -> Text {
+  grains = tab.texts(css(".grains dd"))
+  "{pebbles_left(tab)}, {grains[0]} on the heap, {grains[1]} spilled"
+}
+
+fn clear(tab: BrowserTab) -> Text { tab.texts(css(".shelf .clear strong")).join(", ") }
+
+test "a throw that buried a toy is taken back, and the next one can't be" {
+  set_time_limit(3m)
+  (tab, _) = start()
+  throw_first(3, tab)
+  expect tab.texts(css(".shelf small"))[4] == "Buried again, 3 grains deep"
+  expect button(tab) == "Not used, enabled"
+  tab.click("Take back")
+  expect counts(tab) == "8 pebbles left, 75,231 on the heap, 4,800 spilled"
+  expect clear(tab) == "2. duck, 5. car, 6. teddy"
+  expect words(tab) == taken_back and button(tab) == "Used, disabled"
+
+  var game = after_throws(2)
+  throw(tab, edit game, at_the_boat())
+  expect words(tab).contains(" 23 cells gave way") and pebbles_left(tab) == "7 pebbles left"
+  expect clear(tab) == "1. boat, 2. duck, 5. car, 6. teddy" and button(tab) == "Used, disabled"
+}
+
+fn named_toys(tab: BrowserTab) -> List<Text> {
+  screen = tab.screen().lower_ascii()
+  ["robot", "car", "teddy"].filter(name => screen.contains(name)).map(name => Text(name))
+}
+
+test "taking back the first throw hides its toys again, and stays used after a reload" {
+  set_time_limit(3m)
+  (tab, game) = start()
+  before = player.picture(tab, game)
+  throw_first(1, tab)
+  expect named_toys(tab) == ["robot", "car", "teddy"]
+  tab.click("Take back")
+  for _ in 0..2 {
+    expect counts(tab) == "10 pebbles left, 80,031 on the heap, 0 spilled"
+    expect player.picture(tab, game) == before and named_toys(tab).is_empty()
+    expect tab.texts(css(".shelf strong")).all(name => name.ends_with("hidden"))
+    expect tab.texts(css(".shelf small")).map(depth => Text(depth.cut(' ').0)).join(" ")
+      == "14 1 20 6 9 3"
+    expect words(tab) == taken_back and button(tab) == "Used, disabled"
+    tab.reload()
+  }
+
+  throw_first(1, tab)
+  expect words(tab).contains(" 445 cells gave way") and button(tab) == "Used, disabled"
+  expect counts(tab) == "9 pebbles left, 76,366 on the heap, 3,665 spilled"
+}
+
+test "starting over with no throw standing gives a new take-back" {
+  set_time_limit(3m)
+  (tab, _) = start()
+  throw_first(1, tab)
+  tab.click("Take back")
+  tab.click("Start over")
+  expect button(tab) == "Not used, disabled" and tab.stored(:local, "game/1") is none
+  throw_first(2, tab)
+  tab.click("Take back")
+  expect counts(tab) == "9 pebbles left, 76,366 on the heap, 3,665 spilled"
+  expect clear(tab) == "5. car, 6. teddy"
+  expect tab.texts(css(".shelf strong"))[..3] == ["1. hidden", "2. hidden", "3. hidden"]
+}
+
+test "a game is charted and scored on the ten throws that stand, and the next has its own take-back" {
+  set_time_limit(4m)
+  (tab, _) = start()
+  throw_first(9, tab)
+  expect words(tab).contains("buried the duck")
+  tab.click("Take back")
+  expect counts(tab) == "2 pebbles left, 74,966 on the heap, 5,065 spilled"
+  var game = after_throws(8)
+  for pebble in [at_the_boat(), mixed_throws()[9]] { throw(tab, edit game, pebble) }
+  wait(2s)
+  expect tab.texts(css(".rescued b")) == ["boat", "duck", "robot", "teddy"]
+  expect tab.texts(css(".heap-name small")) == ["Best: 4 toys"]
+  expect tab.texts(css(".chart li b")).join(" ") == "0 0 1 12 15 23 31 78 321 445"
+  expect tab.stored(:local, "game/1") is none
+
+  tab.click("Try again")
+  throw_first(1, tab)
+  expect button(tab) == "Not used, enabled"
+}
+
+test "there's no taking back before a throw, during one, after the tenth, or in the demonstration" {
+  set_time_limit(4m)
+  var (tab, game) = start()
+  expect button(tab) == "Not used, disabled"
+  click_on(tab, game, mixed_throws()[0].target)
+  expect counts(tab) == "9 pebbles left, 80,031 on the heap, 0 spilled"
+  expect button(tab) == "Not used, disabled"
+  expect becomes_true(30s, () => tab.texts(css(".grains dd"))[1] != "0")
+  expect tab.is_visible("There it goes…") and button(tab) == "Not used, disabled"
+  wait_for_slide(tab)
+
+  game = after_throws(1)
+  for pebble in mixed_throws()[1..] {
+    expect button(tab) == "Not used, enabled"
+    throw(tab, edit game, pebble)
+  }
+
+  expect button(tab) == "Not used, disabled"
+  wait(2s)
+  expect tab.texts(css(".heap-name small")) == ["Best: 2 toys"]
+  tab.click("Show me how")
+  expect tab.count(css(".take-back")) == 0 and not tab.screen().contains("Take back")
+}
+
+test "the picture goes back at once, piles and all, and the child stays put" {
+  set_time_limit(3m)
+  var (tab, game) = player.start_after(1)
+  tab.click("Right")
+  before = player.picture(tab, game)
+  throw(tab, edit game, Pebble { ..mixed_throws()[1], stance: :left })
+  tab.click("Right")
+  expect player.picture(tab, after_throws(1)) != before
+  tab.click("Take back")
+  expect player.picture(tab, after_throws(1)) == before
+}
