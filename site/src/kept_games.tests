@@ -5,8 +5,8 @@ import ./grid { box_cells }
 import ./hint_search { best_hint }
 import ./pebble { Pebble, Stance }
 import ./player {
-  after_throws, ask, click_on, hints_left, mixed_throws, pebbles_left, picture, start, start_after, throw,
-  wait_for_slide, words,
+  after_throws, ask, click_on, hints_left, mixed_throws, pebbles_left, picture, start, start_after,
+  take_back_state, throw, wait_for_slide, words,
 }
 import ./puzzle { Puzzle }
 
@@ -315,6 +315,72 @@ test "if the browser won't save a hint, an earlier save doesn't give it back" {
   expect standing(tab) == fresh and hints_left(tab) == "3 hints left"
 }
 
+test "a game from before there was a take-back has one, and each heap keeps its own" {
+  set_time_limit(4m)
+  (tab, _) = start_after(3)
+  tab.click("Take back")
+  expect standing(tab) == "8 pebbles left, 4,800 spilled, 3 of 6 toys clear"
+  expect tab.texts(css(".shelf .clear strong")).has("5. car")
+  tab.click("Go to the next heap")
+  _ = throw_first(1, tab, Puzzle.numbered(2).start)
+  tab.click("Take back")
+  expect standing(tab) == fresh and tab.texts(css(".grains dd"))[0] == "81,959"
+  tab.click("Go to the previous heap")
+  expect pebbles_left(tab) == "8 pebbles left" and take_back_state(tab) == "Used, disabled"
+}
+
+test "of two tabs, one that takes back last is kept whole" {
+  set_time_limit(4m)
+  (one, game) = start_after(3)
+  (other, _) = start()
+  click_on(one, game, mixed_throws()[3].target)
+  other.click("Take back")
+  wait_for_slide(one)
+  expect pebbles_left(one) == "6 pebbles left" and take_back_state(one) == "Not used, enabled"
+  (next, _) = start()
+  expect pebbles_left(next) == "8 pebbles left" and take_back_state(next) == "Used, disabled"
+  expect next.texts(css(".shelf .clear strong")).has("5. car")
+}
+
+test "looking again at a hint doesn't undo another tab's take-back, though the same throws stand" {
+  set_time_limit(4m)
+  (one, game) = start_after(2)
+  ask(one, 1)
+  (other, _) = start()
+  click_on(other, game, mixed_throws()[2].target)
+  wait_for_slide(other)
+  other.click("Take back")
+  ask(one, 1)
+  expect words(start().0).starts_with("That throw was taken back.")
+}
+
+test "if the browser won't save a take-back, an earlier save doesn't give it again" {
+  set_time_limit(4m)
+  (tab, _) = start_after(3)
+  tab.set_storage_full(true)
+  tab.click("Take back")
+  expect pebbles_left(tab) == "8 pebbles left" and take_back_state(tab) == "Used, disabled"
+  tab.reload()
+  expect standing(tab) == fresh
+}
+
+fn saved_take_back(turn: Int, x: Int) -> Text {
+  pebble = "\{\"stance\":\"middle\",\"target\":\{\"x\":{x},\"y\":13}}"
+  "\{\"throws\":[],\"taken_back\":\{\"turn\":{turn},\"pebble\":{pebble},\"hints\":[]}}"
+}
+
+test "a game with a damaged take-back opens fresh" {
+  set_time_limit(4m)
+  (tab, _) = start_after(1)
+  tab.click("Take back")
+  expect tab.stored(:local, "game/1") == saved_take_back(0, 6)
+  for (turn, x) in [(1, 6), (-1, 6), (Int.max_value(), 6), (0, 99)] {
+    tab.store(:local, "game/1", saved_take_back(turn, x))
+    tab.reload()
+    expect standing(tab) == fresh and take_back_state(tab) == "Not used, disabled"
+  }
+}
+
 type Route = reload | arrows | back | link | new_tab
 
 // Leaves a heap and comes back to it, and returns the tab that it's in now.
@@ -391,4 +457,25 @@ test "a player who leaves after each question sees just what one who stays does"
   }
 
   expect hinting(leaver) == "9 pebbles left, 0 hints left, showing 3"
+}
+
+test "a player who leaves after taking back sees just what one who stays does" {
+  set_time_limit(6m)
+  var leaver = start(heap_number: 3).0
+  stayer = open_tab("/?heap=3", browser: "another")
+  stayer.set_frame_rate(4)
+  for tab in [leaver, stayer] {
+    var game = throw_first(1, tab, Puzzle.numbered(3).start)
+    throw(tab, edit game, Pebble { ..mixed_throws()[1], stance: :left })
+    tab.click("Take back")
+  }
+
+  rested = after_throws(1, heap_number: 3)
+  seen = picture(stayer, rested)
+  for route in Route.all {
+    leaver = leave_and_return(leaver, 3, route)
+    expect leaver.screen() == stayer.screen() and picture(leaver, rested) == seen
+  }
+
+  expect pebbles_left(leaver) == "9 pebbles left" and take_back_state(leaver) == "Used, disabled"
 }

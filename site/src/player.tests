@@ -112,3 +112,8 @@ pub fn ask(tab: BrowserTab, number: Int) {
 pub fn hints_left(tab: BrowserTab) -> Text { tab.texts(css("#hints-left"))[0] }
 
 pub fn words(tab: BrowserTab) -> Text { tab.texts(css(".commentary > *")).join(" ") }
+
+pub fn take_back_state(tab: BrowserTab) -> Text {
+  state = tab.texts(css("#take-back-state"))[0]
+  "{state}, {if tab.is_disabled("Take back") { "disabled" } else { "enabled" }}"
+}

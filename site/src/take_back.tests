@@ -3,7 +3,8 @@ import ./game { Game }
 import ./helpers { at }
 import ./pebble { Pebble }
 import ./player {
-  after_throws, click_on, mixed_throws, pebbles_left, start, throw, wait_for_slide, words,
+  after_throws, click_on, mixed_throws, pebbles_left, start, take_back_state, throw, wait_for_slide,
+  words,
 }
 
 with test_tabs
@@ -19,11 +20,6 @@ fn throw_first(count: Int, tab: BrowserTab, heap_number: Int = 1) {
   for pebble in mixed_throws()[..count] { throw(tab, edit game, pebble) }
 }
 
-fn button(tab: BrowserTab) -> Text {
-  state = tab.texts(css("#take-back-state"))[0]
-  "{state}, {if tab.is_disabled("Take back") { "disabled" } else { "enabled" }}"
-}
-
 fn counts(tab: BrowserTab) -> Text {
   grains = tab.texts(css(".grains dd"))
   "{pebbles_left(tab)}, {grains[0]} on the heap, {grains[1]} spilled"
@@ -36,16 +32,17 @@ test "a throw that buried a toy is taken back, and the next one can't be" {
   (tab, _) = start()
   throw_first(3, tab)
   expect tab.texts(css(".shelf small"))[4] == "Buried again, 3 grains deep"
-  expect button(tab) == "Not used, enabled"
+  expect take_back_state(tab) == "Not used, enabled"
   tab.click("Take back")
   expect counts(tab) == "8 pebbles left, 75,231 on the heap, 4,800 spilled"
   expect clear(tab) == "2. duck, 5. car, 6. teddy"
-  expect words(tab) == taken_back and button(tab) == "Used, disabled"
+  expect words(tab) == taken_back and take_back_state(tab) == "Used, disabled"
 
   var game = after_throws(2)
   throw(tab, edit game, at_the_boat())
   expect words(tab).contains(" 23 cells gave way") and pebbles_left(tab) == "7 pebbles left"
-  expect clear(tab) == "1. boat, 2. duck, 5. car, 6. teddy" and button(tab) == "Used, disabled"
+  expect clear(tab) == "1. boat, 2. duck, 5. car, 6. teddy"
+    and take_back_state(tab) == "Used, disabled"
 }
 
 fn named_toys(tab: BrowserTab) -> List<Text> {
@@ -66,12 +63,12 @@ test "taking back the first throw hides its toys again, and stays used after a r
     expect tab.texts(css(".shelf strong")).all(name => name.ends_with("hidden"))
     expect tab.texts(css(".shelf small")).map(depth => Text(depth.cut(' ').0)).join(" ")
       == "14 1 20 6 9 3"
-    expect words(tab) == taken_back and button(tab) == "Used, disabled"
+    expect words(tab) == taken_back and take_back_state(tab) == "Used, disabled"
     tab.reload()
   }
 
   throw_first(1, tab)
-  expect words(tab).contains(" 445 cells gave way") and button(tab) == "Used, disabled"
+  expect words(tab).contains(" 445 cells gave way") and take_back_state(tab) == "Used, disabled"
   expect counts(tab) == "9 pebbles left, 76,366 on the heap, 3,665 spilled"
 }
 
@@ -81,7 +78,7 @@ test "starting over with no throw standing gives a new take-back" {
   throw_first(1, tab)
   tab.click("Take back")
   tab.click("Start over")
-  expect button(tab) == "Not used, disabled" and tab.stored(:local, "game/1") is none
+  expect take_back_state(tab) == "Not used, disabled" and tab.stored(:local, "game/1") is none
   throw_first(2, tab)
   tab.click("Take back")
   expect counts(tab) == "9 pebbles left, 76,366 on the heap, 3,665 spilled"
@@ -106,27 +103,27 @@ test "a game is charted and scored on the ten throws that stand, and the next ha
 
   tab.click("Try again")
   throw_first(1, tab)
-  expect button(tab) == "Not used, enabled"
+  expect take_back_state(tab) == "Not used, enabled"
 }
 
 test "there's no taking back before a throw, during one, after the tenth, or in the demonstration" {
   set_time_limit(4m)
   var (tab, game) = start()
-  expect button(tab) == "Not used, disabled"
+  expect take_back_state(tab) == "Not used, disabled"
   click_on(tab, game, mixed_throws()[0].target)
   expect counts(tab) == "9 pebbles left, 80,031 on the heap, 0 spilled"
-  expect button(tab) == "Not used, disabled"
+  expect take_back_state(tab) == "Not used, disabled"
   expect becomes_true(30s, () => tab.texts(css(".grains dd"))[1] != "0")
-  expect tab.is_visible("There it goes…") and button(tab) == "Not used, disabled"
+  expect tab.is_visible("There it goes…") and take_back_state(tab) == "Not used, disabled"
   wait_for_slide(tab)
 
   game = after_throws(1)
   for pebble in mixed_throws()[1..] {
-    expect button(tab) == "Not used, enabled"
+    expect take_back_state(tab) == "Not used, enabled"
     throw(tab, edit game, pebble)
   }
 
-  expect button(tab) == "Not used, disabled"
+  expect take_back_state(tab) == "Not used, disabled"
   wait(2s)
   expect tab.texts(css(".heap-name small")) == ["Best: 2 toys"]
   tab.click("Show me how")
