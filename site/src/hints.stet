@@ -45,11 +45,11 @@ fn invitation(game: Game) -> Str {
   }
 
   if session.hints_left > 0 { return "Stuck? Ask about a toy by its number." }
-  if session.hint is none {
-    "You’re on your own now."
-  } else {
-    "The blue ones are free to see again."
+  for toy in 0..game.toys.size {
+    if session.has_paid_for(toy) { return "The blue ones are free to see again." }
   }
+
+  "You’re on your own now."
 }
 
 pub view ThrowIt() {

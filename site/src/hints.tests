@@ -208,7 +208,7 @@ test "a game and a score from before there were hints count as without them" {
   expect tab.stored(:local, "scores") == `{"best":[[1,4]],"with_hints":[[1,3]]}`
 }
 
-type Interruption = throw | start_over | next_heap | reload
+type Interruption = throw | take_back | start_over | next_heap | reload
 
 test "a question is dropped, and costs nothing, if the player moves on before its answer" {
   set_time_limit(3m)
@@ -218,6 +218,7 @@ test "a question is dropped, and costs nothing, if the player moves on before it
   interruption = each(Interruption.all)
   match interruption {
     :throw => click_on(tab, game, mixed_throws()[2].target)
+    :take_back => tab.click("Take back")
     :start_over => tab.click("Start over")
     :next_heap => tab.click("Go to the next heap")
     :reload => tab.reload()
@@ -233,6 +234,7 @@ test "a question is dropped, and costs nothing, if the player moves on before it
   expect has_no_hint(tab) and hints_left(tab) == "3 hints left"
   expect pebbles_left(tab) == match interruption {
     :throw => "7 pebbles left"
+    :take_back => "9 pebbles left"
     :start_over => "10 pebbles left"
     :next_heap | :reload => "8 pebbles left"
   }
@@ -277,6 +279,50 @@ test "the player's own aim is marked apart from the hint, and isn't what Throw i
   expect color_at(tab, top_of(game.heap, at(0, 13))) == TestColor { r: 255, g: 255, b: 255, a: 255 }
   expect_hint(tab, game, from(:left, -14, 10), "uncovers the boat")
   follow(tab, edit game, from(:left, -14, 10))
+}
+
+test "a hint goes with the throw that's taken back, but stays spent and keeps the game from Best" {
+  set_time_limit(5m)
+  (tab, later) = start_after(9)
+  ask(tab, 1)
+  expect_hint(tab, later, from(:left, -14, 10), "uncovers the boat")
+  tab.click("Take back")
+  var game = after_throws(8)
+  for _ in 0..2 {
+    expect has_no_hint(tab) and marks(tab, game, from(:left, -14, 10)) == [false, false, false]
+    expect counts(tab) == "2 pebbles left, 2 hints left" and tab.count(css(".asks .paid")) == 0
+    tab.reload()
+  }
+
+  throw(tab, edit game, from(:left, -14, 10))
+  tab.reload()
+  expect counts(tab) == "1 pebble left, 2 hints left" and tab.count(css(".asks .paid")) == 0
+  throw(tab, edit game, mixed_throws()[9])
+  wait(2s)
+  expect tab.texts(css("dialog h2")) == ["4 of 6 toys rescued, with 1 hint"]
+  expect bests(tab) == ["With hints: 4 toys"]
+}
+
+test "the hints from before a throw that's taken back are free to see again, and come true" {
+  set_time_limit(4m)
+  var (tab, game) = start_after(2)
+  for number in [1, 3] { ask(tab, number) }
+  throw(tab, edit game, mixed_throws()[2])
+  ask(tab, 4)
+  tab.click("Take back")
+  for _ in 0..2 {
+    expect has_no_hint(tab) and counts(tab) == "8 pebbles left, 0 hints left"
+    expect askable(tab) == [1, 3] and status(tab) == "The blue ones are free to see again."
+    tab.reload()
+  }
+
+  game = after_throws(2)
+  ask(tab, 1)
+  tab.reload()
+  expect_hint(tab, game, from(:left, -14, 10), "uncovers the boat")
+  follow(tab, edit game, from(:left, -14, 10))
+  expect tab.texts(css(".shelf .clear strong")).has("1. boat")
+  expect status(tab) == "You’re on your own now."
 }
 
 test "the help explains hints" {
