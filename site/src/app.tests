@@ -49,7 +49,10 @@ test "a phone shows the picture, the pebbles, the places and a hint together, wh
   (tab, _) = start_after(2)
   tab.store(:local, "scores", `{"best":[[1,2]],"with_hints":[[1,3]]}`)
   tab.resize(width, height)
-  always_there = [player.scene(), css("#pebbles-left"), css(".segmented"), css(".commentary")]
+  always_there = [
+    player.scene(), css("#pebbles-left"), css(".segmented"), css(".commentary"), "Take back",
+    css("#take-back-state"),
+  ]
   expect_seen_together(
     tab,
     width,
@@ -117,6 +120,26 @@ fn expect_no_stray_throw(tab: BrowserTab, button: Str?, is_finger: Bool) {
   expect pebbles_left(tab) == "9 pebbles left"
 }
 
+test "a phone shows Take back with the picture, and a second quick press on it does nothing" {
+  set_time_limit(4m)
+  (width, height) = each((390, 844), (844, 390))
+  var (tab, game) = start()
+  tab.resize(width, height)
+  for pebble in mixed_throws()[..3] { throw(tab, edit game, pebble) }
+  expect_seen_together(tab, width, height, [player.scene(), "Take back"])
+
+  // The second press lands on whatever is there by then.
+  box = tab.bounding_box("Take back")
+  place = Point { x: box.x + box.width / 2.0, y: box.y + box.height / 2.0 }
+  is_finger = each(false, true)
+  press_at(tab, "Take back", place, is_finger)
+  once = tab.screen()
+  press_at(tab, css("main"), place, is_finger)
+  wait(1s)
+  expect pebbles_left(tab) == "8 pebbles left" and tab.screen() == once
+  expect_seen_together(tab, width, height, [player.scene(), "Take back", css(".commentary")])
+}
+
 test "no double click or double tap that closes the help throws a pebble" {
   set_time_limit(3m)
   (tab, _) = start()
@@ -135,13 +158,14 @@ test "no double click that leaves the results throws the new game's first pebble
   expect_no_stray_throw(tab, each("Try again", "Next heap"), false)
 }
 
-test "the second half of a double click that closes a dialog neither spends a hint nor throws one" {
+test "the second half of a double click that closes a dialog spends no hint, throws none and takes nothing back" {
   set_time_limit(3m)
   (tab, _) = start_after(2)
   ask(tab, 1)
   (button, after) = each(
     (player.ask_button(4), "8 pebbles left, 1 hint left"),
     (css(".throw-it"), "7 pebbles left, 2 hints left"),
+    (css(".take-back button"), "9 pebbles left, 2 hints left"),
   )
 
   box = tab.bounding_box(button)

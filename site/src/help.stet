@@ -28,7 +28,7 @@ pub view Help() {
       <details>
         <summary>"Playing by keyboard"</summary>
         <p>
-          "Tab to the heap, and then use these keys. For a hint, Tab on to the numbered buttons."
+          "Tab to the heap, and then use these keys. Tab on to reach “Take back”, and the numbered buttons for hints."
         </p>
         <shortcuts.Sheet commands={keys.commands}/>
       </details>
@@ -49,6 +49,10 @@ view Rules() {
   <p>
     <strong>"Keep your finds clear. "</strong>
     "A toy is rescued only if all nine cells above it are clear after the tenth throw. Once it’s bared it lies on the surface, where one stray grain can cover it."
+  </p>
+  <p>
+    <strong>"You can take back one throw. "</strong>
+    "Once a game, when the sand has stopped, “Take back” undoes your last throw and returns its pebble, with no penalty. The tenth throw is final, and hints stay spent."
   </p>
   <p>
     <strong>"You have three hints. "</strong>

@@ -1,5 +1,4 @@
-import test_tabs { BrowserTab, becomes_true, css, wait }
-import ./game { Game }
+import test_tabs { BrowserTab, becomes_true, css, role, wait }
 import ./helpers { at }
 import ./pebble { Pebble }
 import ./player {
@@ -140,4 +139,28 @@ test "the picture goes back at once, piles and all, and the child stays put" {
   expect player.picture(tab, after_throws(1)) != before
   tab.click("Take back")
   expect player.picture(tab, after_throws(1)) == before
+}
+
+test "a keyboard can take a throw back and keeps its aim, and a second press throws nothing" {
+  set_time_limit(3m)
+  (tab, _) = start()
+  for key in ["up", "left", "space"] { tab.press_in(player.scene(), key) }
+  wait_for_slide(tab)
+  (thrown, said) = (counts(tab), words(tab))
+  key = each("space", "enter")
+  tab.press_in("Take back", key)
+  tab.press(key)
+  expect pebbles_left(tab) == "10 pebbles left" and words(tab) == taken_back
+  tab.press("tab")
+  expect tab.is_focused(player.ask_button(1))
+
+  tab.press_in(player.scene(), "space")
+  wait_for_slide(tab)
+  expect counts(tab) == thrown and words(tab) == said
+}
+
+test "the help explains taking back" {
+  (tab, _) = start()
+  tab.click("How to play")
+  expect tab.has_text(role(:dialog), "You can take back one throw.")
 }
