@@ -271,12 +271,12 @@ pub fn Round.take_back(edit self) -> List<Fall> {
   claim @hints_used() == old @hints_used()
 
   turn = @throws.size - 1
-  (before, falls) = Round.replayed(@puzzle, @throws[..turn], []) else panic("no hint is refused")
+  (earlier, falls) = Round.replayed(@puzzle, @throws[..turn], []) else panic("no hint is refused")
   first_lost = @hints.find_where(hint => hint.turn > turn) else @hints.size
   @taken_back = TakeBack { turn, pebble: @throws[turn], hints: @hints[first_lost..] }
   @throws.truncate(turn)
   @hints.truncate(first_lost)
-  @game = before.game
+  @game = earlier.game
   @showing = none
   falls
 }
@@ -363,6 +363,23 @@ pub proof fn rounds_come_back(stayed: Round) {
       and back.showing == stayed.showing
       and back.taken_back == stayed.taken_back
   }
+}
+
+// Taking back puts every grain and toy just where it was before the throw, returns just that
+// pebble, and can't be done again.
+pub proof fn taking_back_undoes_the_throw(before: Round, thrown: Round, pebble: Pebble) {
+  require identical(thrown.puzzle.start, before.puzzle.start) and not before.is_busy()
+  require thrown.throws == before.throws + [pebble] and thrown.can_take_back()
+
+  claim if undone(thrown) returns back {
+    identical(back.game, before.game) and back.throws == before.throws and not back.can_take_back()
+  }
+}
+
+// This is for the claim above, which can't call a method that edits.
+fn undone(take round: Round) -> Round {
+  _ = round.take_back()
+  round
 }
 
 // Throwing the hint that's showing does what it says, however the slide is spread over frames.
