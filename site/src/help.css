@@ -3,6 +3,10 @@
   max-width: none;
 }
 
+.stack {
+  --gap: 0.6rem;
+}
+
 h2 {
   outline: none;
   font-size: 1.4rem;

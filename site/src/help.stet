@@ -52,7 +52,7 @@ view Rules() {
   </p>
   <p>
     <strong>"You can take back one throw. "</strong>
-    "Once a game, when the sand has stopped, “Take back” undoes your last throw and returns its pebble, with no penalty. The tenth throw is final, and hints stay spent."
+    "Once a game, “Take back” undoes your last throw and returns its pebble, with no penalty. The tenth is final, and hints stay spent."
   </p>
   <p>
     <strong>"You have three hints. "</strong>
