@@ -43,3 +43,50 @@ These may be as you want them, but each could hurt a player.
 - A double tap on "Take back", a pinch on the sand, and what lies under a second press on it or on a dialog's buttons, at eleven window sizes.
 
 No real phone, other browser, screen reader or speaker was tried.
+
+## 2027-01-08, a second look, of 18669a0
+
+The code is the same as above, and that review's bugs and questions are still open. This one looked elsewhere, and found three more, none in the rules of the game. All were seen on the built page, in Chromium.
+
+### 1. In a short window, clicking "See the results" can throw the results away
+
+**Input.** In a window of 1366 by 625, about what a small laptop leaves for the page, make ten throws on heap 1. "See the results" appears when the sand stops. Click its middle, at (758, 559), once, 1.1 seconds later.
+
+**The right answer** is the results. SPEC.md says that after ten throws the page shows the rescued toys and the chart, and the player aimed only at the button that asks for them.
+
+**What it did.** The results had opened by themselves a tenth of a second before, with "Show me how" under the pointer. The click closed them and began the demonstration. That game's results and chart can't be had again, by "My turn" or by a reload. Its score was kept.
+
+It happened 9 times in 9 with the click 1.1 to 1.5 seconds after the sand stopped, at 1280 by 600, 1366 by 610 and 1366 by 625. Two clicks 0.6 seconds apart did it too, but a quick double click didn't. The results' buttons cover part of "See the results" in windows from 540 to 670 high, and up to 720 at a width of 1024. They didn't at 1280 by 800, or at nine sizes of phone and tablet.
+
+### 2. After a scroll, a click doesn't land on the marks
+
+**Input.** At 1366 by 625, on a fresh heap 1, rest the mouse at (511, 264), which marks the cell (0,11). Turn the wheel down one notch, and click without moving the mouse.
+
+**The right answer** is that the marks and the throw agree. README.md says that the marks show where a click will land.
+
+**What it did.** The page scrolled 52 pixels, and the marks stayed on (0,11), but the pebble went to (0,16). It was 6 cells out at 880 by 900, and 7 at 800 by 600. It takes a window that scrolls, so it didn't happen at 1280 by 800.
+
+### 3. If the browser resets its graphics, the heap disappears (minor)
+
+**Input.** Make three throws on heap 1, with the canvas drawn by the GPU. Restart the browser's GPU process, as a driver reset would. Here that was the DevTools command `Browser.crashGpuProcess`, with SwiftShader as the GPU.
+
+**The right answer** is the same picture, once the browser has restored both canvases, which it did.
+
+**What it did.** The picture was a plain green rectangle, with no message. Pointing at it brought back the toys, the flags and the child, but not the sand or its shading, so the next pebble had to be thrown blind. That throw brought back the sand, but not the sky, the fence or the box. A reload mended it, and the game was kept.
+
+### For the owner to decide
+
+- **Should a game outlast a browser that's killed?** After six throws, made 3 seconds apart, and 8 seconds more, Chromium was killed. The heap next opened with 9 pebbles and not 4, both times. Closing the browser normally lost nothing. The browser writes its storage late, but README.md says without exception that leaving never gains or loses a pebble.
+- **Should a download that stalls count as failed?** If the request for the search is never answered, the page was still "Looking for a throw" two minutes later. Asking about another toy didn't help, nor did asking after a throw, though the server was well again by then. No hint was spent.
+- **Should a finger that comes down during a slide throw?** Keep it down until the sand stops, and drag. The aim's marks follow it as usual, but letting go throws nothing.
+
+### What else was tried, and held
+
+- All 9,999 heaps in the page's own JavaScript, of which the tests check twelve. Each one's solution, opened as a kept game, rescued six toys and recorded that score. The slowest took 0.7 seconds.
+- Asking for a hint while offline, behind a sign-in page, or with the download refused, reset or cut short. The page said so each time, spent nothing, and answered the next question. After 150 questions in a burst, it paid for one.
+- Back to a frozen page after another had saved a score or muted the sound; the results opening over the help; and ending one game and beginning the next by keyboard alone.
+- A long press, turning the phone during a drag or a throw, and aiming while zoomed in.
+- What lies under a second press on a hint's number or "My turn", at fourteen window sizes.
+- Whether one flag can hide another's number, worked out for every heap along its solution. At worst it covers a tenth of it at a width of 390, and under a third at 320.
+
+No real phone, real GPU, other browser, screen reader or speaker was tried.
