@@ -1,7 +1,7 @@
 import test_tabs { BrowserTab, css, open_tab, role, wait }
 import ./helpers { at }
 import ./camera { Point }
-import ./player { ask, mixed_throws, on_screen, pebbles_left, point_at, start, start_after, throw }
+import ./player { ask, mixed_throws, on_screen, pebbles_left, point_at, press_at, start, start_after, throw }
 
 with test_tabs
 
@@ -78,19 +78,6 @@ test "a double click on the help's button doesn't go through to the sand behind 
   tab.double_click("Got it")
   expect not tab.is_visible("How the heap works")
   expect pebbles_left(tab) == "10 pebbles left"
-}
-
-// `place` is measured from the window's corner, and `target` is what's on top there.
-fn press_at(tab: BrowserTab, target: Str, place: Point, is_finger: Bool) {
-  box = tab.bounding_box(target)
-  if is_finger {
-    tab.finger_down(target, place.x - box.x, place.y - box.y)
-    tab.finger_up()
-  } else {
-    tab.point_at(target, place.x - box.x, place.y - box.y)
-    tab.pointer_down()
-    tab.pointer_up()
-  }
 }
 
 fn in_window(tab: BrowserTab, point: Point) -> Point {

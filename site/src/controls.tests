@@ -1,6 +1,6 @@
 import test_tabs { css, wait }
 import ./camera { Point }
-import ./player { color_at, start, throw }
+import ./player { color_at, mixed_throws, pebbles_left, press_at, start, start_on_phone, throw }
 import ./puzzle { Puzzle }
 
 with test_tabs
@@ -35,4 +35,26 @@ test "the sound stays off after a reload" {
   tab.reload()
   tab.click("Turn sound on")
   expect tab.is_visible("Turn sound off")
+}
+
+test "two taps in one spot on the next-heap arrow turn two pages, and leave the game between alone" {
+  set_time_limit(3m)
+  (width, height) = each((390, 844), (360, 640), (768, 1024))
+  var (tab, game) = start_on_phone(width, height, heap_number: 2)
+  tab.store(:local, "scores", `{"best":[],"with_hints":[[1,2]]}`)
+  for pebble in mixed_throws()[..3] { throw(tab, edit game, pebble) }
+  tab.tap("Go to the previous heap")
+  wait(1s)
+  arrow = tab.bounding_box("Go to the next heap")
+  place = Point { x: arrow.x + arrow.width - 6.0, y: arrow.y + arrow.height / 2.0 }
+  for _ in 0..2 {
+    press_at(tab, css("main"), place, true)
+    wait(500ms)
+  }
+
+  expect tab.texts(css(".heap-name b")) == ["Heap 3"]
+  tab.tap("Go to the previous heap")
+  expect pebbles_left(tab) == "7 pebbles left"
+  tab.reload()
+  expect tab.texts(css(".heap-name b")) == ["Heap 2"] and pebbles_left(tab) == "7 pebbles left"
 }

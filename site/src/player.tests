@@ -19,6 +19,17 @@ pub fn start(heap_number: Int = 1) -> (BrowserTab, Game) {
   (tab, Puzzle.numbered(heap_number).start)
 }
 
+// A touch screen makes the buttons larger.
+pub fn start_on_phone(width: Int, height: Int, heap_number: Int = 1) -> (BrowserTab, Game) {
+  tab = open_blank_tab()
+  tab.add_touch_screen()
+  tab.resize(width, height)
+  tab.visit("/?heap={heap_number}")
+  tab.set_frame_rate(4)
+  wait(500ms)
+  (tab, Puzzle.numbered(heap_number).start)
+}
+
 pub fn on_screen(tab: BrowserTab, point: Point) -> (F64, F64) {
   scale = tab.bounding_box(scene()).width / 1000.0
   (point.x * scale, point.y * scale)
@@ -52,6 +63,19 @@ pub fn click_on(tab: BrowserTab, game: Game, cell: Cell) {
   point_at(tab, game, cell)
   tab.pointer_down()
   tab.pointer_up()
+}
+
+// `place` is measured from the window's corner, and `target` is what's on top there.
+pub fn press_at(tab: BrowserTab, target: Str, place: Point, is_finger: Bool) {
+  box = tab.bounding_box(target)
+  if is_finger {
+    tab.finger_down(target, place.x - box.x, place.y - box.y)
+    tab.finger_up()
+  } else {
+    tab.point_at(target, place.x - box.x, place.y - box.y)
+    tab.pointer_down()
+    tab.pointer_up()
+  }
 }
 
 pub fn wait_for_slide(tab: BrowserTab) {
