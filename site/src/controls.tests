@@ -1,6 +1,9 @@
-import test_tabs { css, wait }
+import random
+import test_tabs { BoundingBox, BrowserTab, css, wait }
 import ./camera { Point }
-import ./player { color_at, mixed_throws, pebbles_left, press_at, start, start_on_phone, throw }
+import ./player {
+  ask, color_at, mixed_throws, pebbles_left, press_at, start, start_on_phone, throw,
+}
 import ./puzzle { Puzzle }
 
 with test_tabs
@@ -57,4 +60,66 @@ test "two taps in one spot on the next-heap arrow turn two pages, and leave the 
   expect pebbles_left(tab) == "7 pebbles left"
   tab.reload()
   expect tab.texts(css(".heap-name b")) == ["Heap 2"] and pebbles_left(tab) == "7 pebbles left"
+}
+
+// Between them, these heaps have every set of scores, and the shortest and longest numbers.
+const varied_scores = `{"best":[[2,2],[4,1],[9999,3]],"with_hints":[[3,5],[4,6],[9999,6]]}`
+
+fn toolbar_places(tab: BrowserTab) -> List<BoundingBox> {
+  tab.bounding_boxes(css(".toolbar > button"))
+}
+
+// Its lines are whole, between the arrows, and not on top of each other.
+fn expect_readable_name(tab: BrowserTab) {
+  lines = tab.bounding_boxes(css(".heap-name > *"))
+  others = toolbar_places(tab) + tab.bounding_boxes(css("hgroup, #scene"))
+  expect not tab.overflows_horizontally(css("html, .heap-name, .heap-name > *"))
+  for i, line in lines {
+    expect line.y >= 0.0 and not (others + lines[..i]).any(other => other.overlaps(line))
+  }
+}
+
+test "in any window, the toolbar's buttons are in the same places on every heap, and its scores can be read" {
+  set_time_limit(4m)
+  (tab, _) = if each(false, true) { start_on_phone(390, 844) } else { start() }
+  tab.store(:local, "scores", varied_scores)
+  var rng = random.new(1)
+  windows = [(320, 568), (390, 844), (844, 390), (1280, 800)]
+    + List.filled_by(8, _ => (rng.between(320, 1100), rng.between(320, 900)))
+
+  var on_first_heap = Map<(Int, Int), List<BoundingBox>>()
+  for heap_number in [1, 2, 3, 4, 1000, 9999] {
+    tab.visit("/?heap={heap_number}")
+    for (width, height) in windows {
+      tab.resize(width, height)
+      places = toolbar_places(tab)
+      expect places == on_first_heap.get_or_insert((width, height), places)
+      expect_readable_name(tab)
+    }
+  }
+
+  expect tab.texts(css(".heap-name > *")) == ["Heap 9999", "Best: 3 toys", "With hints: 6 toys"]
+}
+
+test "however far the page is scrolled, paging moves no button and changes no game" {
+  set_time_limit(4m)
+  (width, height, scroll) = each((320, 568, 110), (390, 844, 80), (844, 390, 15), (1366, 625, 30))
+  var (tab, game) = start_on_phone(width, height, heap_number: 2)
+  tab.store(:local, "scores", varied_scores)
+  throw(tab, edit game, mixed_throws()[0])
+  ask(tab, 1)
+  tab.visit("/")
+  top = toolbar_places(tab)[0].y
+  tab.scroll_by(css("h1"), 0.0, F64(scroll))
+  (places, kept) = (toolbar_places(tab), tab.stored(:local, "game/2"))
+  expect places[0].y == top - F64(scroll) and kept is not none
+
+  // The previous arrow is the first button, and the next arrow is the second.
+  for (arrow, heap_number) in [(1, 2), (1, 3), (1, 4), (0, 3), (0, 2), (0, 1)] {
+    box = places[arrow]
+    press_at(tab, css("main"), Point { x: box.x + box.width / 2.0, y: box.y + 35.0 }, true)
+    wait(500ms)
+    expect tab.texts(css(".heap-name b")) == ["Heap {heap_number}"]
+    expect toolbar_places(tab) == places and tab.stored(:local, "game/2") == kept
+  }
 }
