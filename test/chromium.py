@@ -4,6 +4,7 @@ import tempfile, threading, time
 
 CHROMIUM = os.environ.get("CHROME_PATH") or shutil.which("chromium")
 SANDBOX_FLAGS = ["--no-sandbox"] if os.environ.get("STET_NO_BROWSER_SANDBOX") == "1" else []
+THROWS = [(6, 13), (-14, 13), (7, 10), (0, 25), (-4, 18), (22, 8), (-21, 4), (12, 20), (-9, 21), (-22, 10)]
 
 
 def skip(reason):
@@ -48,10 +49,29 @@ class Tab:
         while time.monotonic() < deadline:
             shown = self.run("""location.search + " " + document.querySelector("#pebbles-left").innerText
                 + (document.querySelector("#scene").ariaBusy == "true" ? ", busy" : "")""")
-            if shown == f"{query} {pebbles} pebbles left":
+            if shown == f"{query} {pebbles} {'pebble' if pebbles == 1 else 'pebbles'} left":
                 return
             time.sleep(0.1)
         sys.exit(f"expected {pebbles} pebbles left at {query}, and saw {shown!r}")
+
+    def until(self, condition):
+        deadline = time.monotonic() + 40
+        while not self.run(condition):
+            if time.monotonic() > deadline:
+                sys.exit(f"this never came true: {condition}")
+            time.sleep(0.05)
+
+    def resize(self, width, height):
+        self.call("Emulation.setDeviceMetricsOverride", width=width, height=height, deviceScaleFactor=1, mobile=False)
+
+    def open_after(self, address, count):
+        """Opens the first heap after so many of the throws in THROWS."""
+        throws = [{"stance": "middle", "target": {"x": x, "y": y}} for x, y in THROWS[:count]]
+        self.call("Page.navigate", url=address + "?heap=3")
+        self.expect("?heap=3", 10)
+        self.run(f"localStorage['game/1'] = '{json.dumps({'throws': throws})}'")
+        self.call("Page.navigate", url=address)
+        self.expect("", 10 - count)
 
     def throw(self):
         self.run('document.querySelector("#scene").focus()')
