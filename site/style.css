@@ -8,6 +8,11 @@
   --font-heading: ui-rounded, "Nunito", "Trebuchet MS", system-ui, sans-serif;
 }
 
+/* One heap's page may need a scrollbar and the next one's not, and paging mustn't shift the toolbar. */
+html {
+  overflow-y: scroll;
+}
+
 html,
 body {
   background: light-dark(#fdf6e7, #1d1915);

@@ -1,7 +1,9 @@
 import test_tabs { BrowserTab, css, open_tab, role, wait }
 import ./helpers { at }
 import ./camera { Point }
-import ./player { ask, mixed_throws, on_screen, pebbles_left, point_at, press_at, start, start_after, throw }
+import ./player {
+  ask, mixed_throws, on_screen, pebbles_left, point_at, press_at, start, start_after, throw,
+}
 
 with test_tabs
 
@@ -62,6 +64,16 @@ test "a phone shows the picture, the pebbles, the places and a hint together, wh
   for number in [1, 3] {
     ask(tab, number)
     expect_seen_together(tab, width, height, always_there + [css(".throw-it"), css("#hint-status")])
+  }
+}
+
+test "a phone of 360 by 640 shows the picture and Take back without scrolling" {
+  set_time_limit(3m)
+  var (tab, game) = player.start_on_phone(360, 640)
+  tab.store(:local, "scores", `{"best":[[1,2]],"with_hints":[[1,3]]}`)
+  for pebble in mixed_throws()[..4] {
+    throw(tab, edit game, pebble)
+    expect_seen_together(tab, 360, 640, [css(".toolbar"), player.scene(), "Take back"])
   }
 }
 

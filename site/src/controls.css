@@ -2,9 +2,13 @@
   --gap: 0.25rem;
 }
 
+/* It always has room for a number and two scores, so that paging moves none of the buttons. */
 .heap-name {
   display: grid;
-  min-width: 4.6rem;
+  place-content: center;
+  width: 6.5rem;
+  height: 3rem;
+  white-space: nowrap;
   line-height: 1.15;
   text-align: center;
 }

@@ -42,7 +42,7 @@ view HeapPicker() {
     class="ghost icon"
     aria-label="Go to the previous heap"
     disabled={heaps.number == 1}
-    on.click={heaps.open_previous()}
+    on.click={heaps.page_back()}
   >
     <Icon name={icons.chevron_left}/>
   </button>
@@ -55,7 +55,7 @@ view HeapPicker() {
       <small class="muted">"With hints: {best.with_noun("toy", "toys")}"</small>
     }
   </div>
-  <button class="ghost icon" aria-label="Go to the next heap" on.click={heaps.open_next()}>
+  <button class="ghost icon" aria-label="Go to the next heap" on.click={heaps.page_forward()}>
     <Icon name={icons.chevron_right}/>
   </button>
 }

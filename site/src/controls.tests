@@ -101,6 +101,13 @@ test "in any window, the toolbar's buttons are in the same places on every heap,
   expect tab.texts(css(".heap-name > *")) == ["Heap 9999", "Best: 3 toys", "With hints: 6 toys"]
 }
 
+// A button shrinks a little about its middle when it's pressed.
+fn toolbar_middles(tab: BrowserTab) -> List<Point> {
+  toolbar_places(tab).map(box => {
+    Point { x: (box.x + box.width / 2.0).round(), y: (box.y + box.height / 2.0).round() }
+  })
+}
+
 test "however far the page is scrolled, paging moves no button and changes no game" {
   set_time_limit(4m)
   (width, height, scroll) = each((320, 568, 110), (390, 844, 80), (844, 390, 15), (1366, 625, 30))
@@ -109,17 +116,16 @@ test "however far the page is scrolled, paging moves no button and changes no ga
   throw(tab, edit game, mixed_throws()[0])
   ask(tab, 1)
   tab.visit("/")
-  top = toolbar_places(tab)[0].y
+  top = toolbar_middles(tab)[0].y
   tab.scroll_by(css("h1"), 0.0, F64(scroll))
-  (places, kept) = (toolbar_places(tab), tab.stored(:local, "game/2"))
+  (places, kept) = (toolbar_middles(tab), tab.stored(:local, "game/2"))
   expect places[0].y == top - F64(scroll) and kept is not none
 
   // The previous arrow is the first button, and the next arrow is the second.
   for (arrow, heap_number) in [(1, 2), (1, 3), (1, 4), (0, 3), (0, 2), (0, 1)] {
-    box = places[arrow]
-    press_at(tab, css("main"), Point { x: box.x + box.width / 2.0, y: box.y + 35.0 }, true)
+    press_at(tab, css("main"), places[arrow], true)
     wait(500ms)
     expect tab.texts(css(".heap-name b")) == ["Heap {heap_number}"]
-    expect toolbar_places(tab) == places and tab.stored(:local, "game/2") == kept
+    expect toolbar_middles(tab) == places and tab.stored(:local, "game/2") == kept
   }
 }

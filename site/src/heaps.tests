@@ -108,3 +108,12 @@ test "a score that can't be read takes no other with it, before a game is record
   expect [1, 2, 3, 4].map(n => best_on(tab, n))
     == ["Best: 2 toys", "Best: 5 toys", "none", "Best: 6 toys"]
 }
+
+test "each press of an arrow is a step that Back undoes, however quickly they come" {
+  set_time_limit(2m)
+  tab = open_tab("/")
+  for _ in 0..2 { tab.press_in("Go to the next heap", "enter") }
+  expect tab.address() == "/?heap=3"
+  tab.back()
+  expect shows_fresh_heap(tab, 2)
+}
