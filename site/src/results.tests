@@ -1,6 +1,7 @@
-import test_tabs { css, role, wait }
+import test_tabs { BoundingBox, BrowserTab, becomes_true, css, role, wait }
+import ./camera { Point }
 import ./helpers { at, lob }
-import ./player { click_on, mixed_throws, pebbles_left, start, throw }
+import ./player { click_on, mixed_throws, pebbles_left, press_at, start, start_after, throw }
 
 with test_tabs
 
@@ -77,4 +78,45 @@ test "starting over in the middle of a flight or a slide leaves nothing of it be
   tab.click("Start over")
   wait(5s)
   expect tab.screen() == fresh
+}
+
+// Makes the tenth of the mixed throws, and returns as soon as "See the results" appears, with its
+// box.
+fn finish_game(width: Int, height: Int) -> (BrowserTab, BoundingBox) {
+  var (tab, game) = start_after(9)
+  tab.resize(width, height)
+  throw(tab, edit game, mixed_throws()[9])
+  expect not are_open(tab)
+  (tab, tab.bounding_box("See the results"))
+}
+
+fn are_open(tab: BrowserTab) -> Bool { tab.count(role(:dialog)) == 1 }
+
+fn middle_of(box: BoundingBox) -> Point {
+  Point { x: box.x + box.width / 2.0, y: box.y + box.height / 2.0 }
+}
+
+test "a late click on See the results leaves them open, and their buttons work soon after" {
+  set_time_limit(3m)
+  (width, height) = each((1366, 625), (1280, 800))
+  (tab, button) = finish_game(width, height)
+  expect becomes_true(2s, () => are_open(tab))
+  wait(250ms)
+  press_at(tab, css("dialog"), middle_of(button), false)
+  wait(1750ms)
+  expect tab.texts(css("dialog h2")) == ["2 of 6 toys rescued"]
+  expect tab.texts(css(".chart li b")).join(" ") == "0 0 1 12 15 31 78 107 321 445"
+  tab.click("Show me how")
+  expect tab.is_visible("Here’s one way to rescue them all.")
+}
+
+test "a second click on See the results leaves them open, and Escape closes them at once" {
+  set_time_limit(3m)
+  (tab, button) = finish_game(1366, 625)
+  tab.click("See the results")
+  wait(600ms)
+  press_at(tab, css("dialog"), middle_of(button), false)
+  expect are_open(tab)
+  tab.press("escape")
+  expect not are_open(tab) and tab.is_visible("See the results")
 }
