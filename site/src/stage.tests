@@ -1,7 +1,8 @@
 import random
-import test_tabs { css, wait }
+import test_tabs { BrowserTab, css, wait }
 import ./commentary
-import ./grid { box_cells, patch }
+import ./game { Game }
+import ./grid { Cell, box_cells, patch }
 import ./helpers { at, lob }
 import ./player {
   click_on, color_at, on_screen, pebbles_left, point_at, start, throw, wait_for_slide,
@@ -170,4 +171,37 @@ test "at the summit, the arrow points at the fence and not along it" {
   // Its barbs trail down both sides of the tip.
   tip = camera.top_of(game.heap, at(0, 0))
   expect [-4.7, 4.7].map(x => color_at(tab, Point { x: tip.x + x, y: tip.y + 7.7 }).b) == [255, 255]
+}
+
+// The marks are white, and the sand under them isn't.
+fn is_marked(tab: BrowserTab, game: Game, cell: Cell) -> Bool {
+  patch
+    .filter(step => cell.plus(step).is_in_box())
+    .all(step => color_at(tab, camera.top_of(game.heap, cell.plus(step))).b >= 240)
+}
+
+fn expect_only_throw_at(tab: BrowserTab, cell: Cell) {
+  target = "\{\"x\":{cell.x},\"y\":{cell.y}}"
+  expect tab.stored(:local, "game/1")
+    == "\{\"throws\":[\{\"stance\":\"middle\",\"target\":{target}}]}"
+}
+
+// Turns the wheel without moving the mouse.
+fn turn_wheel(tab: BrowserTab, pixels: F64) {
+  tab.scroll_by(player.scene(), 0.0, pixels)
+  wait(500ms)
+}
+
+test "after a scroll, the marks are under the pointer, and a click lands on them" {
+  set_time_limit(2m)
+  (tab, game) = start()
+  tab.resize(1366, 625)
+  point_at(tab, game, at(0, 11))
+  expect is_marked(tab, game, at(0, 11))
+  turn_wheel(tab, 100.0)
+  marked = (is_marked(tab, game, at(0, 11)), is_marked(tab, game, at(0, 16)))
+  tab.pointer_down()
+  tab.pointer_up()
+  expect_only_throw_at(tab, at(0, 16))
+  expect marked == (false, true)
 }
