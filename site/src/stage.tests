@@ -188,7 +188,7 @@ fn expect_only_throw_at(tab: BrowserTab, cell: Cell) {
 
 // Turns the wheel without moving the mouse.
 fn turn_wheel(tab: BrowserTab, pixels: F64) {
-  tab.scroll_by(player.scene(), 0.0, pixels)
+  tab.scroll_by(css("main"), 0.0, pixels)
   wait(500ms)
 }
 
@@ -204,4 +204,70 @@ test "after a scroll, the marks are under the pointer, and a click lands on them
   tab.pointer_up()
   expect_only_throw_at(tab, at(0, 16))
   expect marked == (false, true)
+}
+
+// Scrolls the page by the wheel or by the keys, or changes the window's size.
+fn move_picture(tab: BrowserTab, edit rng: random.Rng) {
+  match rng.below(4) {
+    0 => tab.resize(rng.between(620, 1400), rng.between(490, 700))
+    1 => tab.press(if rng.chance(0.5) { "pagedown" } else { "home" })
+    else => tab.scroll_by(css("main"), 0.0, F64(rng.between(-250, 250)))
+  }
+
+  wait(500ms)
+}
+
+// `mouse` is measured from the window's corner.
+fn cell_under(tab: BrowserTab, game: Game, mouse: Point) -> Cell? {
+  box = tab.bounding_box(player.scene())
+  scale = 1000.0 / box.width
+  camera.cell_at(game.heap, Point { x: (mouse.x - box.x) * scale, y: (mouse.y - box.y) * scale })
+}
+
+test "however the picture moves under a still mouse, the marks are on the cell under it or nowhere" {
+  set_time_limit(4m)
+  (tab, game) = start()
+  tab.resize(800, 600)
+
+  // The mouse starts low on the sand, above the picture, or near the summit.
+  mouse =
+    each(Point { x: 420.0, y: 400.0 }, Point { x: 380.0, y: 60.0 }, Point { x: 450.0, y: 250.0 })
+  tab.point_at(css("main"), mouse.x, mouse.y)
+  var rng = random.new(3), seen = Set<Cell?>()
+  for _ in 0..25 {
+    move_picture(tab, edit rng)
+    under = cell_under(tab, game, mouse)
+    expect tab.count(css("#scene.aiming")) == (if under is none { 0 } else { 1 })
+    if under is some(cell) { expect is_marked(tab, game, cell) }
+    seen.add(under)
+  }
+
+  expect seen.has(none) and seen.size > 3
+}
+
+fn aim_by_keyboard(tab: BrowserTab, game: Game) {
+  point_at(tab, game, at(2, 11))
+  tab.focus(player.scene())
+  for _ in 0..2 { tab.press("left") }
+}
+
+test "an aim that's made by keyboard stays on its cell, wherever the picture goes under the mouse" {
+  set_time_limit(4m)
+  (tab, game) = start()
+  tab.resize(1366, 625)
+  aim_by_keyboard(tab, game)
+  turn_wheel(tab, 100.0)
+  if each(false, true) {
+    // This takes the whole picture out from under the mouse, and brings it back.
+    tab.resize(700, 625)
+    for pixels in [600.0, -600.0] { turn_wheel(tab, pixels) }
+    var rng = random.new(3)
+    for _ in 0..15 {
+      expect is_marked(tab, game, at(0, 11))
+      move_picture(tab, edit rng)
+    }
+  }
+
+  tab.press("space")
+  expect_only_throw_at(tab, at(0, 11))
 }
