@@ -75,9 +75,12 @@ class Tab:
 
     def throw(self):
         self.run('document.querySelector("#scene").focus()')
-        for key, code in [("ArrowLeft", "ArrowLeft"), (" ", "Space")]:
-            for kind in ["keyDown", "keyUp"]:
-                self.call("Input.dispatchKeyEvent", type=kind, key=key, code=code)
+        self.press("ArrowLeft", "ArrowLeft")
+        self.press(" ", "Space")
+
+    def press(self, key, code):
+        for kind in ["keyDown", "keyUp"]:
+            self.call("Input.dispatchKeyEvent", type=kind, key=key, code=code)
 
 
 @contextlib.contextmanager
