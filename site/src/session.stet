@@ -54,6 +54,8 @@ pub live can_take_back = @round.can_take_back()
 pub live has_taken_back = @round.taken_back is not none
 pub live has_just_taken_back = @round.just_taken_back() is not none
 
+pub live is_aimed_at_cell = @aim is some(:cell(_))
+
 pub live target: Cell? = match @aim {
   some(:pointer(point)) => camera.cell_at(@game.heap, point)
   some(:cell(cell)) => cell

@@ -173,11 +173,11 @@ test "at the summit, the arrow points at the fence and not along it" {
   expect [-4.7, 4.7].map(x => color_at(tab, Point { x: tip.x + x, y: tip.y + 7.7 }).b) == [255, 255]
 }
 
-// The marks are white, and the sand under them isn't.
+// A mark is white, or gray where the arrow's outline crosses it. Sand is far more red than blue.
 fn is_marked(tab: BrowserTab, game: Game, cell: Cell) -> Bool {
-  patch
-    .filter(step => cell.plus(step).is_in_box())
-    .all(step => color_at(tab, camera.top_of(game.heap, cell.plus(step))).b >= 240)
+  cells = patch.map(step => cell.plus(step)).filter(it => it.is_in_box())
+  colors = cells.map(it => color_at(tab, camera.top_of(game.heap, it)))
+  colors.all(color => color.a > 0 and color.r - color.b < 60)
 }
 
 fn expect_only_throw_at(tab: BrowserTab, cell: Cell) {
@@ -229,9 +229,9 @@ test "however the picture moves under a still mouse, the marks are on the cell u
   (tab, game) = start()
   tab.resize(800, 600)
 
-  // The mouse starts low on the sand, above the picture, or near the summit.
+  // The mouse starts low on the sand, above the picture, or near its left edge.
   mouse =
-    each(Point { x: 420.0, y: 400.0 }, Point { x: 380.0, y: 60.0 }, Point { x: 450.0, y: 250.0 })
+    each(Point { x: 420.0, y: 400.0 }, Point { x: 380.0, y: 125.0 }, Point { x: 250.0, y: 330.0 })
   tab.point_at(css("main"), mouse.x, mouse.y)
   var rng = random.new(3), seen = Set<Cell?>()
   for _ in 0..25 {
