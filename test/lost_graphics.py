@@ -3,7 +3,7 @@
 
 A page test can't take a 2D canvas's pixels away, so this restarts Chromium's GPU process.
 """
-import sys, time
+import itertools, sys, time
 from chromium import open_site
 
 SOFTWARE_GPU = ["--use-angle=swiftshader", "--enable-unsafe-swiftshader", "--ignore-gpu-blocklist"]
@@ -16,6 +16,20 @@ window.picture = () => {
   const pen = new OffscreenCanvas(50, 36).getContext("2d", {willReadFrequently: true})
   for (const canvas of document.querySelectorAll("canvas")) pen.drawImage(canvas, 0, 0, 50, 36)
   return pen.getImageData(0, 0, 50, 36).data.join()
+}
+"""
+
+# This finds every canvas that the page draws on, even one that it never shows.
+FIND_CANVASES = """
+window.canvases = []
+const getContext = HTMLCanvasElement.prototype.getContext
+HTMLCanvasElement.prototype.getContext = function (...options) {
+  if (!canvases.includes(this)) canvases.push(this)
+  return getContext.apply(this, options)
+}
+window.wipe = (index, news) => {
+  canvases[index].getContext("2d").reset()
+  canvases[index].dispatchEvent(new Event(news))
 }
 """
 
@@ -72,7 +86,22 @@ def during_slide(tab, address):
     assert game(tab) == after and all(words in after for words in ["445 cells", "3,665"])
 
 
+def in_any_order(tab, address):
+    """A browser loses and restores each canvas by itself, and drops what's drawn on it meanwhile."""
+    tab.call("Page.enable")
+    tab.call("Page.addScriptToEvaluateOnNewDocument", source=FIND_CANVASES)
+    open_after(tab, address, 3)
+    picture, count = tab.run("picture()"), tab.run("canvases.length")
+    assert count >= 2
+    for size in range(1, count + 1):
+        for lost in itertools.permutations(range(count), size):
+            for news, index in itertools.product(["contextlost", "contextrestored"], lost):
+                tab.run(f"wipe({index}, '{news}')")
+                time.sleep(0.05)
+            expect_picture(tab, picture, f"after canvases {lost} were restored in that order")
+
+
 # A browser gives up on a GPU that keeps crashing, so each of these has a new one.
-for steps in [at_rest, during_slide]:
+for steps in [in_any_order, at_rest, during_slide]:
     with open_site(flags=SOFTWARE_GPU) as (tab, address):
         steps(tab, address)
