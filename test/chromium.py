@@ -69,7 +69,7 @@ class Tab:
         throws = [{"stance": "middle", "target": {"x": x, "y": y}} for x, y in THROWS[:count]]
         self.call("Page.navigate", url=address + "?heap=3")
         self.expect("?heap=3", 10)
-        self.run(f"localStorage['game/1'] = '{json.dumps({'throws': throws})}'")
+        self.run(f"localStorage['game/1'] = JSON.stringify({json.dumps({'throws': throws})})")
         self.call("Page.navigate", url=address)
         self.expect("", 10 - count)
 

@@ -18,6 +18,20 @@ var sand_pen = scratch_pen(camera.width, camera.height)
 var sand_image = ImageData(camera.width, camera.height)
 var painted: (Heap, Map<Cell, F64>)? = none
 
+// A browser that resets its graphics hands each canvas back blank, in its own time. The whole
+// picture has to be drawn again whenever this changes.
+pub var restorations = 0
+
+pub fn count_restorations(canvas: HTMLCanvasElement) {
+  loop {
+    _ = await canvas.next_contextrestored()
+    @painted = none
+    @restorations += 1
+  }
+}
+
+task follow_sand_canvas { await count_restorations(@sand_pen.canvas) }
+
 // `page_width` is the picture's width in CSS pixels.
 pub fn draw(pen: Pen, page_width: Int) {
   heap = session.game.heap

@@ -123,7 +123,7 @@ fn abandon(event: PointerEvent) {
 
 pub view Stage() {
   task paint_garden {
-    restart on @screen_width
+    restart on @screen_width, scene.restorations
 
     await next_draw()
     garden.draw(fresh_pen(document.element("canvas#garden"), @screen_width))
@@ -132,6 +132,7 @@ pub view Stage() {
   task paint_scene {
     restart on @screen_width,
       @page_width,
+      scene.restorations,
       session.game,
       session.stance,
       session.aimed,
@@ -145,7 +146,11 @@ pub view Stage() {
   }
 
   <div class="stage" on.mount={follow_size(element)}>
-    <canvas id="garden" aria-hidden="true"></canvas>
+    <canvas
+      id="garden"
+      aria-hidden="true"
+      on.mount={await scene.count_restorations(element)}
+    ></canvas>
     <canvas
       id="scene"
       role="application"
@@ -153,6 +158,7 @@ pub view Stage() {
       aria-label="The sand heap. Aim with the arrow keys, and throw with Space."
       aria-busy={session.is_busy}
       class.aiming={session.aimed is not none}
+      on.mount={await scene.count_restorations(element)}
       on.keydown={keys.press(event)}
       on.pointerenter={enter(event)}
       on.pointerdown={press(event)}
