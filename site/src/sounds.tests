@@ -1,7 +1,9 @@
-import test_tabs { BrowserTab, wait }
+import test_tabs { BrowserTab, becomes_true, wait }
 import ./game { Game }
 import ./pebble { Pebble }
-import ./player { ask, mixed_throws, start, throw, wait_for_slide }
+import ./player {
+  ask, click_on, mixed_throws, pebbles_left, start, start_after, throw, wait_for_slide,
+}
 
 type SilentAudio {}
 
@@ -108,4 +110,37 @@ test "taking a throw back is silent, even if that clears a toy or hides one" {
   })
 
   expect silence == "" and tab.is_visible("That throw was taken back.")
+}
+
+// Makes the tenth throw, perhaps reloads while it's in the air, and waits for the results.
+fn reach_results(is_reloaded: Bool) -> BrowserTab {
+  (tab, game) = start_after(9)
+  click_on(tab, game, mixed_throws()[9].target)
+  if is_reloaded { expect heard(() => tab.reload()) == "" } else { wait_for_slide(tab) }
+  expect heard(() => wait(3s)) == "" and tab.is_visible("2 of 6 toys rescued")
+  tab
+}
+
+// What's heard of each of the demonstration's ten throws.
+fn hear_demo(tab: BrowserTab) -> List<Text> {
+  tab.click("Show me how")
+  var sounds = List<Text>()
+  for left in reverse 0..10 {
+    sounds.push(heard(() => {
+      expect becomes_true(5s, () => pebbles_left(tab).starts_with("{left} "))
+      wait_for_slide(tab)
+    }))
+  }
+
+  sounds
+}
+
+test "the demonstration sounds the same after a reload as without one, unless the sound is off" {
+  set_time_limit(5m)
+  stayed = hear_demo(reach_results(false))
+  expect stayed.all(sound => sound.starts_with("thud")) and stayed.has("thud hiss cheer")
+  returned = reach_results(true)
+  is_on = each(true, false)
+  if not is_on { returned.store(:local, "is_muted", "true") }
+  expect hear_demo(returned) == (if is_on { stayed } else { List.filled(10, Text("")) })
 }
