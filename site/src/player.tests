@@ -117,7 +117,7 @@ pub fn start_after(count: Int, heap_number: Int = 1) -> (BrowserTab, Game) {
   (tab, after_throws(count, heap_number: heap_number))
 }
 
-fn keep_old_throws(tab: BrowserTab, count: Int, heap_number: Int) {
+pub fn keep_old_throws(tab: BrowserTab, count: Int, heap_number: Int) {
   throws = mixed_throws()[..count].map(pebble => {
     "\{\"stance\":\"middle\",\"target\":\{\"x\":{pebble.target.x},\"y\":{pebble.target.y}}}"
   })

@@ -1,4 +1,4 @@
-import test_tabs { BrowserTab, becomes_true, wait }
+import test_tabs { BrowserTab, becomes_true, open_tab, wait }
 import ./game { Game }
 import ./pebble { Pebble }
 import ./player {
@@ -143,4 +143,49 @@ test "the demonstration sounds the same after a reload as without one, unless th
   is_on = each(true, false)
   if not is_on { returned.store(:local, "is_muted", "true") }
   expect hear_demo(returned) == (if is_on { stayed } else { List.filled(10, Text("")) })
+}
+
+type Arrival = by_link | by_arrow | by_back | muted_until_another_tab_unmutes
+type Throw = click | tap | space | hint | demonstration
+
+// Comes to the first heap after so many throws, none of them made since the page was loaded.
+fn arrive(arrival: Arrival, throws: Int) -> BrowserTab {
+  tab = open_tab("/")
+  tab.set_frame_rate(4)
+  if arrival == :muted_until_another_tab_unmutes { tab.store(:local, "is_muted", "true") }
+  tab.visit("/?heap=2")
+  player.keep_old_throws(tab, throws, 1)
+  match arrival {
+    :by_link | :muted_until_another_tab_unmutes => tab.visit("/")
+    :by_arrow => tab.click("Go to the previous heap")
+    :by_back => tab.back()
+  }
+
+  if arrival == :muted_until_another_tab_unmutes { tab.store(:local, "is_muted", "false") }
+  wait(2s)
+  tab
+}
+
+test "the first throw that you watch is heard, however you came to the heap and however it's made" {
+  set_time_limit(5m)
+  way = each(Throw.all)
+  tab = arrive(each(Arrival.all), if way == :demonstration { 10 } else { 1 })
+  sound = heard(() => {
+    match way {
+      :click => tab.click(player.scene())
+      :tap => tab.tap(player.scene())
+      :space => for _ in 0..2 { tab.press_in(player.scene(), "space") }
+      :hint => {
+        ask(tab, 1)
+        tab.click("Throw it")
+      }
+
+      :demonstration => tab.click("Show me how")
+    }
+
+    wait(1s)
+    wait_for_slide(tab)
+  })
+
+  expect sound.starts_with("thud")
 }
