@@ -195,7 +195,10 @@ fn drop_question() {
   @question = none
 }
 
-pub fn start_demo() { begin(Round(@puzzle, is_demo: true)) }
+pub fn start_demo() {
+  sounds.prepare()
+  begin(Round(@puzzle, is_demo: true))
+}
 
 task play_solution {
   run while @is_demo

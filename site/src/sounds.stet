@@ -27,7 +27,8 @@ pub fn toggle() {
   prepare()
 }
 
-// A browser allows sound only after a click or a key press, so this is called at each throw.
+// A browser allows sound only after a click or a key press, so each one that leads to a throw has
+// to call this.
 pub fn prepare() {
   if @speaker is none { @speaker = Audio.switch_on() }
 }
