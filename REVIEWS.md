@@ -1,5 +1,7 @@
 # Reviews
 
+The five bugs below have since been fixed, and the questions are answered under "Limits" in README.md.
+
 ## 2027-01-08, of 16839be
 
 Two bugs, neither in the rules of the game. All of this was seen on the built page, in Chromium with emulated phones and touch.
