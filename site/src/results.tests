@@ -1,8 +1,12 @@
 import random
 import test_tabs { BoundingBox, BrowserTab, becomes_true, css, role, wait }
 import ./camera { Point }
+import ./game { Game }
 import ./helpers { at, lob }
-import ./player { click_on, mixed_throws, pebbles_left, press_at, start, start_after, throw }
+import ./player {
+  after_throws, click_on, mixed_throws, on_screen, pebbles_left, press_at, scene, start,
+  start_after, start_on_phone, throw, wait_for_slide,
+}
 
 with test_tabs
 
@@ -197,4 +201,117 @@ test "keys and presses elsewhere work at once, and a press there works after the
     if is_key { tab.press_in("Close", "enter") } else { tab.click("Close") }
     expect not are_open(tab)
   }
+}
+
+// This is farther than any window can scroll.
+const to_the_foot = 5000.0
+
+fn scrolled(tab: BrowserTab) -> F64 { 0.0 - tab.bounding_box(css("html")).y }
+
+fn expect_stays_scrolled(tab: BrowserTab, pixels: F64) {
+  expect scrolled(tab) == pixels
+  wait(2s)
+  expect scrolled(tab) == pixels
+}
+
+fn heap_name(tab: BrowserTab) -> Text { tab.texts(css(".heap-name b"))[0] }
+
+// Makes the first few of the mixed throws, and returns while the last is in the air. It doesn't
+// use `throw`, whose steps scroll their targets into view.
+fn lob_mixed(tab: BrowserTab, take game: Game, count: Int) {
+  for pebble in mixed_throws()[..count] {
+    wait_for_slide(tab)
+    picture = tab.bounding_box(scene())
+    (x, y) = on_screen(tab, camera.top_of(game.heap, pebble.target))
+    press_at(tab, css("main"), Point { x: picture.x + x, y: picture.y + y }, false)
+    game.play(pebble)
+  }
+}
+
+fn wait_for_results(tab: BrowserTab) {
+  expect becomes_true(30s, () => are_open(tab))
+  wait(2s)
+}
+
+test "on a phone that's scrolled to its foot, Next heap shows the whole of the new heap" {
+  set_time_limit(4m)
+  (width, height) = each((390, 844), (360, 640), (844, 390))
+  (tab, game) = start_on_phone(width, height)
+  lob_mixed(tab, game, 10)
+  tab.scroll_by(scene(), 0.0, to_the_foot)
+  wait_for_results(tab)
+  expect tab.texts(css("dialog h2")) == ["2 of 6 toys rescued"] and scrolled(tab) > 0.0
+  tab.tap("Next heap")
+  expect_stays_scrolled(tab, 0.0)
+  picture = tab.bounding_box(scene())
+  expect picture.y >= 0.0 and picture.y + picture.height <= F64(height)
+  expect heap_name(tab) == "Heap 2" and pebbles_left(tab) == "10 pebbles left"
+  expect tab.texts(css(".grains dd"))[0] == "81,959"
+}
+
+test "Enter on Next heap starts from the top, and an arrow then keeps the scroll" {
+  set_time_limit(3m)
+  (tab, game) = start()
+  tab.resize(1366, 625)
+  tab.scroll_by(scene(), 0.0, to_the_foot)
+  lob_mixed(tab, game, 10)
+  wait_for_results(tab)
+  expect scrolled(tab) > 0.0
+  tab.press_in("Next heap", "enter")
+  expect heap_name(tab) == "Heap 2"
+  expect_stays_scrolled(tab, 0.0)
+  tab.scroll_by(scene(), 0.0, 30.0)
+  press_at(tab, css("main"), middle_of(tab.bounding_box("Go to the next heap")), false)
+  expect heap_name(tab) == "Heap 3"
+  expect_stays_scrolled(tab, 30.0)
+}
+
+test "results that are opened again lead to the top of a game under way" {
+  set_time_limit(3m)
+  (tab, second) = start(heap_number: 2)
+  tab.resize(800, 600)
+  lob_mixed(tab, second, 2)
+  tab.click("Go to the previous heap")
+  tab.scroll_by(css("h1"), 0.0, 150.0)
+  lob_mixed(tab, after_throws(0), 10)
+  wait_for_results(tab)
+  tab.press("escape")
+  expect_stays_scrolled(tab, 150.0)
+  tab.click("See the results")
+  wait_for_results(tab)
+  expect scrolled(tab) == 150.0
+  tab.click("Next heap")
+  expect_stays_scrolled(tab, 0.0)
+  expect heap_name(tab) == "Heap 2" and pebbles_left(tab) == "8 pebbles left"
+  expect tab.texts(css(".grains dd"))[1] == "2,553"
+}
+
+test "the first heap follows the last from the top, and one Back returns to where the page was" {
+  set_time_limit(3m)
+  (tab, game) = start(heap_number: 9999)
+  tab.resize(1366, 625)
+  tab.scroll_by(scene(), 0.0, to_the_foot)
+  lob_mixed(tab, game, 10)
+  wait_for_results(tab)
+  foot = scrolled(tab)
+  expect tab.texts(css("dialog h2")) == ["5 of 6 toys rescued"] and foot > 0.0
+  tab.click("Next heap")
+  expect_stays_scrolled(tab, 0.0)
+  expect heap_name(tab) == "Heap 1" and pebbles_left(tab) == "10 pebbles left"
+  tab.back()
+  expect tab.texts(css(".heap-name > *")) == ["Heap 9999", "Best: 5 toys"]
+  expect pebbles_left(tab) == "10 pebbles left"
+  expect_stays_scrolled(tab, foot)
+}
+
+test "the other ways out of the results leave the page scrolled as it was" {
+  set_time_limit(4m)
+  (tab, game) = start()
+  tab.resize(800, 600)
+  tab.scroll_by(css("h1"), 0.0, 150.0)
+  lob_mixed(tab, game, 10)
+  wait_for_results(tab)
+  tab.click(each("Close", "Try again", "Show me how"))
+  expect not are_open(tab) and heap_name(tab) == "Heap 1"
+  expect_stays_scrolled(tab, 150.0)
 }
