@@ -4,8 +4,8 @@ import ./camera { Point }
 import ./game { Game }
 import ./helpers { at, lob }
 import ./player {
-  after_throws, click_on, mixed_throws, on_screen, pebbles_left, press_at, scene, start,
-  start_after, start_on_phone, throw, wait_for_slide,
+  after_throws, click_on, keep_old_throws, mixed_throws, on_screen, pebbles_left, press_at, scene,
+  start, start_after, start_on_phone, throw, wait_for_slide,
 }
 
 with test_tabs
@@ -95,7 +95,7 @@ fn finish_game(width: Int, height: Int) -> (BrowserTab, BoundingBox) {
   (tab, tab.bounding_box("See the results"))
 }
 
-fn are_open(tab: BrowserTab) -> Bool { tab.count(role(:dialog)) == 1 }
+fn are_open(tab: BrowserTab) -> Bool { tab.count(role(:dialog, "Results")) == 1 }
 
 fn middle_of(box: BoundingBox) -> Point {
   Point { x: box.x + box.width / 2.0, y: box.y + box.height / 2.0 }
@@ -314,4 +314,78 @@ test "the other ways out of the results leave the page scrolled as it was" {
   tab.click(each("Close", "Try again", "Show me how"))
   expect not are_open(tab) and heap_name(tab) == "Heap 1"
   expect_stays_scrolled(tab, 150.0)
+}
+
+type Press = mouse | finger | enter | space
+type Opening = by_themselves | by_button | over_the_help
+
+fn press_by(tab: BrowserTab, target: Str, press: Press) {
+  match press {
+    :mouse => tab.click(target)
+    :finger => tab.tap(target)
+    :enter | :space => tab.press_in(target, press.name)
+  }
+}
+
+// Ends a game on the first heap, in a drawn window that's scrolled by a drawn amount. Returns the
+// window's height.
+fn open_scrolled_results(tab: BrowserTab, edit rng: random.Rng, opening: Opening) -> Int {
+  (width, height) = (rng.between(320, 1400), rng.between(320, 630))
+  tab.resize(width, height)
+  keep_old_throws(tab, 9, 1)
+  tab.visit("/")
+  click_on(tab, after_throws(9), mixed_throws()[9].target)
+  tab.scroll_by(scene(), 0.0, F64(rng.between(1, 600)))
+
+  // Unlike `click`, `fire_event` doesn't scroll the button into view.
+  if opening == :over_the_help { tab.fire_event("How to play", "click") }
+  wait_for_results(tab)
+  if opening == :by_button {
+    tab.press("escape")
+    tab.fire_event("See the results", "click")
+    wait_for_results(tab)
+  }
+
+  expect scrolled(tab) > 0.0
+  height
+}
+
+test "in any window and from any scroll, Next heap starts from the top, however it's reached and pressed" {
+  set_time_limit(4m)
+  press = each(Press.all)
+  var rng = random.new(Int(press))
+  (tab, _) = start_on_phone(390, 844)
+  for opening in Opening.all {
+    for throws in [0, 3] {
+      keep_old_throws(tab, throws, 2)
+      _ = open_scrolled_results(tab, edit rng, opening)
+      press_by(tab, "Next heap", press)
+      expect_stays_scrolled(tab, 0.0)
+      if opening == :over_the_help { tab.click("Got it") }
+      expect scrolled(tab) == 0.0 and tab.count(role(:dialog)) == 0
+      expect heap_name(tab) == "Heap 2" and pebbles_left(tab) == "{10 - throws} pebbles left"
+    }
+  }
+}
+
+test "in any window and from any scroll, the results' other buttons leave the scroll alone" {
+  set_time_limit(4m)
+  press = each(Press.all)
+  var rng = random.new(100 + Int(press))
+  (tab, _) = start_on_phone(390, 844)
+  for label in ["Close", "Try again", "Show me how"] {
+    height = open_scrolled_results(tab, edit rng, Opening.all[rng.below(Opening.all.size)])
+    (before, page_before) = (scrolled(tab), tab.bounding_box(css("html")))
+    press_by(tab, label, press)
+    expect not are_open(tab)
+    if label == "Show me how" {
+      // The demonstration's page is shorter, as it has no hints. So the browser may have to stop at
+      // its foot, or may scroll by the difference to keep the list of toys still.
+      page = tab.bounding_box(css("html"))
+      expect scrolled(tab) == min(before, page.height.round() - F64(height))
+        or scrolled(tab) == (before - (page_before.height - page.height)).round()
+    } else {
+      expect_stays_scrolled(tab, before)
+    }
+  }
 }
