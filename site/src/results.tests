@@ -389,3 +389,12 @@ test "in any window and from any scroll, the results' other buttons leave the sc
     }
   }
 }
+
+test "a scroll that comes straight after Next heap is the player's own, and stands" {
+  set_time_limit(3m)
+  (tab, _) = finish_game(800, 600)
+  wait_for_results(tab)
+  tab.click("Next heap")
+  tab.scroll_by(css("h1"), 0.0, 30.0)
+  expect_stays_scrolled(tab, 30.0)
+}
