@@ -1,6 +1,6 @@
 import test_tabs { css }
 import ./helpers { at, heap_of, lob }
-import ./player { start, throw }
+import ./player { mixed_throws, start, throw }
 import ./toy { Toy }
 
 test "the news names every toy that changed" {
@@ -41,4 +41,27 @@ test "the page reports how many different cells gave way" with test_tabs {
     "An enormous avalanche! {shed.size} cells gave way, {percent}% of the heap.",
     "You uncovered the car and the teddy.",
   ]
+}
+
+test "the words give each slide's size, and then its news or the next tip" with test_tabs {
+  set_time_limit(3m)
+  var (tab, game) = start(), said = List<List<Text>>()
+  for pebble in mixed_throws() {
+    throw(tab, edit game, pebble)
+    said.push(tab.texts(css(".commentary > *")))
+  }
+
+  uphill = "A slide eats its way uphill, so try red sand just below a flag."
+  expect said[3] == ["A medium slide: 31 cells gave way.", uphill]
+  expect said[4] == [
+    "Thud. The slope held.",
+    "The arrow shows where the grains will go. Stand elsewhere to turn it.",
+  ]
+  expect said[5]
+    == ["A small slip: 12 cells gave way.", "A direct hit can knock the last few grains off a toy."]
+  expect said[6] == ["Thud. The slope held.", uphill]
+  expect said[7] == ["A medium slide: 78 cells gave way.", "You uncovered the robot."]
+  expect said[8]
+    == ["A large avalanche! 107 cells gave way, 9% of the heap.", "Oh no, you buried the duck."]
+  expect said[9] == ["A tiny trickle: 1 cell gave way.", "That was the last pebble."]
 }

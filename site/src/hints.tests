@@ -3,7 +3,7 @@ import test_tabs { BrowserTab, TestColor, css, role, wait }
 import ./camera { Point, top_of }
 import ./flight
 import ./game { Game }
-import ./helpers { at }
+import ./helpers { at, lob }
 import ./pebble { Pebble, Stance }
 import ./player {
   after_throws, ask, ask_button, click_on, color_at, hints_left, mixed_throws, pebbles_left, start,
@@ -100,6 +100,33 @@ test "two hints clear every toy, and then there's none to ask about" {
   expect words(tab).starts_with("Thud. The slope held.") and tab.is_visible("6 of 6 toys clear")
   expect counts(tab) == "7 pebbles left, 1 hint left" and askable(tab).is_empty()
   expect status(tab) == "There’s nothing to ask about now."
+}
+
+test "a game that's won with hints says so, offers no demonstration and leaves Best unset" {
+  set_time_limit(4m)
+  var (tab, game) = start()
+  throw(tab, edit game, mixed_throws()[0])
+  for (number, pebble) in [(3, from(:right, -5, 11)), (4, from(:right, 3, 15))] {
+    ask(tab, number)
+    follow(tab, edit game, pebble)
+  }
+
+  for _ in 0..7 { throw(tab, edit game, lob(0, 26)) }
+  wait(2s)
+  expect tab.texts(css("dialog hgroup > *"))
+    == ["6 of 6 toys rescued, with 2 hints", "Everyone’s home for tea!"]
+  expect tab.texts(css(".chart li b")).join(" ") == "0 18 24 31 35 42 51 59 328 445"
+  expect tab.texts(css("dialog button")) == ["Close", "Try again", "Next heap"]
+  expect bests(tab) == ["With hints: 6 toys"]
+}
+
+test "a toy that no safe throw helps costs no hint, even with pebbles to spare" {
+  set_time_limit(3m)
+  var (tab, game) = start(heap_number: 32)
+  throw(tab, edit game, mixed_throws()[0])
+  ask(tab, 2)
+  expect status(tab) == "No safe throw nearby helps toy 2, so no hint was spent."
+  expect has_no_hint(tab) and hints_left(tab) == "3 hints left"
 }
 
 test "a hint spares a toy that's clear" {

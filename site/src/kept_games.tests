@@ -223,6 +223,20 @@ test "play goes on if the browser won't save, and an earlier save doesn't give a
   expect standing(tab) == fresh
 }
 
+test "after a throw that the browser wouldn't save, the next that it does keeps the whole game" {
+  set_time_limit(4m)
+  (tab, first) = start()
+  var game = throw_first(1, tab, first)
+  tab.set_storage_full(true)
+  throw(tab, edit game, mixed_throws()[1])
+  expect tab.stored(:local, "game/1") is none
+  tab.set_storage_full(false)
+  throw(tab, edit game, mixed_throws()[2])
+  tab.reload()
+  expect pebbles_left(tab) == "7 pebbles left"
+  expect tab.texts(css(".grains dd"))[..2] == ["75,231", "4,800"]
+}
+
 test "a finished game is kept until its score could be saved" {
   set_time_limit(4m)
   tab = throw_tenth()
@@ -379,6 +393,28 @@ test "a game with a damaged take-back opens fresh" {
     tab.reload()
     expect standing(tab) == fresh and take_back_state(tab) == "Not used, disabled"
   }
+}
+
+test "hints are saved and read in this form, on either side of a take-back" {
+  set_time_limit(4m)
+  (tab, _) = start_after(1)
+  ask(tab, 3)
+  tab.click("Throw it")
+  wait_for_slide(tab)
+  ask(tab, 4)
+  tab.click("Take back")
+  ask(tab, 3)
+  expect tab.stored(:local, "game/1")
+    == [
+      `{"throws":[{"stance":"middle","target":{"x":6,"y":13}}],`,
+      `"hints":[{"turn":1,"toy":2,"pebble":{"stance":"right","target":{"x":-5,"y":11}},"depth":0}],`,
+      `"showing":2,"taken_back":{"turn":1,"pebble":{"stance":"right","target":{"x":-5,"y":11}},`,
+      `"hints":[{"turn":2,"toy":3,"pebble":{"stance":"right","target":{"x":3,"y":15}},"depth":0}]}}`,
+    ].join("")
+
+  tab.reload()
+  expect hinting(tab) == "9 pebbles left, 1 hint left, showing 3"
+  expect take_back_state(tab) == "Used, disabled"
 }
 
 type Route = reload | arrows | back | link | new_tab

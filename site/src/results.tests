@@ -126,6 +126,20 @@ test "a second click on See the results leaves them open, and Escape closes them
   expect not are_open(tab) and tab.is_visible("See the results")
 }
 
+test "closing the results ends the wait, so See the results opens them again within that second" {
+  set_time_limit(3m)
+  var (tab, game) = start()
+  tab.resize(1366, 625)
+  for pebble in mixed_throws() { throw(tab, edit game, pebble) }
+  expect becomes_true(2s, () => are_open(tab))
+  wait(200ms)
+  tab.press("escape")
+  expect not are_open(tab)
+  wait(200ms)
+  press_at(tab, css("main"), middle_of(tab.bounding_box("See the results")), false)
+  expect are_open(tab)
+}
+
 fn reopen(tab: BrowserTab) {
   wait(1s)
   if are_open(tab) { tab.press("escape") }

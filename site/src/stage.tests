@@ -1,11 +1,12 @@
 import random
-import test_tabs { BrowserTab, css, wait }
+import test_tabs { BrowserTab, becomes_true, css, wait }
 import ./commentary
 import ./game { Game }
 import ./grid { Cell, box_cells, patch }
 import ./helpers { at, lob }
 import ./player {
-  click_on, color_at, on_screen, pebbles_left, point_at, start, throw, wait_for_slide,
+  click_on, color_at, on_screen, pebbles_left, point_at, start, start_on_phone, throw,
+  wait_for_slide,
 }
 
 with test_tabs
@@ -270,4 +271,33 @@ test "an aim that's made by keyboard stays on its cell, wherever the picture goe
 
   tab.press("space")
   expect_only_throw_at(tab, at(0, 11))
+}
+
+test "moving the mouse onto the sand takes the aim from the keyboard" {
+  set_time_limit(2m)
+  (tab, game) = start()
+  tab.resize(1366, 625)
+  tab.press_in(player.scene(), "up")
+  expect is_marked(tab, game, at(0, 13))
+  point_at(tab, game, at(0, 11))
+  tab.press("space")
+  expect_only_throw_at(tab, at(0, 11))
+}
+
+test "a finger that comes down during a slide aims, but doesn't throw" {
+  set_time_limit(2m)
+  var (tab, game) = start_on_phone(390, 844)
+  click_on(tab, game, at(6, 13))
+  game.play(lob(6, 13))
+  expect becomes_true(30s, () => tab.texts(css(".grains dd"))[1] != "0")
+  (x, y) = on_screen(tab, camera.top_of(game.heap, at(0, 20)))
+  tab.finger_down(player.scene(), x - 20.0, y)
+  expect tab.is_visible("There it goes…")
+  wait_for_slide(tab)
+  tab.finger_move(player.scene(), x, y)
+  expect is_marked(tab, game, at(0, 20))
+  tab.finger_up()
+  expect pebbles_left(tab) == "9 pebbles left"
+  tab.tap(player.scene())
+  expect pebbles_left(tab) == "8 pebbles left"
 }
