@@ -1,9 +1,11 @@
 import test_tabs { BrowserTab, css, open_tab, role, wait }
-import ./helpers { at }
 import ./camera { Point }
+import ./helpers { at }
 import ./player {
-  ask, mixed_throws, on_screen, pebbles_left, point_at, press_at, start, start_after, throw,
+  ask, ask_button, click_on, mixed_throws, point_at, press_at, start, start_after, start_on_phone,
+  throw,
 }
+import ./readings { in_window, middle_of, pebbles_and_hints, pebbles_left, scene }
 
 with test_tabs
 
@@ -52,7 +54,7 @@ test "a phone shows the picture, the pebbles, the places and a hint together, wh
   tab.store(:local, "scores", `{"best":[[1,2]],"with_hints":[[1,3]]}`)
   tab.resize(width, height)
   always_there = [
-    player.scene(), css("#pebbles-left"), css(".segmented"), css(".commentary"), "Take back",
+    scene(), css("#pebbles-left"), css(".segmented"), css(".commentary"), "Take back",
     css("#take-back-state"),
   ]
   expect_seen_together(
@@ -69,11 +71,11 @@ test "a phone shows the picture, the pebbles, the places and a hint together, wh
 
 test "a phone of 360 by 640 shows the picture and Take back without scrolling" {
   set_time_limit(3m)
-  var (tab, game) = player.start_on_phone(360, 640)
+  var (tab, game) = start_on_phone(360, 640)
   tab.store(:local, "scores", `{"best":[[1,2]],"with_hints":[[1,3]]}`)
   for pebble in mixed_throws()[..4] {
     throw(tab, edit game, pebble)
-    expect_seen_together(tab, 360, 640, [css(".toolbar"), player.scene(), "Take back"])
+    expect_seen_together(tab, 360, 640, [css(".toolbar"), scene(), "Take back"])
   }
 }
 
@@ -92,30 +94,20 @@ test "a double click on the help's button doesn't go through to the sand behind 
   expect pebbles_left(tab) == "10 pebbles left"
 }
 
-fn in_window(tab: BrowserTab, point: Point) -> Point {
-  box = tab.bounding_box(player.scene())
-  (x, y) = on_screen(tab, point)
-  Point { x: box.x + x, y: box.y + y }
-}
-
 // Closes the open dialog with two quick presses on a button, or else on the sand that shows beside
 // it.
 fn expect_no_stray_throw(tab: BrowserTab, button: Str?, is_finger: Bool) {
   var place = in_window(tab, Point { x: 200.0, y: 400.0 })
-  if button is some(label) {
-    box = tab.bounding_box(label)
-    place = Point { x: box.x + box.width / 2.0, y: box.y + box.height / 2.0 }
-  }
-
+  if button is some(label) { place = middle_of(tab.bounding_box(label)) }
   press_at(tab, css("dialog"), place, is_finger)
   wait(300ms)
   expect tab.count(role(:dialog)) == 0
-  press_at(tab, player.scene(), Point { x: place.x - 3.0, y: place.y - 3.0 }, is_finger)
+  press_at(tab, scene(), Point { x: place.x - 3.0, y: place.y - 3.0 }, is_finger)
   expect pebbles_left(tab) == "10 pebbles left"
 
   // There's sand there, and a press that's meant for it still throws.
   wait(300ms)
-  press_at(tab, player.scene(), place, is_finger)
+  press_at(tab, scene(), place, is_finger)
   expect pebbles_left(tab) == "9 pebbles left"
 }
 
@@ -125,18 +117,17 @@ test "a phone shows Take back with the picture, and a second quick press on it d
   var (tab, game) = start()
   tab.resize(width, height)
   for pebble in mixed_throws()[..3] { throw(tab, edit game, pebble) }
-  expect_seen_together(tab, width, height, [player.scene(), "Take back"])
+  expect_seen_together(tab, width, height, [scene(), "Take back"])
 
   // The second press lands on whatever is there by then.
-  box = tab.bounding_box("Take back")
-  place = Point { x: box.x + box.width / 2.0, y: box.y + box.height / 2.0 }
+  place = middle_of(tab.bounding_box("Take back"))
   is_finger = each(false, true)
   press_at(tab, "Take back", place, is_finger)
   once = tab.screen()
   press_at(tab, css("main"), place, is_finger)
   wait(1s)
   expect pebbles_left(tab) == "8 pebbles left" and tab.screen() == once
-  expect_seen_together(tab, width, height, [player.scene(), "Take back", css(".commentary")])
+  expect_seen_together(tab, width, height, [scene(), "Take back", css(".commentary")])
 }
 
 test "no double click or double tap that closes the help throws a pebble" {
@@ -162,7 +153,7 @@ test "the second half of a double click that closes a dialog spends no hint, thr
   (tab, _) = start_after(2)
   ask(tab, 1)
   (button, after) = each(
-    (player.ask_button(4), "8 pebbles left, 1 hint left"),
+    (ask_button(4), "8 pebbles left, 1 hint left"),
     (css(".throw-it"), "7 pebbles left, 2 hints left"),
     (css(".take-back button"), "9 pebbles left, 2 hints left"),
   )
@@ -174,10 +165,10 @@ test "the second half of a double click that closes a dialog spends no hint, thr
   press_at(tab, css("dialog"), place, is_finger)
   wait(300ms)
   expect tab.count(role(:dialog)) == 0
-  for counts in ["8 pebbles left, 2 hints left", after] {
+  for left in ["8 pebbles left, 2 hints left", after] {
     press_at(tab, button, place, is_finger)
     wait(300ms)
-    expect "{pebbles_left(tab)}, {player.hints_left(tab)}" == counts
+    expect pebbles_and_hints(tab) == left
   }
 }
 
@@ -185,6 +176,6 @@ test "a click elsewhere on the sand throws, however soon it comes after a dialog
   (tab, game) = start()
   tab.click("How to play")
   tab.click("Got it")
-  player.click_on(tab, game, at(0, 10))
+  click_on(tab, game, at(0, 10))
   expect pebbles_left(tab) == "9 pebbles left"
 }

@@ -1,10 +1,9 @@
 import random
 import test_tabs { BoundingBox, BrowserTab, css, wait }
 import ./camera { Point }
-import ./player {
-  ask, color_at, mixed_throws, pebbles_left, press_at, start, start_on_phone, throw,
-}
+import ./player { ask, mixed_throws, press_at, start, start_on_phone, throw }
 import ./puzzle { Puzzle }
+import ./readings { color_at, heading, middle_of, pebbles_left, results_title }
 
 with test_tabs
 
@@ -25,11 +24,11 @@ test "playing the solution by hand, from each of its stances, rescues every toy 
   expect tab.texts(css("#toys-clear")) == ["6 of 6 toys clear"]
   expect tab.count(css(".cover .sandy")) == 0
   wait(2s)
-  expect tab.texts(css("dialog h2")) == ["6 of 6 toys rescued"]
+  expect results_title(tab) == "6 of 6 toys rescued"
   tab.click("Next heap")
-  expect tab.texts(css(".heap-name > *")) == ["Heap 2"]
+  expect heading(tab) == ["Heap 2"]
   tab.visit("/")
-  expect tab.texts(css(".heap-name > *")) == ["Heap 1", "Best: 6 toys"]
+  expect heading(tab) == ["Heap 1", "Best: 6 toys"]
 }
 
 test "the sound stays off after a reload" {
@@ -49,17 +48,17 @@ test "two taps in one spot on the next-heap arrow turn two pages, and leave the 
   tab.tap("Go to the previous heap")
   wait(1s)
   arrow = tab.bounding_box("Go to the next heap")
-  place = Point { x: arrow.x + arrow.width - 6.0, y: arrow.y + arrow.height / 2.0 }
+  place = Point { ..middle_of(arrow), x: arrow.x + arrow.width - 6.0 }
   for _ in 0..2 {
     press_at(tab, css("main"), place, true)
     wait(500ms)
   }
 
-  expect tab.texts(css(".heap-name b")) == ["Heap 3"]
+  expect heading(tab) == ["Heap 3"]
   tab.tap("Go to the previous heap")
   expect pebbles_left(tab) == "7 pebbles left"
   tab.reload()
-  expect tab.texts(css(".heap-name b")) == ["Heap 2"] and pebbles_left(tab) == "7 pebbles left"
+  expect heading(tab) == ["Heap 2"] and pebbles_left(tab) == "7 pebbles left"
 }
 
 // Between them, these heaps have every set of scores, and the shortest and longest numbers.
@@ -98,14 +97,12 @@ test "in any window, the toolbar's buttons are in the same places on every heap,
     }
   }
 
-  expect tab.texts(css(".heap-name > *")) == ["Heap 9999", "Best: 3 toys", "With hints: 6 toys"]
+  expect heading(tab) == ["Heap 9999", "Best: 3 toys", "With hints: 6 toys"]
 }
 
 // A button shrinks a little about its middle when it's pressed.
 fn toolbar_middles(tab: BrowserTab) -> List<Point> {
-  toolbar_places(tab).map(box => {
-    Point { x: (box.x + box.width / 2.0).round(), y: (box.y + box.height / 2.0).round() }
-  })
+  toolbar_places(tab).map(middle_of).map(it => Point { x: it.x.round(), y: it.y.round() })
 }
 
 test "however far the page is scrolled, paging moves no button and changes no game" {
@@ -125,7 +122,7 @@ test "however far the page is scrolled, paging moves no button and changes no ga
   for (arrow, heap_number) in [(1, 2), (1, 3), (1, 4), (0, 3), (0, 2), (0, 1)] {
     press_at(tab, css("main"), places[arrow], true)
     wait(500ms)
-    expect tab.texts(css(".heap-name b")) == ["Heap {heap_number}"]
+    expect heading(tab)[0] == "Heap {heap_number}"
     expect toolbar_middles(tab) == places and tab.stored(:local, "game/2") == kept
   }
 }

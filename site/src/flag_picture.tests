@@ -1,5 +1,6 @@
 import test_tabs { TestColor, wait }
-import ./player { ask, color_at, on_screen, start, start_after }
+import ./player { ask, start, start_after }
+import ./readings { color_at, in_scene, scene }
 
 with test_tabs
 
@@ -11,9 +12,9 @@ test "on a phone, a flag's digit is at least 11 pixels tall" {
   wait(500ms)
 
   // This looks up through flag 1, in rows of a pixel, for ink with the white paper to its left.
-  (x, y) = on_screen(tab, top_of(game.heap, game.toys[0].place))
+  (x, y) = in_scene(tab, top_of(game.heap, game.toys[0].place))
   inked_rows = List.filled_by(24, up => y - 4.0 - F64(up)).count(row => {
-    colors = [2.5, 6.5, 7.5, 8.5].map(across => tab.color_at(player.scene(), x + across, row))
+    colors = [2.5, 6.5, 7.5, 8.5].map(across => tab.color_at(scene(), x + across, row))
     colors[0].b > 240 and colors[1..].any(color => color.r < 160)
   })
 

@@ -1,14 +1,15 @@
 import test_tabs { BrowserTab, css, open_tab, wait }
 import ./helpers { at }
-import ./player { click_on, mixed_throws, pebbles_left, start, throw }
+import ./player { click_on, mixed_throws, start, throw }
 import ./puzzle { Puzzle }
+import ./readings { Grains, grains, heading, pebbles_left }
 
 with test_tabs
 
 fn shows_fresh_heap(tab: BrowserTab, heap_number: Int) -> Bool {
-  grains = Puzzle.numbered(heap_number).start.heap.starting_count.with_commas()
-  tab.texts(css(".heap-name b")) == ["Heap {heap_number}"]
-    and tab.texts(css(".grains dd")) == [grains, "0", grains]
+  all = Puzzle.numbered(heap_number).start.heap.starting_count.with_commas()
+  heading(tab) == ["Heap {heap_number}"]
+    and grains(tab) == Grains { on_heap: all, spilled: "0", in_all: all }
     and pebbles_left(tab) == "10 pebbles left"
 }
 
@@ -21,8 +22,8 @@ test "a pebble in the air doesn't land on the next heap, and the address follows
   wait(3s)
   expect shows_fresh_heap(tab, 2) and tab.address() == "/?heap=2"
   tab.click("Go to the previous heap")
-  expect tab.texts(css(".heap-name b")) == ["Heap 1"] and pebbles_left(tab) == "9 pebbles left"
-  expect tab.texts(css(".grains dd")) == ["76,366", "3,665", "80,031"]
+  expect heading(tab) == ["Heap 1"] and pebbles_left(tab) == "9 pebbles left"
+  expect grains(tab) == Grains { on_heap: "76,366", spilled: "3,665", in_all: "80,031" }
   tab.back()
   expect shows_fresh_heap(tab, 2)
 }
@@ -45,9 +46,9 @@ test "a saved score that no game could earn isn't shown, and other heaps' scores
   set_time_limit(2m)
   tab = open_tab("/")
   tab.store(:local, "scores", "\{\"best\":[[1,{each(99, 7, -1)}],[2,5]]}")
-  expect tab.texts(css(".heap-name > *")) == ["Heap 1"]
+  expect heading(tab) == ["Heap 1"]
   tab.click("Go to the next heap")
-  expect tab.texts(css(".heap-name > *")) == ["Heap 2", "Best: 5 toys"]
+  expect heading(tab) == ["Heap 2", "Best: 5 toys"]
 }
 
 test "a finished game replaces an impossible score, and leaves the others" {
@@ -64,7 +65,7 @@ test "the least and the most that a game can earn are shown" {
   tab = open_tab("/")
   for score in [0, 6] {
     tab.store(:local, "scores", "\{\"best\":[[1,{score}]]}")
-    expect tab.texts(css(".heap-name small")) == ["Best: {score} toys"]
+    expect heading(tab) == ["Heap 1", "Best: {score} toys"]
   }
 }
 
@@ -80,7 +81,7 @@ test "the best with hints is shown only if it's higher, or there's no other" {
 
   for (text, shown) in cases {
     tab.store(:local, "scores", text)
-    expect tab.texts(css(".heap-name small")) == shown
+    expect heading(tab)[1..] == shown
   }
 }
 
@@ -89,12 +90,14 @@ test "saved text that can't be read counts as no scores" {
   tab = open_tab("/")
   tab.store(:local, "scores", each("sand", `{"best":[[1,2.5]]}`))
   tab.reload()
-  expect shows_fresh_heap(tab, 1) and tab.texts(css(".heap-name > *")) == ["Heap 1"]
+  expect shows_fresh_heap(tab, 1) and heading(tab) == ["Heap 1"]
 }
 
-fn best_on(tab: BrowserTab, heap_number: Int) -> Text {
-  tab.visit("/?heap={heap_number}")
-  tab.texts(css(".heap-name small")).first() else "none"
+fn headings_on(tab: BrowserTab, heap_numbers: [Int]) -> List<Text> {
+  heap_numbers.map(number => {
+    tab.visit("/?heap={number}")
+    heading(tab).join(", ")
+  })
 }
 
 test "a score that can't be read takes no other with it, before a game is recorded or after" {
@@ -102,11 +105,12 @@ test "a score that can't be read takes no other with it, before a game is record
   (tab, first) = start()
   var game = first
   tab.store(:local, "scores", "\{\"best\":[[2,5],[3,{each("2.5", "1e30", `"sand"`)}],[4,6]]}")
-  expect [2, 3, 4, 1].map(n => best_on(tab, n)) == ["Best: 5 toys", "none", "Best: 6 toys", "none"]
+  expect headings_on(tab, [2, 3, 4, 1])
+    == ["Heap 2, Best: 5 toys", "Heap 3", "Heap 4, Best: 6 toys", "Heap 1"]
   for pebble in mixed_throws() { throw(tab, edit game, pebble) }
   tab.reload()
-  expect [1, 2, 3, 4].map(n => best_on(tab, n))
-    == ["Best: 2 toys", "Best: 5 toys", "none", "Best: 6 toys"]
+  expect headings_on(tab, [1, 2, 3, 4])
+    == ["Heap 1, Best: 2 toys", "Heap 2, Best: 5 toys", "Heap 3", "Heap 4, Best: 6 toys"]
 }
 
 test "each press of an arrow is a step that Back undoes, however quickly they come" {

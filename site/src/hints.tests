@@ -6,19 +6,18 @@ import ./game { Game }
 import ./helpers { at, lob }
 import ./pebble { Pebble, Stance }
 import ./player {
-  after_throws, ask, ask_button, click_on, color_at, hints_left, mixed_throws, pebbles_left, start,
-  start_after, throw, wait_for_slide, words,
+  after_throws, ask, ask_button, click_on, mixed_throws, start, start_after, throw, wait_for_slide,
+}
+import ./readings {
+  charted, clear_toys, color_at, grains, heading, hints_left, pebbles_and_hints, pebbles_left,
+  results_title, scene, words,
 }
 
 with test_tabs
 
 fn from(stance: Stance, x: Int, y: Int) -> Pebble { Pebble { stance, target: at(x, y) } }
 
-fn counts(tab: BrowserTab) -> Text { "{pebbles_left(tab)}, {hints_left(tab)}" }
-
 fn status(tab: BrowserTab) -> Text { tab.texts(css("#hint-status")).join("") }
-
-fn bests(tab: BrowserTab) -> List<Text> { tab.texts(css(".heap-name small")) }
 
 fn askable(tab: BrowserTab) -> List<Int> {
   [1, 2, 3, 4, 5, 6].filter(number => tab.is_enabled(ask_button(number)))
@@ -69,19 +68,20 @@ fn follow(tab: BrowserTab, edit game: Game, pebble: Pebble) {
 test "a hint before any throw moves nothing, names no hidden toy, outlasts a reload and comes true" {
   set_time_limit(3m)
   var (tab, game) = start()
-  expect counts(tab) == "10 pebbles left, 3 hints left" and tab.is_disabled("Start over")
+  expect pebbles_and_hints(tab) == "10 pebbles left, 3 hints left" and tab.is_disabled("Start over")
   ask(tab, 3)
   for _ in 0..2 {
     expect_hint(tab, game, from(:right, -5, 11), "leaves toy 3 at 1 grain deep")
     expect not tab.screen().lower_ascii().contains("rocket")
-    expect counts(tab) == "10 pebbles left, 2 hints left" and tab.is_enabled("Start over")
-    expect tab.texts(css(".grains dd"))[0] == "80,031"
+    expect pebbles_and_hints(tab) == "10 pebbles left, 2 hints left"
+      and tab.is_enabled("Start over")
+    expect grains(tab).on_heap == "80,031"
     tab.reload()
   }
 
   follow(tab, edit game, from(:right, -5, 11))
-  expect words(tab).contains(" 381 cells gave way") and tab.texts(css(".grains dd"))[1] == "2,864"
-  expect tab.texts(css(".shelf .clear strong")) == ["1. boat", "2. duck"]
+  expect words(tab).contains(" 381 cells gave way") and grains(tab).spilled == "2,864"
+  expect clear_toys(tab) == ["1. boat", "2. duck"]
   expect tab.texts(css(".shelf small"))[2] == "Peeking out, 1 grain deep"
   expect tab.screen().contains("rocket")
 }
@@ -98,7 +98,7 @@ test "two hints clear every toy, and then there's none to ask about" {
   expect_hint(tab, game, from(:right, 3, 15), "uncovers the robot")
   follow(tab, edit game, from(:right, 3, 15))
   expect words(tab).starts_with("Thud. The slope held.") and tab.is_visible("6 of 6 toys clear")
-  expect counts(tab) == "7 pebbles left, 1 hint left" and askable(tab).is_empty()
+  expect pebbles_and_hints(tab) == "7 pebbles left, 1 hint left" and askable(tab).is_empty()
   expect status(tab) == "There’s nothing to ask about now."
 }
 
@@ -115,9 +115,9 @@ test "a game that's won with hints says so, offers no demonstration and leaves B
   wait(2s)
   expect tab.texts(css("dialog hgroup > *"))
     == ["6 of 6 toys rescued, with 2 hints", "Everyone’s home for tea!"]
-  expect tab.texts(css(".chart li b")).join(" ") == "0 18 24 31 35 42 51 59 328 445"
+  expect charted(tab) == "0 18 24 31 35 42 51 59 328 445"
   expect tab.texts(css("dialog button")) == ["Close", "Try again", "Next heap"]
-  expect bests(tab) == ["With hints: 6 toys"]
+  expect heading(tab) == ["Heap 1", "With hints: 6 toys"]
 }
 
 test "a toy that no safe throw helps costs no hint, even with pebbles to spare" {
@@ -134,8 +134,8 @@ test "a hint spares a toy that's clear" {
   var (tab, game) = start_after(1, heap_number: 29)
   ask(tab, 5)
   follow(tab, edit game, from(:left, 13, 7))
-  expect words(tab).contains(" 121 cells gave way") and tab.texts(css(".grains dd"))[1] == "5,263"
-  expect tab.texts(css(".shelf .clear strong")).map(name => name.first_bytes(1)).join("") == "3456"
+  expect words(tab).contains(" 121 cells gave way") and grains(tab).spilled == "5,263"
+  expect clear_toys(tab).map(name => name.first_bytes(1)).join("") == "3456"
 }
 
 test "a hint that's paid for is free until the next throw, even with none left" {
@@ -166,7 +166,7 @@ test "a hint that's paid for is free until the next throw, even with none left" 
   throw(tab, edit game, mixed_throws()[2])
   expect has_no_hint(tab) and askable(tab).is_empty()
   tab.click("Start over")
-  expect counts(tab) == "10 pebbles left, 3 hints left" and askable(tab).size == 6
+  expect pebbles_and_hints(tab) == "10 pebbles left, 3 hints left" and askable(tab).size == 6
 }
 
 test "a question with no answer costs nothing, and a game with a hint has a best of its own" {
@@ -178,7 +178,7 @@ test "a question with no answer costs nothing, and a game with a hint has a best
   throw(tab, edit game, mixed_throws()[9])
   expect not status(tab).contains("No safe throw")
   wait(2s)
-  expect tab.texts(css("dialog h2")) == ["2 of 6 toys rescued"] and bests(tab) == ["Best: 2 toys"]
+  expect results_title(tab) == "2 of 6 toys rescued" and heading(tab) == ["Heap 1", "Best: 2 toys"]
 
   tab.click("Try again")
   game = after_throws(0)
@@ -192,13 +192,13 @@ test "a question with no answer costs nothing, and a game with a hint has a best
   tab.click("Throw it")
   wait_for_slide(tab)
   wait(2s)
-  expect tab.texts(css("dialog h2")) == ["3 of 6 toys rescued, with 1 hint"]
+  expect results_title(tab) == "3 of 6 toys rescued, with 1 hint"
   expect tab.texts(css(".rescued b")) == ["boat", "robot", "teddy"]
-  expect bests(tab) == ["Best: 2 toys", "With hints: 3 toys"]
+  expect heading(tab) == ["Heap 1", "Best: 2 toys", "With hints: 3 toys"]
   tab.click("Try again")
-  expect counts(tab) == "10 pebbles left, 3 hints left"
+  expect pebbles_and_hints(tab) == "10 pebbles left, 3 hints left"
   tab.reload()
-  expect bests(tab) == ["Best: 2 toys", "With hints: 3 toys"]
+  expect heading(tab) == ["Heap 1", "Best: 2 toys", "With hints: 3 toys"]
 }
 
 test "a hint that's ignored still counts, in a game that's left during its last throw" {
@@ -210,11 +210,11 @@ test "a hint that's ignored still counts, in a game that's left during its last 
   click_on(tab, game, mixed_throws()[9].target)
   tab.click("Go to the next heap")
   wait(2s)
-  expect hints_left(tab) == "3 hints left" and bests(tab).is_empty()
+  expect hints_left(tab) == "3 hints left" and heading(tab) == ["Heap 2"]
   tab.click("Go to the previous heap")
   wait(2s)
-  expect tab.texts(css("dialog h2")) == ["2 of 6 toys rescued, with 1 hint"]
-  expect bests(tab) == ["With hints: 2 toys"]
+  expect results_title(tab) == "2 of 6 toys rescued, with 1 hint"
+  expect heading(tab) == ["Heap 1", "With hints: 2 toys"]
 
   tab.click("Show me how")
   expect tab.count(css("#hints-left")) == 0 and tab.count(css(".asks button")) == 0
@@ -226,12 +226,12 @@ test "a game and a score from before there were hints count as without them" {
   set_time_limit(4m)
   var (tab, game) = start_after(3)
   tab.store(:local, "scores", `{"best":[[1,4]]}`)
-  expect counts(tab) == "7 pebbles left, 3 hints left"
+  expect pebbles_and_hints(tab) == "7 pebbles left, 3 hints left"
   for pebble in mixed_throws()[3..9] { throw(tab, edit game, pebble) }
   ask(tab, 1)
   tab.click("Throw it")
   wait_for_slide(tab)
-  expect bests(tab) == ["Best: 4 toys"]
+  expect heading(tab) == ["Heap 1", "Best: 4 toys"]
   expect tab.stored(:local, "scores") == `{"best":[[1,4]],"with_hints":[[1,3]]}`
 }
 
@@ -288,21 +288,23 @@ test "a hint can be asked for and thrown by keyboard or by finger, and a double 
   wait(1s)
   expect tab.is_focused(ask_button(4))
   tab.press_in("Throw it", "space")
-  expect tab.is_focused(player.scene())
+  expect tab.is_focused(scene())
   wait_for_slide(tab)
-  expect counts(tab) == "7 pebbles left, 2 hints left" and tab.is_visible("4 of 6 toys clear")
+  expect pebbles_and_hints(tab) == "7 pebbles left, 2 hints left"
+    and tab.is_visible("4 of 6 toys clear")
   tab.tap(ask_button(1))
   wait(1s)
   tab.double_click("Throw it")
   wait_for_slide(tab)
-  expect counts(tab) == "6 pebbles left, 1 hint left" and tab.is_visible("5 of 6 toys clear")
+  expect pebbles_and_hints(tab) == "6 pebbles left, 1 hint left"
+    and tab.is_visible("5 of 6 toys clear")
 }
 
 test "the player's own aim is marked apart from the hint, and isn't what Throw it throws" {
   set_time_limit(3m)
   var (tab, game) = start_after(2)
   ask(tab, 1)
-  tab.press_in(player.scene(), "up")
+  tab.press_in(scene(), "up")
   expect color_at(tab, top_of(game.heap, at(0, 13))) == TestColor { r: 255, g: 255, b: 255, a: 255 }
   expect_hint(tab, game, from(:left, -14, 10), "uncovers the boat")
   follow(tab, edit game, from(:left, -14, 10))
@@ -317,17 +319,19 @@ test "a hint goes with the throw that's taken back, but stays spent and keeps th
   var game = after_throws(8)
   for _ in 0..2 {
     expect has_no_hint(tab) and marks(tab, game, from(:left, -14, 10)) == [false, false, false]
-    expect counts(tab) == "2 pebbles left, 2 hints left" and tab.count(css(".asks .paid")) == 0
+    expect pebbles_and_hints(tab) == "2 pebbles left, 2 hints left"
+      and tab.count(css(".asks .paid")) == 0
     tab.reload()
   }
 
   throw(tab, edit game, from(:left, -14, 10))
   tab.reload()
-  expect counts(tab) == "1 pebble left, 2 hints left" and tab.count(css(".asks .paid")) == 0
+  expect pebbles_and_hints(tab) == "1 pebble left, 2 hints left"
+    and tab.count(css(".asks .paid")) == 0
   throw(tab, edit game, mixed_throws()[9])
   wait(2s)
-  expect tab.texts(css("dialog h2")) == ["4 of 6 toys rescued, with 1 hint"]
-  expect bests(tab) == ["With hints: 4 toys"]
+  expect results_title(tab) == "4 of 6 toys rescued, with 1 hint"
+  expect heading(tab) == ["Heap 1", "With hints: 4 toys"]
 }
 
 test "the hints from before a throw that's taken back are free to see again, and come true" {
@@ -338,7 +342,7 @@ test "the hints from before a throw that's taken back are free to see again, and
   ask(tab, 4)
   tab.click("Take back")
   for _ in 0..2 {
-    expect has_no_hint(tab) and counts(tab) == "8 pebbles left, 0 hints left"
+    expect has_no_hint(tab) and pebbles_and_hints(tab) == "8 pebbles left, 0 hints left"
     expect askable(tab) == [1, 3] and status(tab) == "The blue ones are free to see again."
     tab.reload()
   }
@@ -348,7 +352,7 @@ test "the hints from before a throw that's taken back are free to see again, and
   tab.reload()
   expect_hint(tab, game, from(:left, -14, 10), "uncovers the boat")
   follow(tab, edit game, from(:left, -14, 10))
-  expect tab.texts(css(".shelf .clear strong")).has("1. boat")
+  expect clear_toys(tab).has("1. boat")
   expect status(tab) == "You’re on your own now."
 }
 

@@ -5,10 +5,13 @@ import ./grid { box_cells }
 import ./hint_search { best_hint }
 import ./pebble { Pebble, Stance }
 import ./player {
-  after_throws, ask, click_on, hints_left, mixed_throws, pebbles_left, picture, start, start_after,
-  take_back_state, throw, wait_for_slide, words,
+  after_throws, ask, click_on, mixed_throws, start, start_after, throw, wait_for_slide,
 }
 import ./puzzle { Puzzle }
+import ./readings {
+  charted, clear_toys, grains, heading, hints_left, pebbles_and_hints, pebbles_left, picture,
+  results_title, take_back_state, words,
+}
 
 with test_tabs
 
@@ -19,13 +22,10 @@ fn throw_first(count: Int, tab: BrowserTab, take game: Game) -> Game {
 }
 
 fn standing(tab: BrowserTab) -> Text {
-  spilled = tab.texts(css(".grains dd"))[1]
-  "{pebbles_left(tab)}, {spilled} spilled, {tab.texts(css("#toys-clear"))[0]}"
+  "{pebbles_left(tab)}, {grains(tab).spilled} spilled, {tab.texts(css("#toys-clear"))[0]}"
 }
 
 const fresh = "10 pebbles left, 0 spilled, 0 of 6 toys clear"
-
-fn heading(tab: BrowserTab) -> Text { tab.texts(css(".heap-name > *")).join(", ") }
 
 test "a game goes on after a reload, and ends as it would have" {
   set_time_limit(4m)
@@ -33,15 +33,15 @@ test "a game goes on after a reload, and ends as it would have" {
   var game = throw_first(3, tab, first)
   tab.reload()
   expect standing(tab) == "7 pebbles left, 4,800 spilled, 2 of 6 toys clear"
-  expect tab.texts(css(".grains dd"))[0] == "75,231"
+  expect grains(tab).on_heap == "75,231"
   expect tab.texts(css(".commentary > *"))
     == ["A small slip: 15 cells gave way.", "Oh no, you buried the car."]
 
   for pebble in mixed_throws()[3..] { throw(tab, edit game, pebble) }
   wait(2s)
   expect tab.texts(css(".rescued b")) == ["robot", "teddy"]
-  expect tab.texts(css(".grains dd"))[1] == "5,273"
-  expect tab.texts(css(".chart li b")).join(" ") == "0 0 1 12 15 31 78 107 321 445"
+  expect grains(tab).spilled == "5,273"
+  expect charted(tab) == "0 0 1 12 15 31 78 107 321 445"
 }
 
 test "each heap keeps its own game through Back and Forward, until it's started over" {
@@ -49,7 +49,7 @@ test "each heap keeps its own game through Back and Forward, until it's started 
   (tab, first) = start()
   click_on(tab, first, mixed_throws()[0].target)
   tab.click("Go to the next heap")
-  expect standing(tab) == fresh and tab.texts(css(".grains dd"))[0] == "81,959"
+  expect standing(tab) == fresh and grains(tab).on_heap == "81,959"
   _ = throw_first(2, tab, Puzzle.numbered(2).start)
   tab.back()
   expect standing(tab) == "9 pebbles left, 3,665 spilled, 2 of 6 toys clear"
@@ -57,7 +57,7 @@ test "each heap keeps its own game through Back and Forward, until it's started 
   expect standing(tab) == "8 pebbles left, 2,553 spilled, 1 of 6 toys clear"
   tab.click("Start over")
   tab.reload()
-  expect heading(tab) == "Heap 2" and standing(tab) == fresh
+  expect heading(tab) == ["Heap 2"] and standing(tab) == fresh
   tab.click("Go to the previous heap")
   expect standing(tab) == "9 pebbles left, 3,665 spilled, 2 of 6 toys clear"
 }
@@ -68,16 +68,16 @@ test "a game that's left during its tenth throw is recorded on coming back, and 
   click_on(tab, throw_first(9, tab, first), mixed_throws()[9].target)
   tab.click("Go to the next heap")
   wait(5s)
-  expect heading(tab) == "Heap 2" and standing(tab) == fresh
+  expect heading(tab) == ["Heap 2"] and standing(tab) == fresh
   tab.click("Go to the previous heap")
   wait(2s)
-  expect tab.texts(css("dialog h2")) == ["2 of 6 toys rescued"]
+  expect results_title(tab) == "2 of 6 toys rescued"
   expect tab.stored(:local, "scores") == `{"best":[[1,2]]}`
   tab.click("Close")
-  expect heading(tab) == "Heap 1, Best: 2 toys"
+  expect heading(tab) == ["Heap 1", "Best: 2 toys"]
   tab.reload()
   wait(2s)
-  expect heading(tab) == "Heap 1, Best: 2 toys" and standing(tab) == fresh
+  expect heading(tab) == ["Heap 1", "Best: 2 toys"] and standing(tab) == fresh
   expect tab.count(role(:dialog)) == 0
 }
 
@@ -90,7 +90,7 @@ test "the demonstration isn't kept" {
   expect becomes_true(30s, () => pebbles_left(tab) == "7 pebbles left")
   wait_for_slide(tab)
   tab.reload()
-  expect heading(tab) == "Heap 1, Best: 2 toys" and standing(tab) == fresh
+  expect heading(tab) == ["Heap 1", "Best: 2 toys"] and standing(tab) == fresh
 }
 
 test "two tabs on one heap each play their own game, and the one that threw last is kept" {
@@ -134,7 +134,7 @@ test "a damaged game opens its heap fresh and playable, and harms no other" {
   for text in damaged {
     tab.store(:local, "game/1", text)
     tab.click("Go to the previous heap")
-    expect heading(tab) == "Heap 1" and standing(tab) == fresh
+    expect heading(tab) == ["Heap 1"] and standing(tab) == fresh
     _ = throw_first(1, tab, first)
     expect standing(tab) == "9 pebbles left, 3,665 spilled, 2 of 6 toys clear"
 
@@ -173,7 +173,7 @@ test "finishing a game, and what follows its results, leaves a game that another
   one = throw_tenth()
   _ = throw_first(1, other, first)
   wait(3s)
-  expect one.texts(css("dialog h2")) == ["2 of 6 toys rescued"]
+  expect results_title(one) == "2 of 6 toys rescued"
   if each(false, true) {
     one.click("Show me how")
     wait(3s)
@@ -184,7 +184,7 @@ test "finishing a game, and what follows its results, leaves a game that another
 
   expect standing(one) == fresh
   other.reload()
-  expect heading(other) == "Heap 1, Best: 2 toys"
+  expect heading(other) == ["Heap 1", "Best: 2 toys"]
   expect standing(other) == "9 pebbles left, 3,665 spilled, 2 of 6 toys clear"
 }
 
@@ -208,7 +208,7 @@ test "the results open on going from one finished game straight to another" {
   tab.click("Close")
   tab.click("Go to the next heap")
   wait(2s)
-  expect tab.texts(css("dialog h2")) == ["4 of 6 toys rescued"]
+  expect results_title(tab) == "4 of 6 toys rescued"
   expect tab.stored(:local, "scores") == `{"best":[[1,2],[2,4]]}`
 }
 
@@ -234,7 +234,7 @@ test "after a throw that the browser wouldn't save, the next that it does keeps 
   throw(tab, edit game, mixed_throws()[2])
   tab.reload()
   expect pebbles_left(tab) == "7 pebbles left"
-  expect tab.texts(css(".grains dd"))[..2] == ["75,231", "4,800"]
+  expect grains(tab).on_heap == "75,231" and grains(tab).spilled == "4,800"
 }
 
 test "a finished game is kept until its score could be saved" {
@@ -242,18 +242,18 @@ test "a finished game is kept until its score could be saved" {
   tab = throw_tenth()
   tab.set_storage_full(true)
   wait(5s)
-  expect tab.texts(css("dialog h2")) == ["2 of 6 toys rescued"]
+  expect results_title(tab) == "2 of 6 toys rescued"
   expect tab.stored(:local, "scores") is none
   tab.set_storage_full(false)
   tab.reload()
   expect tab.stored(:local, "scores") == `{"best":[[1,2]]}`
   tab.reload()
-  expect heading(tab) == "Heap 1, Best: 2 toys" and standing(tab) == fresh
+  expect heading(tab) == ["Heap 1", "Best: 2 toys"] and standing(tab) == fresh
 }
 
 fn hinting(tab: BrowserTab) -> Text {
   showing = tab.texts(css(".asks .showing")).first() else "none"
-  "{pebbles_left(tab)}, {hints_left(tab)}, showing {showing}"
+  "{pebbles_and_hints(tab)}, showing {showing}"
 }
 
 // A kept game without its limits.
@@ -310,10 +310,10 @@ test "a game that ends leaves another tab's, which has the same throws and a hin
   click_on(other, game, mixed_throws()[9].target)
   other.close()
   wait(5s)
-  expect heading(one) == "Heap 1, Best: 2 toys"
+  expect heading(one) == ["Heap 1", "Best: 2 toys"]
   one.reload()
   wait(2s)
-  expect one.texts(css("dialog h2")) == ["2 of 6 toys rescued, with 1 hint"]
+  expect results_title(one) == "2 of 6 toys rescued, with 1 hint"
 }
 
 test "if the browser won't save a hint, an earlier save doesn't give it back" {
@@ -334,11 +334,11 @@ test "a game from before there was a take-back has one, and each heap keeps its 
   (tab, _) = start_after(3)
   tab.click("Take back")
   expect standing(tab) == "8 pebbles left, 4,800 spilled, 3 of 6 toys clear"
-  expect tab.texts(css(".shelf .clear strong")).has("5. car")
+  expect clear_toys(tab).has("5. car")
   tab.click("Go to the next heap")
   _ = throw_first(1, tab, Puzzle.numbered(2).start)
   tab.click("Take back")
-  expect standing(tab) == fresh and tab.texts(css(".grains dd"))[0] == "81,959"
+  expect standing(tab) == fresh and grains(tab).on_heap == "81,959"
   tab.click("Go to the previous heap")
   expect pebbles_left(tab) == "8 pebbles left" and take_back_state(tab) == "Used, disabled"
 }
@@ -353,7 +353,7 @@ test "of two tabs, one that takes back last is kept whole" {
   expect pebbles_left(one) == "6 pebbles left" and take_back_state(one) == "Not used, enabled"
   (next, _) = start()
   expect pebbles_left(next) == "8 pebbles left" and take_back_state(next) == "Used, disabled"
-  expect next.texts(css(".shelf .clear strong")).has("5. car")
+  expect clear_toys(next).has("5. car")
 }
 
 test "looking again at a hint doesn't undo another tab's take-back, though the same throws stand" {
@@ -461,7 +461,7 @@ test "a player who leaves during or after every throw sees just what one who sta
     game.play(pebble)
 
     // It's at rest straight away, with nothing played again.
-    expect leaver.texts(css(".grains dd"))[1] == game.heap.spilled.with_commas()
+    expect grains(leaver).spilled == game.heap.spilled.with_commas()
     expect not leaver.is_visible("There it goes…")
     at_once = picture(leaver, game)
     stayer.hover(css("h1"))

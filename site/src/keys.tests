@@ -1,14 +1,15 @@
 import test_tabs { css }
 import ./helpers { at }
 import ./pebble { Pebble }
-import ./player { pebbles_left, start, wait_for_slide }
+import ./player { start, wait_for_slide }
+import ./readings { grains, pebbles_left, scene }
 
 with test_tabs
 
 test "the keys choose a stance, aim without leaving the box, and throw once however long they're held" {
   set_time_limit(2m)
   (tab, first) = start()
-  tab.press_in(player.scene(), "space")
+  tab.press_in(scene(), "space")
   expect pebbles_left(tab) == "10 pebbles left"
   for (key, times) in [("down", 20), ("up", 14), ("right", 7), ("left", 1), ("3", 1)] {
     for _ in 0..times { tab.press(key) }
@@ -23,5 +24,5 @@ test "the keys choose a stance, aim without leaving the box, and throw once howe
   var game = first
   game.play(Pebble { stance: :right, target: at(6, 12) })
   expect game.heap.spilled > 0
-  expect tab.texts(css(".grains dd"))[1] == game.heap.spilled.with_commas()
+  expect grains(tab).spilled == game.heap.spilled.with_commas()
 }

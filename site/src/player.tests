@@ -1,15 +1,12 @@
 // What a player does with the page, for the page tests.
-import math { pi }
-import test_tabs { BrowserTab, TestColor, becomes_true, css, open_blank_tab, open_tab, wait }
+import test_tabs { BrowserTab, becomes_true, css, open_blank_tab, open_tab, wait }
 import ./camera { Point }
-import ./flight
 import ./game { Game }
-import ./grid { Cell, box_cells }
+import ./grid { Cell }
 import ./helpers { lob }
-import ./pebble { Pebble, Stance }
+import ./pebble { Pebble }
 import ./puzzle { Puzzle }
-
-pub fn scene() -> Text { css("#scene") }
+import ./readings { in_scene, scene }
 
 // Opens the page, along with a copy of its game for the test to keep in step.
 pub fn start(heap_number: Int = 1) -> (BrowserTab, Game) {
@@ -30,32 +27,8 @@ pub fn start_on_phone(width: Int, height: Int, heap_number: Int = 1) -> (Browser
   (tab, Puzzle.numbered(heap_number).start)
 }
 
-pub fn on_screen(tab: BrowserTab, point: Point) -> (F64, F64) {
-  scale = tab.bounding_box(scene()).width / 1000.0
-  (point.x * scale, point.y * scale)
-}
-
-pub fn color_at(tab: BrowserTab, point: Point) -> TestColor {
-  (x, y) = on_screen(tab, point)
-  tab.color_at(scene(), x, y)
-}
-
-// The colors of the sand, the toys, the piles on the lawn and the places where the child can stand.
-pub fn picture(tab: BrowserTab, game: Game) -> List<TestColor> {
-  cells = List.filled_by(8, i => box_cells[140 * i]) + game.toys.map(toy => toy.place)
-  lawn = List.filled_by(16, i => {
-    (angle, reach) = (pi * (F64(i) + 0.5) / 16.0, camera.rim_radius + 1.7)
-    foot = camera.project(reach * angle.cos(), reach * angle.sin(), 0.0)
-    Point { ..foot, y: foot.y + camera.lawn_drop }
-  })
-
-  shirts = Stance.all.map(it => Point { ..flight.feet(it), y: flight.feet(it).y - 55.0 })
-  points = cells.map(cell => camera.top_of(game.heap, cell)) + lawn + shirts
-  points.map(point => color_at(tab, point))
-}
-
 pub fn point_at(tab: BrowserTab, game: Game, cell: Cell) {
-  (x, y) = on_screen(tab, camera.top_of(game.heap, cell))
+  (x, y) = in_scene(tab, camera.top_of(game.heap, cell))
   tab.point_at(scene(), x, y)
 }
 
@@ -88,8 +61,6 @@ pub fn throw(tab: BrowserTab, edit game: Game, pebble: Pebble) {
   wait_for_slide(tab)
   game.play(pebble)
 }
-
-pub fn pebbles_left(tab: BrowserTab) -> Text { tab.texts(css("#pebbles-left"))[0] }
 
 // A game on the first heap that goes only partly well.
 pub fn mixed_throws() -> List<Pebble> {
@@ -131,13 +102,4 @@ pub fn ask_button(number: Int) -> Text { css(".asks button:nth-child({number})")
 pub fn ask(tab: BrowserTab, number: Int) {
   tab.click(ask_button(number))
   expect becomes_true(5s, () => not tab.has_text(css("#hint-status"), "Looking"))
-}
-
-pub fn hints_left(tab: BrowserTab) -> Text { tab.texts(css("#hints-left"))[0] }
-
-pub fn words(tab: BrowserTab) -> Text { tab.texts(css(".commentary > *")).join(" ") }
-
-pub fn take_back_state(tab: BrowserTab) -> Text {
-  state = tab.texts(css("#take-back-state"))[0]
-  "{state}, {if tab.is_disabled("Take back") { "disabled" } else { "enabled" }}"
 }

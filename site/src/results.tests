@@ -4,8 +4,12 @@ import ./camera { Point }
 import ./game { Game }
 import ./helpers { at, lob }
 import ./player {
-  after_throws, click_on, keep_old_throws, mixed_throws, on_screen, pebbles_left, press_at, scene,
-  start, start_after, start_on_phone, throw, wait_for_slide,
+  after_throws, click_on, keep_old_throws, mixed_throws, press_at, start, start_after,
+  start_on_phone, throw, wait_for_slide,
+}
+import ./readings {
+  are_results_open, charted, grains, heading, in_window, middle_of, pebbles_left, results_title,
+  scene,
 }
 
 with test_tabs
@@ -26,12 +30,12 @@ test "a game that clears no toy still gets its results, its chart and a score" {
   var game = first
   for _ in 0..10 { throw(tab, edit game, lob(0, 26)) }
   wait(2s)
-  expect tab.texts(css("dialog h2")) == ["0 of 6 toys rescued"] and tab.count(css(".rescued")) == 0
+  expect results_title(tab) == "0 of 6 toys rescued" and tab.count(css(".rescued")) == 0
   expect tab.texts(css(".missed small")) == [
     "still buried", "still buried", "still buried", "peeking out", "still buried", "still buried",
   ]
   expect tab.count(css(".chart li")) == 10
-  expect tab.texts(css(".heap-name small")) == ["Best: 0 toys"]
+  expect heading(tab) == ["Heap 1", "Best: 0 toys"]
 }
 
 test "after ten throws, the page shows the rescued toys and charts the avalanches" {
@@ -47,14 +51,14 @@ test "after ten throws, the page shows the rescued toys and charts the avalanche
   click_on(tab, game, at(0, 10))
   wait(3s)
   expect pebbles_left(tab) == "0 pebbles left"
-  expect tab.texts(css("dialog h2")) == ["2 of 6 toys rescued"]
+  expect results_title(tab) == "2 of 6 toys rescued"
   expect tab.texts(css(".rescued b")) == ["robot", "teddy"]
   expect tab.texts(css(".missed b")) == ["boat", "duck", "rocket", "car"]
   expect tab.texts(css(".missed small"))
     == ["peeking out", "buried again", "peeking out", "buried again"]
 
   expect game.avalanches.map(it => it.cells) == [445, 321, 15, 31, 0, 12, 0, 78, 107, 1]
-  expect tab.texts(css(".chart li b")).join(" ") == "0 0 1 12 15 31 78 107 321 445"
+  expect charted(tab) == "0 0 1 12 15 31 78 107 321 445"
   expect tab.texts(css(".chart li small")).join(" ") == "5 7 10 6 3 4 8 9 2 1"
   expect tab.name_of(css(".chart li:last-child")) == "Throw 1: 445 cells, enormous"
 
@@ -71,7 +75,7 @@ test "after ten throws, the page shows the rescued toys and charts the avalanche
   expect pebbles_left(tab) == "10 pebbles left" and tab.count(role(:dialog)) == 0
 
   // The earlier score was better, so it stands.
-  expect tab.texts(css(".heap-name small")) == ["Best: 4 toys"]
+  expect heading(tab) == ["Heap 1", "Best: 4 toys"]
 }
 
 test "starting over in the middle of a flight or a slide leaves nothing of it behind" {
@@ -91,26 +95,20 @@ fn finish_game(width: Int, height: Int) -> (BrowserTab, BoundingBox) {
   var (tab, game) = start_after(9)
   tab.resize(width, height)
   throw(tab, edit game, mixed_throws()[9])
-  expect not are_open(tab)
+  expect not are_results_open(tab)
   (tab, tab.bounding_box("See the results"))
-}
-
-fn are_open(tab: BrowserTab) -> Bool { tab.count(role(:dialog, "Results")) == 1 }
-
-fn middle_of(box: BoundingBox) -> Point {
-  Point { x: box.x + box.width / 2.0, y: box.y + box.height / 2.0 }
 }
 
 test "a late click on See the results leaves them open, and their buttons work soon after" {
   set_time_limit(3m)
   (width, height) = each((1366, 625), (1280, 800))
   (tab, button) = finish_game(width, height)
-  expect becomes_true(2s, () => are_open(tab))
+  expect becomes_true(2s, () => are_results_open(tab))
   wait(250ms)
   press_at(tab, css("dialog"), middle_of(button), false)
   wait(1750ms)
-  expect tab.texts(css("dialog h2")) == ["2 of 6 toys rescued"]
-  expect tab.texts(css(".chart li b")).join(" ") == "0 0 1 12 15 31 78 107 321 445"
+  expect results_title(tab) == "2 of 6 toys rescued"
+  expect charted(tab) == "0 0 1 12 15 31 78 107 321 445"
   tab.click("Show me how")
   expect tab.is_visible("Here’s one way to rescue them all.")
 }
@@ -121,9 +119,9 @@ test "a second click on See the results leaves them open, and Escape closes them
   tab.click("See the results")
   wait(600ms)
   press_at(tab, css("dialog"), middle_of(button), false)
-  expect are_open(tab)
+  expect are_results_open(tab)
   tab.press("escape")
-  expect not are_open(tab) and tab.is_visible("See the results")
+  expect not are_results_open(tab) and tab.is_visible("See the results")
 }
 
 test "closing the results ends the wait, so See the results opens them again within that second" {
@@ -131,18 +129,18 @@ test "closing the results ends the wait, so See the results opens them again wit
   var (tab, game) = start()
   tab.resize(1366, 625)
   for pebble in mixed_throws() { throw(tab, edit game, pebble) }
-  expect becomes_true(2s, () => are_open(tab))
+  expect becomes_true(2s, () => are_results_open(tab))
   wait(200ms)
   tab.press("escape")
-  expect not are_open(tab)
+  expect not are_results_open(tab)
   wait(200ms)
   press_at(tab, css("main"), middle_of(tab.bounding_box("See the results")), false)
-  expect are_open(tab)
+  expect are_results_open(tab)
 }
 
 fn reopen(tab: BrowserTab) {
   wait(1s)
-  if are_open(tab) { tab.press("escape") }
+  if are_results_open(tab) { tab.press("escape") }
   tab.press_in("See the results", "enter")
 }
 
@@ -150,7 +148,7 @@ test "for a second after the results open, no press where their button was does 
   set_time_limit(4m)
   (width, height) = each((1366, 625), (1024, 700), (1280, 800), (390, 844), (844, 390))
   (tab, button) = finish_game(width, height)
-  expect becomes_true(2s, () => are_open(tab))
+  expect becomes_true(2s, () => are_results_open(tab))
   results = tab.screen()
   var rng = random.new(width)
   for turn in 0..8 {
@@ -174,7 +172,7 @@ test "a press there does nothing even if it began before the results opened, or 
   (tab, button) = finish_game(width, height)
   wait(700ms)
   tab.finger_down("See the results", button.width / 2.0, button.height / 2.0)
-  expect becomes_true(1s, () => are_open(tab))
+  expect becomes_true(1s, () => are_results_open(tab))
   results = tab.screen()
   tab.finger_up()
   expect tab.screen() == results
@@ -203,7 +201,7 @@ test "keys and presses elsewhere work at once, and a press there works after the
       reopen(tab)
       wait(delay)
       press_at(tab, css("dialog"), place, is_finger)
-      expect not are_open(tab)
+      expect not are_results_open(tab)
     }
   }
 
@@ -211,9 +209,9 @@ test "keys and presses elsewhere work at once, and a press there works after the
   for is_key in [false, true] {
     reopen(tab)
     press_at(tab, css("dialog"), middle_of(button), false)
-    expect are_open(tab)
+    expect are_results_open(tab)
     if is_key { tab.press_in("Close", "enter") } else { tab.click("Close") }
-    expect not are_open(tab)
+    expect not are_results_open(tab)
   }
 }
 
@@ -228,22 +226,18 @@ fn expect_stays_scrolled(tab: BrowserTab, pixels: F64) {
   expect scrolled(tab) == pixels
 }
 
-fn heap_name(tab: BrowserTab) -> Text { tab.texts(css(".heap-name b"))[0] }
-
 // Makes the first few of the mixed throws, and returns while the last is in the air. It doesn't
 // use `throw`, whose steps scroll their targets into view.
 fn lob_mixed(tab: BrowserTab, take game: Game, count: Int) {
   for pebble in mixed_throws()[..count] {
     wait_for_slide(tab)
-    picture = tab.bounding_box(scene())
-    (x, y) = on_screen(tab, camera.top_of(game.heap, pebble.target))
-    press_at(tab, css("main"), Point { x: picture.x + x, y: picture.y + y }, false)
+    press_at(tab, css("main"), in_window(tab, camera.top_of(game.heap, pebble.target)), false)
     game.play(pebble)
   }
 }
 
 fn wait_for_results(tab: BrowserTab) {
-  expect becomes_true(30s, () => are_open(tab))
+  expect becomes_true(30s, () => are_results_open(tab))
   wait(2s)
 }
 
@@ -254,13 +248,13 @@ test "on a phone that's scrolled to its foot, Next heap shows the whole of the n
   lob_mixed(tab, game, 10)
   tab.scroll_by(scene(), 0.0, to_the_foot)
   wait_for_results(tab)
-  expect tab.texts(css("dialog h2")) == ["2 of 6 toys rescued"] and scrolled(tab) > 0.0
+  expect results_title(tab) == "2 of 6 toys rescued" and scrolled(tab) > 0.0
   tab.tap("Next heap")
   expect_stays_scrolled(tab, 0.0)
   picture = tab.bounding_box(scene())
   expect picture.y >= 0.0 and picture.y + picture.height <= F64(height)
-  expect heap_name(tab) == "Heap 2" and pebbles_left(tab) == "10 pebbles left"
-  expect tab.texts(css(".grains dd"))[0] == "81,959"
+  expect heading(tab) == ["Heap 2"] and pebbles_left(tab) == "10 pebbles left"
+  expect grains(tab).on_heap == "81,959"
 }
 
 test "Enter on Next heap starts from the top, and an arrow then keeps the scroll" {
@@ -272,11 +266,11 @@ test "Enter on Next heap starts from the top, and an arrow then keeps the scroll
   wait_for_results(tab)
   expect scrolled(tab) > 0.0
   tab.press_in("Next heap", "enter")
-  expect heap_name(tab) == "Heap 2"
+  expect heading(tab) == ["Heap 2"]
   expect_stays_scrolled(tab, 0.0)
   tab.scroll_by(scene(), 0.0, 30.0)
   press_at(tab, css("main"), middle_of(tab.bounding_box("Go to the next heap")), false)
-  expect heap_name(tab) == "Heap 3"
+  expect heading(tab) == ["Heap 3"]
   expect_stays_scrolled(tab, 30.0)
 }
 
@@ -296,8 +290,8 @@ test "results that are opened again lead to the top of a game under way" {
   expect scrolled(tab) == 150.0
   tab.click("Next heap")
   expect_stays_scrolled(tab, 0.0)
-  expect heap_name(tab) == "Heap 2" and pebbles_left(tab) == "8 pebbles left"
-  expect tab.texts(css(".grains dd"))[1] == "2,553"
+  expect heading(tab) == ["Heap 2"] and pebbles_left(tab) == "8 pebbles left"
+  expect grains(tab).spilled == "2,553"
 }
 
 test "the first heap follows the last from the top, and one Back returns to where the page was" {
@@ -308,12 +302,12 @@ test "the first heap follows the last from the top, and one Back returns to wher
   lob_mixed(tab, game, 10)
   wait_for_results(tab)
   foot = scrolled(tab)
-  expect tab.texts(css("dialog h2")) == ["5 of 6 toys rescued"] and foot > 0.0
+  expect results_title(tab) == "5 of 6 toys rescued" and foot > 0.0
   tab.click("Next heap")
   expect_stays_scrolled(tab, 0.0)
-  expect heap_name(tab) == "Heap 1" and pebbles_left(tab) == "10 pebbles left"
+  expect heading(tab) == ["Heap 1"] and pebbles_left(tab) == "10 pebbles left"
   tab.back()
-  expect tab.texts(css(".heap-name > *")) == ["Heap 9999", "Best: 5 toys"]
+  expect heading(tab) == ["Heap 9999", "Best: 5 toys"]
   expect pebbles_left(tab) == "10 pebbles left"
   expect_stays_scrolled(tab, foot)
 }
@@ -326,7 +320,7 @@ test "the other ways out of the results leave the page scrolled as it was" {
   lob_mixed(tab, game, 10)
   wait_for_results(tab)
   tab.click(each("Close", "Try again", "Show me how"))
-  expect not are_open(tab) and heap_name(tab) == "Heap 1"
+  expect not are_results_open(tab) and heading(tab) == ["Heap 1", "Best: 2 toys"]
   expect_stays_scrolled(tab, 150.0)
 }
 
@@ -377,7 +371,7 @@ test "in any window and from any scroll, Next heap starts from the top, however 
       expect_stays_scrolled(tab, 0.0)
       if opening == :over_the_help { tab.click("Got it") }
       expect scrolled(tab) == 0.0 and tab.count(role(:dialog)) == 0
-      expect heap_name(tab) == "Heap 2" and pebbles_left(tab) == "{10 - throws} pebbles left"
+      expect heading(tab) == ["Heap 2"] and pebbles_left(tab) == "{10 - throws} pebbles left"
     }
   }
 }
@@ -391,7 +385,7 @@ test "in any window and from any scroll, the results' other buttons leave the sc
     height = open_scrolled_results(tab, edit rng, Opening.all[rng.below(Opening.all.size)])
     (before, page_before) = (scrolled(tab), tab.bounding_box(css("html")))
     press_by(tab, label, press)
-    expect not are_open(tab)
+    expect not are_results_open(tab)
     if label == "Show me how" {
       // The demonstration's page is shorter, as it has no hints. So the browser may have to stop at
       // its foot, or may scroll by the difference to keep the list of toys still.

@@ -1,7 +1,8 @@
 import test_tabs { BrowserTab, becomes_true, css, role, wait }
 import ./game { Game }
 import ./helpers { at, lob }
-import ./player { click_on, mixed_throws, pebbles_left, start, wait_for_slide }
+import ./player { click_on, mixed_throws, start, wait_for_slide }
+import ./readings { grains, heading, pebbles_left, results_title, scene }
 
 with test_tabs
 
@@ -17,13 +18,13 @@ fn watch_demo() -> BrowserTab {
 test "the demonstration rescues every toy, can't be disturbed, and earns no score" {
   set_time_limit(4m)
   tab = watch_demo()
-  tab.click(player.scene())
-  tab.press_in(player.scene(), "1")
+  tab.click(scene())
+  tab.press_in(scene(), "1")
   expect pebbles_left(tab) == "10 pebbles left"
   wait(45s)
   expect pebbles_left(tab) == "0 pebbles left" and tab.count(role(:dialog)) == 0
   expect tab.texts(css("#toys-clear")) == ["6 of 6 toys clear"]
-  expect tab.texts(css(".heap-name small")) == ["Best: 2 toys"]
+  expect heading(tab) == ["Heap 1", "Best: 2 toys"]
 }
 
 test "the player can take over partway through the demonstration" {
@@ -34,7 +35,7 @@ test "the player can take over partway through the demonstration" {
   tab.click("My turn")
   wait(5s)
   expect pebbles_left(tab) == "10 pebbles left"
-  tab.click(player.scene())
+  tab.click(scene())
   expect pebbles_left(tab) == "9 pebbles left"
 }
 
@@ -64,11 +65,11 @@ test "two tabs that finish together keep both of their scores" {
   click_on(one, first_played, last_target())
   click_on(other, second_played, last_target())
   wait(10s)
-  expect other.texts(css("dialog h2")) == ["4 of 6 toys rescued"]
+  expect results_title(other) == "4 of 6 toys rescued"
   one.visit("/?heap=2")
   other.visit("/?heap=1")
-  expect one.texts(css(".heap-name small")) == ["Best: 4 toys"]
-  expect other.texts(css(".heap-name small")) == ["Best: 2 toys"]
+  expect heading(one) == ["Heap 2", "Best: 4 toys"]
+  expect heading(other) == ["Heap 1", "Best: 2 toys"]
 }
 
 test "a throw does the same at any frame rate, and if the tab is hidden during its slide" {
@@ -76,7 +77,7 @@ test "a throw does the same at any frame rate, and if the tab is hidden during i
   (tab, first) = start()
   tab.set_frame_rate(each(1, 60))
   click_on(tab, first, at(6, 13))
-  expect becomes_true(30s, () => tab.texts(css(".grains dd"))[1] != "0")
+  expect becomes_true(30s, () => grains(tab).spilled != "0")
   expect tab.is_visible("There it goes…")
   tab.hide()
   wait(1m)
@@ -85,6 +86,6 @@ test "a throw does the same at any frame rate, and if the tab is hidden during i
 
   var played = copy first
   played.play(lob(6, 13))
-  expect tab.texts(css(".grains dd"))[1] == played.heap.spilled.with_commas()
+  expect grains(tab).spilled == played.heap.spilled.with_commas()
   expect tab.is_visible("An enormous avalanche! 445 cells gave way, 39% of the heap.")
 }

@@ -1,7 +1,8 @@
 import test_tabs { TestColor, css, wait }
 import ./camera { Point, top_of }
 import ./helpers { at, heap_of, lob }
-import ./player { click_on, color_at, start, throw, wait_for_slide }
+import ./player { click_on, start, throw, wait_for_slide }
+import ./readings { clear_toys, color_at }
 
 test "a toy's condition follows the sand" {
   duck = Toy.buried(:duck, heap_of(_ => 8), at(0, 10), 3)
@@ -39,7 +40,7 @@ test "the list holds still during a slide, and then it and the picture show what
   wait(1s)
   expect tab.texts(css("#toys-clear")) == ["2 of 6 toys clear"]
   expect tab.texts(css(".shelf strong"))[2..] == ["3. hidden", "4. robot", "5. car", "6. teddy"]
-  expect tab.texts(css(".shelf .clear strong")) == ["5. car", "6. teddy"]
+  expect clear_toys(tab) == ["5. car", "6. teddy"]
   robot_cells = List.filled_by(9, i => css(".shelf li:nth-child(4) .sandy:nth-child({i + 1})"))
   expect robot_cells.map(cell => tab.count(cell)) == [0, 0, 0, 0, 0, 0, 1, 1, 0]
 

@@ -2,8 +2,9 @@ import test_tabs { BrowserTab, becomes_true, open_tab, wait }
 import ./game { Game }
 import ./pebble { Pebble }
 import ./player {
-  ask, click_on, mixed_throws, pebbles_left, start, start_after, throw, wait_for_slide,
+  ask, click_on, keep_old_throws, mixed_throws, start, start_after, throw, wait_for_slide,
 }
+import ./readings { pebbles_left, scene }
 
 type SilentAudio {}
 
@@ -97,7 +98,7 @@ test "coming back to a game doesn't sound its throws again" {
     wait(5s)
   })
 
-  expect silence == "" and player.pebbles_left(tab) == "9 pebbles left"
+  expect silence == "" and pebbles_left(tab) == "9 pebbles left"
 }
 
 test "taking a throw back is silent, even if that clears a toy or hides one" {
@@ -154,7 +155,7 @@ fn arrive(arrival: Arrival, throws: Int) -> BrowserTab {
   tab.set_frame_rate(4)
   if arrival == :muted_until_another_tab_unmutes { tab.store(:local, "is_muted", "true") }
   tab.visit("/?heap=2")
-  player.keep_old_throws(tab, throws, 1)
+  keep_old_throws(tab, throws, 1)
   match arrival {
     :by_link | :muted_until_another_tab_unmutes => tab.visit("/")
     :by_arrow => tab.click("Go to the previous heap")
@@ -172,9 +173,9 @@ test "the first throw that you watch is heard, however you came to the heap and 
   tab = arrive(each(Arrival.all), if way == :demonstration { 10 } else { 1 })
   sound = heard(() => {
     match way {
-      :click => tab.click(player.scene())
-      :tap => tab.tap(player.scene())
-      :space => for _ in 0..2 { tab.press_in(player.scene(), "space") }
+      :click => tab.click(scene())
+      :tap => tab.tap(scene())
+      :space => for _ in 0..2 { tab.press_in(scene(), "space") }
       :hint => {
         ask(tab, 1)
         tab.click("Throw it")

@@ -4,10 +4,8 @@ import ./commentary
 import ./game { Game }
 import ./grid { Cell, box_cells, patch }
 import ./helpers { at, lob }
-import ./player {
-  click_on, color_at, on_screen, pebbles_left, point_at, start, start_on_phone, throw,
-  wait_for_slide,
-}
+import ./player { click_on, point_at, start, start_on_phone, throw, wait_for_slide }
+import ./readings { Grains, color_at, grains, in_scene, pebbles_left, scene }
 
 with test_tabs
 
@@ -19,7 +17,12 @@ test "a click throws one pebble, and the grains still add up" {
   throw(tab, edit game, lob(10, 8))
   left = box_cells.sum(cell => game.heap.height(cell))
   expect left < total
-  expect tab.texts(css(".grains dd")) == [left, total - left, total].map(n => n.with_commas())
+  expect grains(tab) == Grains {
+    on_heap: left.with_commas(),
+    spilled: (total - left).with_commas(),
+    in_all: total.with_commas(),
+  }
+
   expect pebbles_left(tab) == "9 pebbles left" and tab.count(css(".pebble.thrown")) == 1
 }
 
@@ -58,9 +61,9 @@ test "letting go off the sand, or a right click, throws nothing" {
   (tab, game) = start()
   point_at(tab, game, at(0, 10))
   tab.pointer_down()
-  tab.point_at(player.scene(), 40.0, 40.0)
+  tab.point_at(scene(), 40.0, 40.0)
   tab.pointer_up()
-  tab.right_click(player.scene())
+  tab.right_click(scene())
   expect pebbles_left(tab) == "10 pebbles left"
 }
 
@@ -68,18 +71,18 @@ test "a finger throws where it's lifted, and not if it's interrupted or is a sec
   set_time_limit(2m)
   (tab, first) = start()
   var game = first
-  (x, y) = on_screen(tab, camera.top_of(game.heap, at(10, 8)))
-  tab.finger_down(player.scene(), x, y)
+  (x, y) = in_scene(tab, camera.top_of(game.heap, at(10, 8)))
+  tab.finger_down(scene(), x, y)
   tab.cancel_touch()
-  tab.finger_down(player.scene(), x - 200.0, y)
-  tab.finger_move(player.scene(), x, y)
-  tab.finger_down(player.scene(), x - 100.0, y, finger: 2)
+  tab.finger_down(scene(), x - 200.0, y)
+  tab.finger_move(scene(), x, y)
+  tab.finger_down(scene(), x - 100.0, y, finger: 2)
   tab.finger_up(finger: 2)
   expect pebbles_left(tab) == "10 pebbles left"
   tab.finger_up()
   wait_for_slide(tab)
   game.play(lob(10, 8))
-  expect tab.texts(css(".grains dd"))[1] == game.heap.spilled.with_commas()
+  expect grains(tab).spilled == game.heap.spilled.with_commas()
   expect pebbles_left(tab) == "9 pebbles left"
 }
 
@@ -157,8 +160,8 @@ test "whenever the pointer last moved, a click throws at the cells that are mark
     // The pointer goes to its next place during the flight, during the slide, or after both.
     wait(Duration.from_ms(rng.below(2500)))
     point = camera.top_of(first.heap, at(rng.between(-12, 12), rng.between(0, 8)))
-    (x, y) = on_screen(tab, point)
-    tab.point_at(player.scene(), x, y)
+    (x, y) = in_scene(tab, point)
+    tab.point_at(scene(), x, y)
     wait_for_slide(tab)
     wait(2s)
     expect tab.texts(css(".commentary strong")) == [commentary.headline(game)]
@@ -220,7 +223,7 @@ fn move_picture(tab: BrowserTab, edit rng: random.Rng) {
 
 // `mouse` is measured from the window's corner.
 fn cell_under(tab: BrowserTab, game: Game, mouse: Point) -> Cell? {
-  box = tab.bounding_box(player.scene())
+  box = tab.bounding_box(scene())
   scale = 1000.0 / box.width
   camera.cell_at(game.heap, Point { x: (mouse.x - box.x) * scale, y: (mouse.y - box.y) * scale })
 }
@@ -248,7 +251,7 @@ test "however the picture moves under a still mouse, the marks are on the cell u
 
 fn aim_by_keyboard(tab: BrowserTab, game: Game) {
   point_at(tab, game, at(2, 11))
-  tab.focus(player.scene())
+  tab.focus(scene())
   for _ in 0..2 { tab.press("left") }
 }
 
@@ -277,7 +280,7 @@ test "moving the mouse onto the sand takes the aim from the keyboard" {
   set_time_limit(2m)
   (tab, game) = start()
   tab.resize(1366, 625)
-  tab.press_in(player.scene(), "up")
+  tab.press_in(scene(), "up")
   expect is_marked(tab, game, at(0, 13))
   point_at(tab, game, at(0, 11))
   tab.press("space")
@@ -289,15 +292,15 @@ test "a finger that comes down during a slide aims, but doesn't throw" {
   var (tab, game) = start_on_phone(390, 844)
   click_on(tab, game, at(6, 13))
   game.play(lob(6, 13))
-  expect becomes_true(30s, () => tab.texts(css(".grains dd"))[1] != "0")
-  (x, y) = on_screen(tab, camera.top_of(game.heap, at(0, 20)))
-  tab.finger_down(player.scene(), x - 20.0, y)
+  expect becomes_true(30s, () => grains(tab).spilled != "0")
+  (x, y) = in_scene(tab, camera.top_of(game.heap, at(0, 20)))
+  tab.finger_down(scene(), x - 20.0, y)
   expect tab.is_visible("There it goes…")
   wait_for_slide(tab)
-  tab.finger_move(player.scene(), x, y)
+  tab.finger_move(scene(), x, y)
   expect is_marked(tab, game, at(0, 20))
   tab.finger_up()
   expect pebbles_left(tab) == "9 pebbles left"
-  tab.tap(player.scene())
+  tab.tap(scene())
   expect pebbles_left(tab) == "8 pebbles left"
 }

@@ -1,7 +1,8 @@
 import test_tabs { BrowserTab, TestColor }
 import ./camera { Point }
 import ./game { Game }
-import ./player { color_at, start_after }
+import ./player { start_after }
+import ./readings { color_at }
 
 with test_tabs
 
