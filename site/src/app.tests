@@ -1,9 +1,9 @@
 import test_tabs { BrowserTab, css, open_tab, role, wait }
 import ./camera { Point }
-import ./helpers { at }
+import ./helpers { at, mixed_throws }
 import ./player {
-  ask, ask_button, click_on, mixed_throws, point_at, press_at, start, start_after, start_on_phone,
-  throw,
+  ask, ask_button, click_on, point_at, press_at, start, start_after, start_on_phone, throw,
+  throw_first,
 }
 import ./readings { in_window, middle_of, pebbles_and_hints, pebbles_left, scene }
 
@@ -114,9 +114,9 @@ fn expect_no_stray_throw(tab: BrowserTab, button: Str?, is_finger: Bool) {
 test "a phone shows Take back with the picture, and a second quick press on it does nothing" {
   set_time_limit(4m)
   (width, height) = each((390, 844), (844, 390))
-  var (tab, game) = start()
+  (tab, _) = start()
   tab.resize(width, height)
-  for pebble in mixed_throws()[..3] { throw(tab, edit game, pebble) }
+  throw_first(tab, 3)
   expect_seen_together(tab, width, height, [scene(), "Take back"])
 
   // The second press lands on whatever is there by then.
@@ -140,9 +140,8 @@ test "no double click or double tap that closes the help throws a pebble" {
 
 test "no double click that leaves the results throws the new game's first pebble" {
   set_time_limit(4m)
-  (tab, first) = start()
-  var game = first
-  for pebble in mixed_throws() { throw(tab, edit game, pebble) }
+  (tab, _) = start()
+  throw_first(tab, 10)
   tab.resize(2560, 1400)
   wait(2s)
   expect_no_stray_throw(tab, each("Try again", "Next heap"), false)

@@ -1,6 +1,6 @@
 import test_tabs { css }
-import ./helpers { at, heap_of, lob }
-import ./player { mixed_throws, start, throw }
+import ./helpers { at, heap_of, lob, mixed_throws }
+import ./player { start, throw }
 import ./toy { Toy }
 
 test "the news names every toy that changed" {

@@ -1,7 +1,8 @@
 import random
 import test_tabs { BoundingBox, BrowserTab, css, wait }
 import ./camera { Point }
-import ./player { ask, mixed_throws, press_at, start, start_on_phone, throw }
+import ./helpers { mixed_throws }
+import ./player { ask, press_at, start, start_on_phone, throw, throw_each, throw_first }
 import ./puzzle { Puzzle }
 import ./readings { color_at, heading, middle_of, pebbles_left, results_title }
 
@@ -18,9 +19,8 @@ test "the child stands where they're told to" {
 
 test "playing the solution by hand, from each of its stances, rescues every toy and sets a best score" {
   set_time_limit(3m)
-  (tab, first) = start()
-  var game = first
-  for pebble in Puzzle.numbered(1).solution { throw(tab, edit game, pebble) }
+  var (tab, game) = start()
+  throw_each(tab, edit game, Puzzle.numbered(1).solution)
   expect tab.texts(css("#toys-clear")) == ["6 of 6 toys clear"]
   expect tab.count(css(".cover .sandy")) == 0
   wait(2s)
@@ -42,9 +42,9 @@ test "the sound stays off after a reload" {
 test "two taps in one spot on the next-heap arrow turn two pages, and leave the game between alone" {
   set_time_limit(3m)
   (width, height) = each((390, 844), (360, 640), (768, 1024))
-  var (tab, game) = start_on_phone(width, height, heap_number: 2)
+  (tab, _) = start_on_phone(width, height, heap_number: 2)
   tab.store(:local, "scores", `{"best":[],"with_hints":[[1,2]]}`)
-  for pebble in mixed_throws()[..3] { throw(tab, edit game, pebble) }
+  throw_first(tab, 3, heap_number: 2)
   tab.tap("Go to the previous heap")
   wait(1s)
   arrow = tab.bounding_box("Go to the next heap")

@@ -1,6 +1,6 @@
 import test_tabs { BrowserTab, css, open_tab, wait }
 import ./helpers { at }
-import ./player { click_on, mixed_throws, start, throw }
+import ./player { click_on, start, throw_first }
 import ./puzzle { Puzzle }
 import ./readings { Grains, grains, heading, pebbles_left }
 
@@ -53,10 +53,9 @@ test "a saved score that no game could earn isn't shown, and other heaps' scores
 
 test "a finished game replaces an impossible score, and leaves the others" {
   set_time_limit(3m)
-  (tab, first) = start()
-  var game = first
+  (tab, _) = start()
   tab.store(:local, "scores", `{"best":[[1,99],[2,5]]}`)
-  for pebble in mixed_throws() { throw(tab, edit game, pebble) }
+  throw_first(tab, 10)
   expect tab.stored(:local, "scores") == `{"best":[[1,2],[2,5]]}`
 }
 
@@ -102,12 +101,11 @@ fn headings_on(tab: BrowserTab, heap_numbers: [Int]) -> List<Text> {
 
 test "a score that can't be read takes no other with it, before a game is recorded or after" {
   set_time_limit(4m)
-  (tab, first) = start()
-  var game = first
+  (tab, _) = start()
   tab.store(:local, "scores", "\{\"best\":[[2,5],[3,{each("2.5", "1e30", `"sand"`)}],[4,6]]}")
   expect headings_on(tab, [2, 3, 4, 1])
     == ["Heap 2, Best: 5 toys", "Heap 3", "Heap 4, Best: 6 toys", "Heap 1"]
-  for pebble in mixed_throws() { throw(tab, edit game, pebble) }
+  throw_first(tab, 10)
   tab.reload()
   expect headings_on(tab, [1, 2, 3, 4])
     == ["Heap 1, Best: 2 toys", "Heap 2, Best: 5 toys", "Heap 3", "Heap 4, Best: 6 toys"]

@@ -1,6 +1,8 @@
+import ./game { Game }
 import ./grid { Cell, grid_cells }
 import ./heap { Heap }
 import ./pebble { Pebble }
+import ./puzzle { Puzzle }
 
 pub fn at(x: Int, y: Int) -> Cell { Cell { x, y } }
 
@@ -12,3 +14,19 @@ pub fn tower(place: Cell, grains: Size) -> Heap {
 }
 
 pub fn lob(x: Int, y: Int) -> Pebble { Pebble { stance: :middle, target: at(x, y) } }
+
+// A game on the first heap that goes only partly well.
+pub fn mixed_throws() -> List<Pebble> {
+  targets = [
+    (6, 13), (-14, 13), (7, 10), (0, 25), (-4, 18), (22, 8), (-21, 4), (12, 20), (-9, 21),
+    (-22, 10),
+  ]
+  targets.map(((x, y)) => lob(x, y))
+}
+
+// The game after the first few of the mixed throws.
+pub fn after_throws(count: Int, heap_number: Int = 1) -> Game {
+  var game = Puzzle.numbered(heap_number).start
+  for pebble in mixed_throws()[..count] { game.play(pebble) }
+  game
+}

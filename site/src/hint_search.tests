@@ -1,5 +1,4 @@
-import ./helpers { at, heap_of }
-import ./player { after_throws }
+import ./helpers { after_throws, at, heap_of }
 import ./toy { Toy }
 
 // Toys go by the numbers on their flags here.

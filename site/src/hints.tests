@@ -3,10 +3,11 @@ import test_tabs { BrowserTab, TestColor, css, role, wait }
 import ./camera { Point, top_of }
 import ./flight
 import ./game { Game }
-import ./helpers { at, lob }
+import ./helpers { after_throws, at, lob, mixed_throws }
 import ./pebble { Pebble, Stance }
 import ./player {
-  after_throws, ask, ask_button, click_on, mixed_throws, start, start_after, throw, wait_for_slide,
+  ask, ask_button, click_on, start, start_after, throw, throw_each, throw_first, throw_tenth,
+  wait_for_slide,
 }
 import ./readings {
   charted, clear_toys, color_at, grains, heading, hints_left, pebbles_and_hints, pebbles_left,
@@ -111,7 +112,7 @@ test "a game that's won with hints says so, offers no demonstration and leaves B
     follow(tab, edit game, pebble)
   }
 
-  for _ in 0..7 { throw(tab, edit game, lob(0, 26)) }
+  throw_each(tab, edit game, List.filled(7, lob(0, 26)))
   wait(2s)
   expect tab.texts(css("dialog hgroup > *"))
     == ["6 of 6 toys rescued, with 2 hints", "Everyone’s home for tea!"]
@@ -122,8 +123,8 @@ test "a game that's won with hints says so, offers no demonstration and leaves B
 
 test "a toy that no safe throw helps costs no hint, even with pebbles to spare" {
   set_time_limit(3m)
-  var (tab, game) = start(heap_number: 32)
-  throw(tab, edit game, mixed_throws()[0])
+  (tab, _) = start(heap_number: 32)
+  throw_first(tab, 1, heap_number: 32)
   ask(tab, 2)
   expect status(tab) == "No safe throw nearby helps toy 2, so no hint was spent."
   expect has_no_hint(tab) and hints_left(tab) == "3 hints left"
@@ -181,10 +182,9 @@ test "a question with no answer costs nothing, and a game with a hint has a best
   expect results_title(tab) == "2 of 6 toys rescued" and heading(tab) == ["Heap 1", "Best: 2 toys"]
 
   tab.click("Try again")
-  game = after_throws(0)
-  for pebble in mixed_throws()[..9] { throw(tab, edit game, pebble) }
+  throw_first(tab, 9)
   ask(tab, 1)
-  expect_hint(tab, game, from(:left, -14, 10), "uncovers the boat")
+  expect_hint(tab, after_throws(9), from(:left, -14, 10), "uncovers the boat")
 
   // The boat's hint stays while another question goes unanswered.
   ask(tab, 3)
@@ -203,11 +203,11 @@ test "a question with no answer costs nothing, and a game with a hint has a best
 
 test "a hint that's ignored still counts, in a game that's left during its last throw" {
   set_time_limit(5m)
-  var (tab, game) = start()
+  (tab, game) = start()
   ask(tab, 1)
   expect_hint(tab, game, from(:middle, -13, 10), "uncovers toy 1")
-  for pebble in mixed_throws()[..9] { throw(tab, edit game, pebble) }
-  click_on(tab, game, mixed_throws()[9].target)
+  throw_first(tab, 9)
+  throw_tenth(tab)
   tab.click("Go to the next heap")
   wait(2s)
   expect hints_left(tab) == "3 hints left" and heading(tab) == ["Heap 2"]
@@ -227,7 +227,7 @@ test "a game and a score from before there were hints count as without them" {
   var (tab, game) = start_after(3)
   tab.store(:local, "scores", `{"best":[[1,4]]}`)
   expect pebbles_and_hints(tab) == "7 pebbles left, 3 hints left"
-  for pebble in mixed_throws()[3..9] { throw(tab, edit game, pebble) }
+  throw_each(tab, edit game, mixed_throws()[3..9])
   ask(tab, 1)
   tab.click("Throw it")
   wait_for_slide(tab)

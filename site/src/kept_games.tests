@@ -1,25 +1,19 @@
 import random
 import test_tabs { BrowserTab, becomes_true, css, open_tab, role, wait }
-import ./game { Game }
 import ./grid { box_cells }
+import ./helpers { after_throws, mixed_throws }
 import ./hint_search { best_hint }
 import ./pebble { Pebble, Stance }
 import ./player {
-  after_throws, ask, click_on, mixed_throws, start, start_after, throw, wait_for_slide,
+  ask, click_on, keep_first, start, start_after, throw, throw_each, throw_first, throw_tenth,
+  wait_for_slide,
 }
-import ./puzzle { Puzzle }
 import ./readings {
   charted, clear_toys, grains, heading, hints_left, pebbles_and_hints, pebbles_left, picture,
   results_title, take_back_state, words,
 }
 
 with test_tabs
-
-// Makes the first few of the mixed throws, and returns the game so far.
-fn throw_first(count: Int, tab: BrowserTab, take game: Game) -> Game {
-  for pebble in mixed_throws()[..count] { throw(tab, edit game, pebble) }
-  game
-}
 
 fn standing(tab: BrowserTab) -> Text {
   "{pebbles_left(tab)}, {grains(tab).spilled} spilled, {tab.texts(css("#toys-clear"))[0]}"
@@ -29,15 +23,15 @@ const fresh = "10 pebbles left, 0 spilled, 0 of 6 toys clear"
 
 test "a game goes on after a reload, and ends as it would have" {
   set_time_limit(4m)
-  (tab, first) = start()
-  var game = throw_first(3, tab, first)
+  var (tab, game) = start()
+  throw_each(tab, edit game, mixed_throws()[..3])
   tab.reload()
   expect standing(tab) == "7 pebbles left, 4,800 spilled, 2 of 6 toys clear"
   expect grains(tab).on_heap == "75,231"
   expect tab.texts(css(".commentary > *"))
     == ["A small slip: 15 cells gave way.", "Oh no, you buried the car."]
 
-  for pebble in mixed_throws()[3..] { throw(tab, edit game, pebble) }
+  throw_each(tab, edit game, mixed_throws()[3..])
   wait(2s)
   expect tab.texts(css(".rescued b")) == ["robot", "teddy"]
   expect grains(tab).spilled == "5,273"
@@ -50,7 +44,7 @@ test "each heap keeps its own game through Back and Forward, until it's started 
   click_on(tab, first, mixed_throws()[0].target)
   tab.click("Go to the next heap")
   expect standing(tab) == fresh and grains(tab).on_heap == "81,959"
-  _ = throw_first(2, tab, Puzzle.numbered(2).start)
+  throw_first(tab, 2, heap_number: 2)
   tab.back()
   expect standing(tab) == "9 pebbles left, 3,665 spilled, 2 of 6 toys clear"
   tab.forward()
@@ -64,8 +58,9 @@ test "each heap keeps its own game through Back and Forward, until it's started 
 
 test "a game that's left during its tenth throw is recorded on coming back, and then forgotten" {
   set_time_limit(4m)
-  (tab, first) = start()
-  click_on(tab, throw_first(9, tab, first), mixed_throws()[9].target)
+  (tab, _) = start()
+  throw_first(tab, 9)
+  throw_tenth(tab)
   tab.click("Go to the next heap")
   wait(5s)
   expect heading(tab) == ["Heap 2"] and standing(tab) == fresh
@@ -83,8 +78,8 @@ test "a game that's left during its tenth throw is recorded on coming back, and 
 
 test "the demonstration isn't kept" {
   set_time_limit(4m)
-  (tab, first) = start()
-  _ = throw_first(10, tab, first)
+  (tab, _) = start()
+  throw_first(tab, 10)
   wait(2s)
   tab.click("Show me how")
   expect becomes_true(30s, () => pebbles_left(tab) == "7 pebbles left")
@@ -95,20 +90,14 @@ test "the demonstration isn't kept" {
 
 test "two tabs on one heap each play their own game, and the one that threw last is kept" {
   set_time_limit(4m)
-  (one, first) = start()
+  (one, _) = start()
   (other, _) = start()
-  _ = throw_first(2, one, first)
+  throw_first(one, 2)
   expect standing(other) == fresh
-  _ = throw_first(1, other, first)
+  throw_first(other, 1)
   expect pebbles_left(one) == "8 pebbles left"
   one.reload()
   expect standing(one) == "9 pebbles left, 3,665 spilled, 2 of 6 toys clear"
-}
-
-// Saves a game as the page does, without the wait of playing it.
-fn keep_first(count: Int, tab: BrowserTab, heap_number: Int) {
-  kept = KeptGame { throws: mixed_throws()[..count] }
-  tab.store(:local, key(heap_number), json.encode(kept))
 }
 
 fn saved_throws(count: Int, stance: Str, x: Str, y: Str) -> Text {
@@ -118,10 +107,10 @@ fn saved_throws(count: Int, stance: Str, x: Str, y: Str) -> Text {
 
 test "a damaged game opens its heap fresh and playable, and harms no other" {
   set_time_limit(6m)
-  (tab, first) = start()
-  _ = throw_first(2, tab, first)
+  (tab, _) = start()
+  throw_first(tab, 2)
   tab.click("Go to the next heap")
-  _ = throw_first(2, tab, Puzzle.numbered(2).start)
+  throw_first(tab, 2, heap_number: 2)
   damaged = [
     "sand",
     saved_throws(11, "middle", "6", "13"),
@@ -135,7 +124,7 @@ test "a damaged game opens its heap fresh and playable, and harms no other" {
     tab.store(:local, "game/1", text)
     tab.click("Go to the previous heap")
     expect heading(tab) == ["Heap 1"] and standing(tab) == fresh
-    _ = throw_first(1, tab, first)
+    throw_first(tab, 1)
     expect standing(tab) == "9 pebbles left, 3,665 spilled, 2 of 6 toys clear"
 
     // The throw has replaced the damaged text, and in just the form that the others imitate.
@@ -148,30 +137,22 @@ test "a damaged game opens its heap fresh and playable, and harms no other" {
 test "tabs on different heaps that throw together leave each other's games alone" {
   set_time_limit(4m)
   (one, first) = start()
-  (other, second) = start(heap_number: 2)
-  played = throw_first(1, other, second)
+  var (other, second) = start(heap_number: 2)
+  throw(other, edit second, mixed_throws()[0])
   click_on(one, first, mixed_throws()[0].target)
-  click_on(other, played, mixed_throws()[1].target)
+  click_on(other, second, mixed_throws()[1].target)
   one.visit("/?heap=2")
   other.visit("/?heap=1")
   expect standing(one) == "8 pebbles left, 2,553 spilled, 1 of 6 toys clear"
   expect standing(other) == "9 pebbles left, 3,665 spilled, 2 of 6 toys clear"
 }
 
-// Opens the first heap after nine of the mixed throws, and sends the tenth into the air.
-fn throw_tenth() -> BrowserTab {
-  (tab, first) = start()
-  keep_first(9, tab, 1)
-  tab.reload()
-  click_on(tab, after_throws(9), mixed_throws()[9].target)
-  tab
-}
-
 test "finishing a game, and what follows its results, leaves a game that another tab threw in later" {
   set_time_limit(4m)
-  (other, first) = start()
-  one = throw_tenth()
-  _ = throw_first(1, other, first)
+  (other, _) = start()
+  (one, _) = start_after(9)
+  throw_tenth(one)
+  throw_first(other, 1)
   wait(3s)
   expect results_title(one) == "2 of 6 toys rescued"
   if each(false, true) {
@@ -190,10 +171,10 @@ test "finishing a game, and what follows its results, leaves a game that another
 
 test "starting over forgets the heap's game, whichever tab threw last" {
   set_time_limit(4m)
-  (one, first) = start()
+  (one, _) = start()
   (other, _) = start()
-  _ = throw_first(2, one, first)
-  _ = throw_first(1, other, first)
+  throw_first(one, 2)
+  throw_first(other, 1)
   one.click("Start over")
   one.reload()
   expect standing(one) == fresh and pebbles_left(other) == "9 pebbles left"
@@ -202,7 +183,7 @@ test "starting over forgets the heap's game, whichever tab threw last" {
 test "the results open on going from one finished game straight to another" {
   set_time_limit(4m)
   (tab, _) = start()
-  for heap_number in [1, 2] { keep_first(10, tab, heap_number) }
+  for heap_number in [1, 2] { keep_first(tab, 10, heap_number: heap_number) }
   tab.reload()
   wait(2s)
   tab.click("Close")
@@ -214,10 +195,10 @@ test "the results open on going from one finished game straight to another" {
 
 test "play goes on if the browser won't save, and an earlier save doesn't give a pebble back" {
   set_time_limit(4m)
-  (tab, first) = start()
-  var game = throw_first(1, tab, first)
+  var (tab, game) = start()
+  throw(tab, edit game, mixed_throws()[0])
   tab.set_storage_full(true)
-  for pebble in mixed_throws()[1..3] { throw(tab, edit game, pebble) }
+  throw_each(tab, edit game, mixed_throws()[1..3])
   expect standing(tab) == "7 pebbles left, 4,800 spilled, 2 of 6 toys clear"
   tab.reload()
   expect standing(tab) == fresh
@@ -225,8 +206,8 @@ test "play goes on if the browser won't save, and an earlier save doesn't give a
 
 test "after a throw that the browser wouldn't save, the next that it does keeps the whole game" {
   set_time_limit(4m)
-  (tab, first) = start()
-  var game = throw_first(1, tab, first)
+  var (tab, game) = start()
+  throw(tab, edit game, mixed_throws()[0])
   tab.set_storage_full(true)
   throw(tab, edit game, mixed_throws()[1])
   expect tab.stored(:local, "game/1") is none
@@ -239,7 +220,8 @@ test "after a throw that the browser wouldn't save, the next that it does keeps 
 
 test "a finished game is kept until its score could be saved" {
   set_time_limit(4m)
-  tab = throw_tenth()
+  (tab, _) = start_after(9)
+  throw_tenth(tab)
   tab.set_storage_full(true)
   wait(5s)
   expect results_title(tab) == "2 of 6 toys rescued"
@@ -306,7 +288,8 @@ test "a game that ends leaves another tab's, which has the same throws and a hin
   set_time_limit(4m)
   (other, game) = start_after(9)
   ask(other, 1)
-  one = throw_tenth()
+  (one, _) = start_after(9)
+  throw_tenth(one)
   click_on(other, game, mixed_throws()[9].target)
   other.close()
   wait(5s)
@@ -336,7 +319,7 @@ test "a game from before there was a take-back has one, and each heap keeps its 
   expect standing(tab) == "8 pebbles left, 4,800 spilled, 3 of 6 toys clear"
   expect clear_toys(tab).has("5. car")
   tab.click("Go to the next heap")
-  _ = throw_first(1, tab, Puzzle.numbered(2).start)
+  throw_first(tab, 1, heap_number: 2)
   tab.click("Take back")
   expect standing(tab) == fresh and grains(tab).on_heap == "81,959"
   tab.click("Go to the previous heap")
@@ -501,8 +484,8 @@ test "a player who leaves after taking back sees just what one who stays does" {
   stayer = open_tab("/?heap=3", browser: "another")
   stayer.set_frame_rate(4)
   for tab in [leaver, stayer] {
-    var game = throw_first(1, tab, Puzzle.numbered(3).start)
-    throw(tab, edit game, Pebble { ..mixed_throws()[1], stance: :left })
+    var game = after_throws(0, heap_number: 3)
+    throw_each(tab, edit game, [mixed_throws()[0], Pebble { ..mixed_throws()[1], stance: :left }])
     tab.click("Take back")
   }
 

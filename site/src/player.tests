@@ -1,19 +1,17 @@
 // What a player does with the page, for the page tests.
-import test_tabs { BrowserTab, becomes_true, css, open_blank_tab, open_tab, wait }
+import test_tabs { BrowserTab, becomes_true, css, open_blank_tab, wait }
 import ./camera { Point }
 import ./game { Game }
 import ./grid { Cell }
-import ./helpers { lob }
+import ./helpers { after_throws, mixed_throws }
 import ./pebble { Pebble }
-import ./puzzle { Puzzle }
 import ./readings { in_scene, scene }
 
 // Opens the page, along with a copy of its game for the test to keep in step.
 pub fn start(heap_number: Int = 1) -> (BrowserTab, Game) {
-  tab = open_tab(if heap_number == 1 { "/" } else { "/?heap={heap_number}" })
-  tab.set_frame_rate(4)
-  wait(500ms)
-  (tab, Puzzle.numbered(heap_number).start)
+  tab = open_blank_tab()
+  visit_heap(tab, heap_number)
+  (tab, after_throws(0, heap_number: heap_number))
 }
 
 // A touch screen makes the buttons larger.
@@ -21,10 +19,32 @@ pub fn start_on_phone(width: Int, height: Int, heap_number: Int = 1) -> (Browser
   tab = open_blank_tab()
   tab.add_touch_screen()
   tab.resize(width, height)
-  tab.visit("/?heap={heap_number}")
+  visit_heap(tab, heap_number)
+  (tab, after_throws(0, heap_number: heap_number))
+}
+
+// Opens the page on a kept game, which saves the wait of making its throws.
+pub fn start_after(count: Int, heap_number: Int = 1) -> (BrowserTab, Game) {
+  tab = open_blank_tab()
+  keep_first(tab, count, heap_number: heap_number)
+  visit_heap(tab, heap_number)
+  (tab, after_throws(count, heap_number: heap_number))
+}
+
+fn visit_heap(tab: BrowserTab, heap_number: Int) {
+  tab.visit(if heap_number == 1 { "/" } else { "/?heap={heap_number}" })
   tab.set_frame_rate(4)
   wait(500ms)
-  (tab, Puzzle.numbered(heap_number).start)
+}
+
+// Saves the first few of the mixed throws. The text is spelled out, since every version of the page
+// has written it this way and has to go on reading it.
+pub fn keep_first(tab: BrowserTab, count: Int, heap_number: Int = 1) {
+  throws = mixed_throws()[..count].map(pebble => {
+    "\{\"stance\":\"middle\",\"target\":\{\"x\":{pebble.target.x},\"y\":{pebble.target.y}}}"
+  })
+
+  tab.store(:local, "game/{heap_number}", "\{\"throws\":[{throws.join(",")}]}")
 }
 
 pub fn point_at(tab: BrowserTab, game: Game, cell: Cell) {
@@ -55,6 +75,7 @@ pub fn wait_for_slide(tab: BrowserTab) {
   expect becomes_true(30s, () => tab.attribute(scene(), "aria-busy") != "true")
 }
 
+// Makes the throw on the page and in `game`, and waits for the sand to stop.
 pub fn throw(tab: BrowserTab, edit game: Game, pebble: Pebble) {
   tab.click(pebble.stance.label)
   click_on(tab, game, pebble.target)
@@ -62,38 +83,19 @@ pub fn throw(tab: BrowserTab, edit game: Game, pebble: Pebble) {
   game.play(pebble)
 }
 
-// A game on the first heap that goes only partly well.
-pub fn mixed_throws() -> List<Pebble> {
-  targets = [
-    (6, 13), (-14, 13), (7, 10), (0, 25), (-4, 18), (22, 8), (-21, 4), (12, 20), (-9, 21),
-    (-22, 10),
-  ]
-  targets.map(((x, y)) => lob(x, y))
+pub fn throw_each(tab: BrowserTab, edit game: Game, pebbles: [Pebble]) {
+  for pebble in pebbles { throw(tab, edit game, pebble) }
 }
 
-// The game after the first few of the mixed throws.
-pub fn after_throws(count: Int, heap_number: Int = 1) -> Game {
-  var game = Puzzle.numbered(heap_number).start
-  for pebble in mixed_throws()[..count] { game.play(pebble) }
-  game
+// Makes the first few of the mixed throws, on a heap that has had none.
+pub fn throw_first(tab: BrowserTab, count: Int, heap_number: Int = 1) {
+  var game = after_throws(0, heap_number: heap_number)
+  throw_each(tab, edit game, mixed_throws()[..count])
 }
 
-// Opens the page on those throws, kept in the form that it had before there were hints.
-pub fn start_after(count: Int, heap_number: Int = 1) -> (BrowserTab, Game) {
-  tab = open_blank_tab()
-  keep_old_throws(tab, count, heap_number)
-  tab.visit("/?heap={heap_number}")
-  tab.set_frame_rate(4)
-  wait(500ms)
-  (tab, after_throws(count, heap_number: heap_number))
-}
-
-pub fn keep_old_throws(tab: BrowserTab, count: Int, heap_number: Int) {
-  throws = mixed_throws()[..count].map(pebble => {
-    "\{\"stance\":\"middle\",\"target\":\{\"x\":{pebble.target.x},\"y\":{pebble.target.y}}}"
-  })
-
-  tab.store(:local, "game/{heap_number}", "\{\"throws\":[{throws.join(",")}]}")
+// Makes the last of the mixed throws, after the other nine, and returns while it's in the air.
+pub fn throw_tenth(tab: BrowserTab, heap_number: Int = 1) {
+  click_on(tab, after_throws(9, heap_number: heap_number), mixed_throws()[9].target)
 }
 
 // Toys go by the numbers on their flags.

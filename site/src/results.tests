@@ -1,11 +1,10 @@
 import random
 import test_tabs { BoundingBox, BrowserTab, becomes_true, css, role, wait }
 import ./camera { Point }
-import ./game { Game }
-import ./helpers { at, lob }
+import ./helpers { after_throws, at, lob, mixed_throws }
 import ./player {
-  after_throws, click_on, keep_old_throws, mixed_throws, press_at, start, start_after,
-  start_on_phone, throw, wait_for_slide,
+  click_on, keep_first, press_at, start, start_after, start_on_phone, throw, throw_each,
+  throw_first, throw_tenth, wait_for_slide,
 }
 import ./readings {
   are_results_open, charted, grains, heading, in_window, middle_of, pebbles_left, results_title,
@@ -26,9 +25,8 @@ test verdict {
 
 test "a game that clears no toy still gets its results, its chart and a score" {
   set_time_limit(3m)
-  (tab, first) = start()
-  var game = first
-  for _ in 0..10 { throw(tab, edit game, lob(0, 26)) }
+  var (tab, game) = start()
+  throw_each(tab, edit game, List.filled(10, lob(0, 26)))
   wait(2s)
   expect results_title(tab) == "0 of 6 toys rescued" and tab.count(css(".rescued")) == 0
   expect tab.texts(css(".missed small")) == [
@@ -40,8 +38,7 @@ test "a game that clears no toy still gets its results, its chart and a score" {
 
 test "after ten throws, the page shows the rescued toys and charts the avalanches" {
   set_time_limit(3m)
-  (tab, first) = start()
-  var game = first
+  var (tab, game) = start()
   tab.store(:local, "scores", `{"best":[[1,4]]}`)
   for pebble in mixed_throws() {
     expect not tab.is_visible("See the results")
@@ -89,12 +86,13 @@ test "starting over in the middle of a flight or a slide leaves nothing of it be
   expect tab.screen() == fresh
 }
 
-// Makes the tenth of the mixed throws, and returns as soon as "See the results" appears, with its
+// Ends a game in a window of this size, and returns as soon as "See the results" appears, with its
 // box.
-fn finish_game(width: Int, height: Int) -> (BrowserTab, BoundingBox) {
-  var (tab, game) = start_after(9)
+fn reach_the_button(width: Int, height: Int) -> (BrowserTab, BoundingBox) {
+  (tab, _) = start_after(9)
   tab.resize(width, height)
-  throw(tab, edit game, mixed_throws()[9])
+  throw_tenth(tab)
+  wait_for_slide(tab)
   expect not are_results_open(tab)
   (tab, tab.bounding_box("See the results"))
 }
@@ -102,7 +100,7 @@ fn finish_game(width: Int, height: Int) -> (BrowserTab, BoundingBox) {
 test "a late click on See the results leaves them open, and their buttons work soon after" {
   set_time_limit(3m)
   (width, height) = each((1366, 625), (1280, 800))
-  (tab, button) = finish_game(width, height)
+  (tab, button) = reach_the_button(width, height)
   expect becomes_true(2s, () => are_results_open(tab))
   wait(250ms)
   press_at(tab, css("dialog"), middle_of(button), false)
@@ -115,7 +113,7 @@ test "a late click on See the results leaves them open, and their buttons work s
 
 test "a second click on See the results leaves them open, and Escape closes them at once" {
   set_time_limit(3m)
-  (tab, button) = finish_game(1366, 625)
+  (tab, button) = reach_the_button(1366, 625)
   tab.click("See the results")
   wait(600ms)
   press_at(tab, css("dialog"), middle_of(button), false)
@@ -126,9 +124,9 @@ test "a second click on See the results leaves them open, and Escape closes them
 
 test "closing the results ends the wait, so See the results opens them again within that second" {
   set_time_limit(3m)
-  var (tab, game) = start()
+  (tab, _) = start()
   tab.resize(1366, 625)
-  for pebble in mixed_throws() { throw(tab, edit game, pebble) }
+  throw_first(tab, 10)
   expect becomes_true(2s, () => are_results_open(tab))
   wait(200ms)
   tab.press("escape")
@@ -147,7 +145,7 @@ fn reopen(tab: BrowserTab) {
 test "for a second after the results open, no press where their button was does anything" {
   set_time_limit(4m)
   (width, height) = each((1366, 625), (1024, 700), (1280, 800), (390, 844), (844, 390))
-  (tab, button) = finish_game(width, height)
+  (tab, button) = reach_the_button(width, height)
   expect becomes_true(2s, () => are_results_open(tab))
   results = tab.screen()
   var rng = random.new(width)
@@ -169,7 +167,7 @@ test "for a second after the results open, no press where their button was does 
 test "a press there does nothing even if it began before the results opened, or ends after that second" {
   set_time_limit(4m)
   (width, height) = each((1366, 625), (1280, 800))
-  (tab, button) = finish_game(width, height)
+  (tab, button) = reach_the_button(width, height)
   wait(700ms)
   tab.finger_down("See the results", button.width / 2.0, button.height / 2.0)
   expect becomes_true(1s, () => are_results_open(tab))
@@ -189,7 +187,7 @@ test "a press there does nothing even if it began before the results opened, or 
 
 test "keys and presses elsewhere work at once, and a press there works after the second" {
   set_time_limit(4m)
-  (tab, button) = finish_game(1280, 800)
+  (tab, button) = reach_the_button(1280, 800)
   for is_finger in [false, true] {
     for (delay, place) in [
       (0ms, Point { ..middle_of(button), x: button.x - 3.0 }),
@@ -226,9 +224,9 @@ fn expect_stays_scrolled(tab: BrowserTab, pixels: F64) {
   expect scrolled(tab) == pixels
 }
 
-// Makes the first few of the mixed throws, and returns while the last is in the air. It doesn't
-// use `throw`, whose steps scroll their targets into view.
-fn lob_mixed(tab: BrowserTab, take game: Game, count: Int) {
+// Unlike `throw_first`, this scrolls nothing into view, and returns while the last is in the air.
+fn throw_first_unscrolled(tab: BrowserTab, count: Int, heap_number: Int = 1) {
+  var game = after_throws(0, heap_number: heap_number)
   for pebble in mixed_throws()[..count] {
     wait_for_slide(tab)
     press_at(tab, css("main"), in_window(tab, camera.top_of(game.heap, pebble.target)), false)
@@ -244,8 +242,8 @@ fn wait_for_results(tab: BrowserTab) {
 test "on a phone that's scrolled to its foot, Next heap shows the whole of the new heap" {
   set_time_limit(4m)
   (width, height) = each((390, 844), (360, 640), (844, 390))
-  (tab, game) = start_on_phone(width, height)
-  lob_mixed(tab, game, 10)
+  (tab, _) = start_on_phone(width, height)
+  throw_first_unscrolled(tab, 10)
   tab.scroll_by(scene(), 0.0, to_the_foot)
   wait_for_results(tab)
   expect results_title(tab) == "2 of 6 toys rescued" and scrolled(tab) > 0.0
@@ -259,10 +257,10 @@ test "on a phone that's scrolled to its foot, Next heap shows the whole of the n
 
 test "Enter on Next heap starts from the top, and an arrow then keeps the scroll" {
   set_time_limit(3m)
-  (tab, game) = start()
+  (tab, _) = start()
   tab.resize(1366, 625)
   tab.scroll_by(scene(), 0.0, to_the_foot)
-  lob_mixed(tab, game, 10)
+  throw_first_unscrolled(tab, 10)
   wait_for_results(tab)
   expect scrolled(tab) > 0.0
   tab.press_in("Next heap", "enter")
@@ -276,12 +274,12 @@ test "Enter on Next heap starts from the top, and an arrow then keeps the scroll
 
 test "results that are opened again lead to the top of a game under way" {
   set_time_limit(3m)
-  (tab, second) = start(heap_number: 2)
+  (tab, _) = start(heap_number: 2)
   tab.resize(800, 600)
-  lob_mixed(tab, second, 2)
+  throw_first_unscrolled(tab, 2, heap_number: 2)
   tab.click("Go to the previous heap")
   tab.scroll_by(css("h1"), 0.0, 150.0)
-  lob_mixed(tab, after_throws(0), 10)
+  throw_first_unscrolled(tab, 10)
   wait_for_results(tab)
   tab.press("escape")
   expect_stays_scrolled(tab, 150.0)
@@ -296,10 +294,10 @@ test "results that are opened again lead to the top of a game under way" {
 
 test "the first heap follows the last from the top, and one Back returns to where the page was" {
   set_time_limit(3m)
-  (tab, game) = start(heap_number: 9999)
+  (tab, _) = start(heap_number: 9999)
   tab.resize(1366, 625)
   tab.scroll_by(scene(), 0.0, to_the_foot)
-  lob_mixed(tab, game, 10)
+  throw_first_unscrolled(tab, 10, heap_number: 9999)
   wait_for_results(tab)
   foot = scrolled(tab)
   expect results_title(tab) == "5 of 6 toys rescued" and foot > 0.0
@@ -314,10 +312,10 @@ test "the first heap follows the last from the top, and one Back returns to wher
 
 test "the other ways out of the results leave the page scrolled as it was" {
   set_time_limit(4m)
-  (tab, game) = start()
+  (tab, _) = start()
   tab.resize(800, 600)
   tab.scroll_by(css("h1"), 0.0, 150.0)
-  lob_mixed(tab, game, 10)
+  throw_first_unscrolled(tab, 10)
   wait_for_results(tab)
   tab.click(each("Close", "Try again", "Show me how"))
   expect not are_results_open(tab) and heading(tab) == ["Heap 1", "Best: 2 toys"]
@@ -340,9 +338,9 @@ fn press_by(tab: BrowserTab, target: Str, press: Press) {
 fn open_scrolled_results(tab: BrowserTab, edit rng: random.Rng, opening: Opening) -> Int {
   (width, height) = (rng.between(320, 1400), rng.between(320, 630))
   tab.resize(width, height)
-  keep_old_throws(tab, 9, 1)
+  keep_first(tab, 9)
   tab.visit("/")
-  click_on(tab, after_throws(9), mixed_throws()[9].target)
+  throw_tenth(tab)
   tab.scroll_by(scene(), 0.0, F64(rng.between(1, 600)))
 
   // Unlike `click`, `fire_event` doesn't scroll the button into view.
@@ -365,7 +363,7 @@ test "in any window and from any scroll, Next heap starts from the top, however 
   (tab, _) = start_on_phone(390, 844)
   for opening in Opening.all {
     for throws in [0, 3] {
-      keep_old_throws(tab, throws, 2)
+      keep_first(tab, throws, heap_number: 2)
       _ = open_scrolled_results(tab, edit rng, opening)
       press_by(tab, "Next heap", press)
       expect_stays_scrolled(tab, 0.0)
@@ -400,7 +398,7 @@ test "in any window and from any scroll, the results' other buttons leave the sc
 
 test "a scroll that comes straight after Next heap is the player's own, and stands" {
   set_time_limit(3m)
-  (tab, _) = finish_game(800, 600)
+  (tab, _) = reach_the_button(800, 600)
   wait_for_results(tab)
   tab.click("Next heap")
   tab.scroll_by(css("h1"), 0.0, 30.0)

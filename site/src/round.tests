@@ -1,5 +1,5 @@
+import ./helpers { mixed_throws }
 import ./hint_search { best_hint }
-import ./player { mixed_throws }
 
 // The first heap's toys.
 const boat = 0

@@ -1,15 +1,13 @@
 import test_tabs { BrowserTab, becomes_true, css, role, wait }
-import ./game { Game }
 import ./helpers { at, lob }
-import ./player { click_on, mixed_throws, start, wait_for_slide }
+import ./player { click_on, start, throw_first, throw_tenth, wait_for_slide }
 import ./readings { grains, heading, pebbles_left, results_title, scene }
 
 with test_tabs
 
 fn watch_demo() -> BrowserTab {
-  (tab, first) = start()
-  var played = first
-  for pebble in mixed_throws() { player.throw(tab, edit played, pebble) }
+  (tab, _) = start()
+  throw_first(tab, 10)
   wait(2s)
   tab.click("Show me how")
   tab
@@ -39,18 +37,11 @@ test "the player can take over partway through the demonstration" {
   expect pebbles_left(tab) == "9 pebbles left"
 }
 
-// Makes nine throws, and returns the game so far.
-fn throw_nine(tab: BrowserTab, take played: Game) -> Game {
-  for pebble in mixed_throws()[..9] { player.throw(tab, edit played, pebble) }
-  played
-}
-
-fn last_target() -> Cell { mixed_throws()[9].target }
-
 test "a game that's left during its last throw earns no score while it's away, on any heap" {
   set_time_limit(4m)
-  (tab, first) = start()
-  click_on(tab, throw_nine(tab, first), last_target())
+  (tab, _) = start()
+  throw_first(tab, 9)
+  throw_tenth(tab)
   expect pebbles_left(tab) == "0 pebbles left"
   tab.click("Go to the next heap")
   wait(5s)
@@ -59,11 +50,12 @@ test "a game that's left during its last throw earns no score while it's away, o
 
 test "two tabs that finish together keep both of their scores" {
   set_time_limit(4m)
-  (one, first) = start()
-  (other, second) = start(heap_number: 2)
-  (first_played, second_played) = (throw_nine(one, first), throw_nine(other, second))
-  click_on(one, first_played, last_target())
-  click_on(other, second_played, last_target())
+  (one, _) = start()
+  (other, _) = start(heap_number: 2)
+  throw_first(one, 9)
+  throw_first(other, 9, heap_number: 2)
+  throw_tenth(one)
+  throw_tenth(other, heap_number: 2)
   wait(10s)
   expect results_title(other) == "4 of 6 toys rescued"
   one.visit("/?heap=2")

@@ -61,8 +61,7 @@ test "the list holds still during a slide, and then it and the picture show what
 
 test "a toy that's been glimpsed keeps its name once it's covered up" with test_tabs {
   set_time_limit(2m)
-  (tab, first) = start()
-  var game = first
+  var (tab, game) = start()
   throw(tab, edit game, lob(-13, 17))
   throw(tab, edit game, lob(-11, 19))
   expect tab.count(css(".shelf li:nth-child(2) .sandy")) == 9

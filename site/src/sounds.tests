@@ -1,9 +1,8 @@
 import test_tabs { BrowserTab, becomes_true, open_tab, wait }
 import ./game { Game }
+import ./helpers { mixed_throws }
 import ./pebble { Pebble }
-import ./player {
-  ask, click_on, keep_old_throws, mixed_throws, start, start_after, throw, wait_for_slide,
-}
+import ./player { ask, keep_first, start, start_after, throw, throw_tenth, wait_for_slide }
 import ./readings { pebbles_left, scene }
 
 type SilentAudio {}
@@ -113,17 +112,14 @@ test "taking a throw back is silent, even if that clears a toy or hides one" {
   expect silence == "" and tab.is_visible("That throw was taken back.")
 }
 
-// Makes the tenth throw, perhaps reloads while it's in the air, and waits for the results.
-fn reach_results(is_reloaded: Bool) -> BrowserTab {
-  (tab, game) = start_after(9)
-  click_on(tab, game, mixed_throws()[9].target)
+// What's heard of each of the demonstration's ten throws, after a game whose tenth may have been
+// in the air at a reload.
+fn hear_demo(is_reloaded: Bool = false, is_on: Bool = true) -> List<Text> {
+  (tab, _) = start_after(9)
+  throw_tenth(tab)
   if is_reloaded { expect heard(() => tab.reload()) == "" } else { wait_for_slide(tab) }
   expect heard(() => wait(3s)) == "" and tab.is_visible("2 of 6 toys rescued")
-  tab
-}
-
-// What's heard of each of the demonstration's ten throws.
-fn hear_demo(tab: BrowserTab) -> List<Text> {
+  if not is_on { tab.store(:local, "is_muted", "true") }
   tab.click("Show me how")
   var sounds = List<Text>()
   for left in reverse 0..10 {
@@ -138,12 +134,11 @@ fn hear_demo(tab: BrowserTab) -> List<Text> {
 
 test "the demonstration sounds the same after a reload as without one, unless the sound is off" {
   set_time_limit(5m)
-  stayed = hear_demo(reach_results(false))
+  stayed = hear_demo()
   expect stayed.all(sound => sound.starts_with("thud")) and stayed.has("thud hiss cheer")
-  returned = reach_results(true)
   is_on = each(true, false)
-  if not is_on { returned.store(:local, "is_muted", "true") }
-  expect hear_demo(returned) == (if is_on { stayed } else { List.filled(10, Text("")) })
+  returned = hear_demo(is_reloaded: true, is_on: is_on)
+  expect returned == (if is_on { stayed } else { List.filled(10, Text("")) })
 }
 
 type Arrival = by_link | by_arrow | by_back | muted_until_another_tab_unmutes
@@ -155,7 +150,7 @@ fn arrive(arrival: Arrival, throws: Int) -> BrowserTab {
   tab.set_frame_rate(4)
   if arrival == :muted_until_another_tab_unmutes { tab.store(:local, "is_muted", "true") }
   tab.visit("/?heap=2")
-  keep_old_throws(tab, throws, 1)
+  keep_first(tab, throws)
   match arrival {
     :by_link | :muted_until_another_tab_unmutes => tab.visit("/")
     :by_arrow => tab.click("Go to the previous heap")

@@ -11,8 +11,7 @@ with test_tabs
 
 test "a click throws one pebble, and the grains still add up" {
   set_time_limit(2m)
-  (tab, first) = start()
-  var game = first
+  var (tab, game) = start()
   total = box_cells.sum(cell => game.heap.height(cell))
   throw(tab, edit game, lob(10, 8))
   left = box_cells.sum(cell => game.heap.height(cell))
@@ -69,8 +68,7 @@ test "letting go off the sand, or a right click, throws nothing" {
 
 test "a finger throws where it's lifted, and not if it's interrupted or is a second finger" {
   set_time_limit(2m)
-  (tab, first) = start()
-  var game = first
+  var (tab, game) = start()
   (x, y) = in_scene(tab, camera.top_of(game.heap, at(10, 8)))
   tab.finger_down(scene(), x, y)
   tab.cancel_touch()
@@ -88,8 +86,7 @@ test "a finger throws where it's lifted, and not if it's interrupted or is a sec
 
 test "a steep slope is drawn red, and is yellow once it has slid" {
   set_time_limit(2m)
-  (tab, first) = start()
-  var game = first
+  var (tab, game) = start()
   steep = at(-15, 13)
   expect game.heap.slope(steep) >= 98
   before = color_at(tab, camera.top_of(game.heap, steep))
@@ -112,8 +109,7 @@ test "the aim marks the cells that will be hit and where their grains will go, u
 
 test "spilled sand piles up on its own side of the lawn, until the game starts over" {
   set_time_limit(2m)
-  (tab, first) = start()
-  var game = first
+  var (tab, game) = start()
   (left, right) = (Point { x: 234.0, y: 577.0 }, Point { x: 766.0, y: 577.0 })
   throw(tab, edit game, lob(6, 13))
   expect color_at(tab, right).a == 255 and color_at(tab, left).a == 0

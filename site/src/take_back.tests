@@ -1,8 +1,8 @@
 import test_tabs { BrowserTab, becomes_true, css, role, wait }
-import ./helpers { at }
+import ./helpers { after_throws, at, mixed_throws }
 import ./pebble { Pebble }
 import ./player {
-  after_throws, ask_button, click_on, mixed_throws, start, start_after, throw, wait_for_slide,
+  ask_button, click_on, start, start_after, throw, throw_each, throw_first, wait_for_slide,
 }
 import ./readings {
   Grains, charted, clear_toys, grains, heading, pebbles_left, picture, scene, take_back_state,
@@ -16,12 +16,6 @@ const taken_back =
 
 fn at_the_boat() -> Pebble { Pebble { stance: :left, target: at(-14, 10) } }
 
-// Makes the first few of the mixed throws in a new game.
-fn throw_first(count: Int, tab: BrowserTab, heap_number: Int = 1) {
-  var game = after_throws(0, heap_number: heap_number)
-  for pebble in mixed_throws()[..count] { throw(tab, edit game, pebble) }
-}
-
 fn pebbles_and_grains(tab: BrowserTab) -> Text {
   Grains { on_heap, spilled, .. } = grains(tab)
   "{pebbles_left(tab)}, {on_heap} on the heap, {spilled} spilled"
@@ -30,7 +24,7 @@ fn pebbles_and_grains(tab: BrowserTab) -> Text {
 test "a throw that buried a toy is taken back, and the next one can't be" {
   set_time_limit(3m)
   (tab, _) = start()
-  throw_first(3, tab)
+  throw_first(tab, 3)
   expect tab.texts(css(".shelf small"))[4] == "Buried again, 3 grains deep"
   expect take_back_state(tab) == "Not used, enabled"
   tab.click("Take back")
@@ -54,7 +48,7 @@ test "taking back the first throw hides its toys again, and stays used after a r
   set_time_limit(3m)
   (tab, game) = start()
   before = picture(tab, game)
-  throw_first(1, tab)
+  throw_first(tab, 1)
   expect named_toys(tab) == ["robot", "car", "teddy"]
   tab.click("Take back")
   for _ in 0..2 {
@@ -67,7 +61,7 @@ test "taking back the first throw hides its toys again, and stays used after a r
     tab.reload()
   }
 
-  throw_first(1, tab)
+  throw_first(tab, 1)
   expect words(tab).contains(" 445 cells gave way") and take_back_state(tab) == "Used, disabled"
   expect pebbles_and_grains(tab) == "9 pebbles left, 76,366 on the heap, 3,665 spilled"
 }
@@ -75,11 +69,11 @@ test "taking back the first throw hides its toys again, and stays used after a r
 test "starting over with no throw standing gives a new take-back" {
   set_time_limit(3m)
   (tab, _) = start()
-  throw_first(1, tab)
+  throw_first(tab, 1)
   tab.click("Take back")
   tab.click("Start over")
   expect take_back_state(tab) == "Not used, disabled" and tab.stored(:local, "game/1") is none
-  throw_first(2, tab)
+  throw_first(tab, 2)
   tab.click("Take back")
   expect pebbles_and_grains(tab) == "9 pebbles left, 76,366 on the heap, 3,665 spilled"
   expect clear_toys(tab) == ["5. car", "6. teddy"]
@@ -89,12 +83,12 @@ test "starting over with no throw standing gives a new take-back" {
 test "a game is charted and scored on the ten throws that stand, and the next has its own take-back" {
   set_time_limit(4m)
   (tab, _) = start()
-  throw_first(9, tab)
+  throw_first(tab, 9)
   expect words(tab).contains("buried the duck")
   tab.click("Take back")
   expect pebbles_and_grains(tab) == "2 pebbles left, 74,966 on the heap, 5,065 spilled"
   var game = after_throws(8)
-  for pebble in [at_the_boat(), mixed_throws()[9]] { throw(tab, edit game, pebble) }
+  throw_each(tab, edit game, [at_the_boat(), mixed_throws()[9]])
   wait(2s)
   expect tab.texts(css(".rescued b")) == ["boat", "duck", "robot", "teddy"]
   expect heading(tab) == ["Heap 1", "Best: 4 toys"]
@@ -102,7 +96,7 @@ test "a game is charted and scored on the ten throws that stand, and the next ha
   expect tab.stored(:local, "game/1") is none
 
   tab.click("Try again")
-  throw_first(1, tab)
+  throw_first(tab, 1)
   expect take_back_state(tab) == "Not used, enabled"
 }
 
