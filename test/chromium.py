@@ -13,6 +13,16 @@ def skip(reason):
     sys.exit(0)
 
 
+def poll(read, is_right, complaint, seconds=40):
+    """Returns what `read` gives once that's right. If it isn't in time, fails with the complaint about it."""
+    deadline = time.monotonic() + seconds
+    while not is_right(seen := read()):
+        if time.monotonic() > deadline:
+            sys.exit(complaint(seen))
+        time.sleep(0.05)
+    return seen
+
+
 class Tab:
     def __init__(self, flags):
         (their_input, self.commands), (self.replies, their_output) = os.pipe(), os.pipe()
@@ -45,21 +55,13 @@ class Tab:
 
     def expect(self, query, pebbles):
         """Waits for the page at this query to be at rest with so many pebbles left."""
-        deadline = time.monotonic() + 40
-        while time.monotonic() < deadline:
-            shown = self.run("""location.search + " " + document.querySelector("#pebbles-left").innerText
-                + (document.querySelector("#scene").ariaBusy == "true" ? ", busy" : "")""")
-            if shown == f"{query} {pebbles} {'pebble' if pebbles == 1 else 'pebbles'} left":
-                return
-            time.sleep(0.1)
-        sys.exit(f"expected {pebbles} pebbles left at {query}, and saw {shown!r}")
+        script = """location.search + " " + document.querySelector("#pebbles-left").innerText
+            + (document.querySelector("#scene").ariaBusy == "true" ? ", busy" : "")"""
+        wanted = f"{query} {pebbles} {'pebble' if pebbles == 1 else 'pebbles'} left"
+        poll(lambda: self.run(script), lambda shown: shown == wanted, lambda shown: f"expected {wanted!r}, and saw {shown!r}")
 
     def until(self, condition):
-        deadline = time.monotonic() + 40
-        while not self.run(condition):
-            if time.monotonic() > deadline:
-                sys.exit(f"this never came true: {condition}")
-            time.sleep(0.05)
+        poll(lambda: self.run(condition), bool, lambda _: f"this never came true: {condition}")
 
     def resize(self, width, height):
         self.call("Emulation.setDeviceMetricsOverride", width=width, height=height, deviceScaleFactor=1, mobile=False)

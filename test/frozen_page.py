@@ -7,18 +7,14 @@ A page test always loads the page afresh, and has no real workers, so this drive
 its debugging pipe.
 """
 import http.server, sys, time
-from chromium import open_site, skip
+from chromium import open_site, poll, skip
 
 
 def ask(tab, toy, then=""):
     """Asks about a toy, and returns what the page says once it has stopped looking."""
     tab.run(f'document.querySelector(".asks button:nth-child({toy})").click(); {then}')
-    deadline = time.monotonic() + 40
-    while time.monotonic() < deadline:
-        time.sleep(0.1)
-        if "Looking" not in hints(tab):
-            return hints(tab)
-    sys.exit("the page is still looking")
+    time.sleep(0.1)  # The page needs a moment to say that it's looking.
+    return poll(lambda: hints(tab), lambda said: "Looking" not in said, lambda _: "the page is still looking")
 
 
 def hints(tab):

@@ -3,8 +3,8 @@
 
 A page test can't take a 2D canvas's pixels away, so this restarts Chromium's GPU process.
 """
-import itertools, sys, time
-from chromium import open_site
+import itertools, time
+from chromium import open_site, poll
 
 SOFTWARE_GPU = ["--use-angle=swiftshader", "--enable-unsafe-swiftshader", "--ignore-gpu-blocklist"]
 
@@ -46,12 +46,11 @@ def game(tab):
 
 
 def expect_picture(tab, wanted, when):
-    deadline = time.monotonic() + 20
-    while (shown := tab.run("picture()")) != wanted:
-        if time.monotonic() > deadline:
-            wrong = sum(a != b for a, b in zip(shown.split(","), wanted.split(",")))
-            sys.exit(f"{when}, {wrong} of the picture's {50 * 36 * 4} numbers are wrong")
-        time.sleep(0.2)
+    def complaint(shown):
+        wrong = sum(a != b for a, b in zip(shown.split(","), wanted.split(",")))
+        return f"{when}, {wrong} of the picture's {50 * 36 * 4} numbers are wrong"
+
+    poll(lambda: tab.run("picture()"), lambda shown: shown == wanted, complaint, seconds=20)
 
 
 def restart_gpu(tab):
