@@ -57,16 +57,16 @@ view Page() {
 view Commentary() {
   <p class="commentary" role="status">
     if session.is_demo {
-      <strong>"Here’s one way to rescue them all."</strong>
-      <span class="muted">"It doesn’t count toward your best score."</span>
+      <strong>{commentary.demo_headline}</strong>
+      <span class="muted">{commentary.demo_detail}</span>
     } else if session.is_busy {
-      <strong>"There it goes…"</strong>
+      <strong>{commentary.busy_headline}</strong>
     } else if session.hint is some(hint) {
       <strong>{commentary.hint_headline(hint)}</strong>
       <span>{commentary.hint_detail(session.rested, hint)}</span>
     } else if session.has_just_taken_back {
-      <strong>"That throw was taken back."</strong>
-      <span class="muted">"You have the pebble again. Every throw from here is final."</span>
+      <strong>{commentary.taken_back_headline}</strong>
+      <span class="muted">{commentary.taken_back_detail}</span>
     } else {
       <strong>{commentary.headline(session.rested)}</strong>
       <span class="muted">{commentary.detail(session.rested)}</span>

@@ -1,6 +1,7 @@
 // Draws the child from behind, in a sun hat.
 import browser
 import ./camera { Point }
+import ./flight { hand }
 import ./pen { Pen, disc, line, oval, slab }
 import ./throw_picture { draw_pebble }
 
@@ -31,8 +32,8 @@ fn draw_legs(pen: Pen) {
 fn draw_arms(pen: Pen, has_pebble: Bool) {
   line(pen, skin, 9.0, [(-17.0, -66.0), (-28.0, -54.0), (-28.0, -42.0)])
   if has_pebble {
-    line(pen, skin, 9.0, [(17.0, -66.0), (32.0, -60.0), (38.0, -73.0)])
-    draw_pebble(pen, Point { x: 38.0, y: -80.0 }, 0.0)
+    line(pen, skin, 9.0, [(17.0, -66.0), (32.0, -60.0), (hand.x, hand.y + 7.0)])
+    draw_pebble(pen, hand, 0.0)
   } else {
     line(pen, skin, 9.0, [(17.0, -66.0), (31.0, -82.0), (35.0, -102.0)])
   }

@@ -6,6 +6,12 @@ import ./hint { Hint }
 import ./pebble { Stance }
 import ./toy { Kind }
 
+pub const demo_headline = "Here’s one way to rescue them all."
+pub const demo_detail = "It doesn’t count toward your best score."
+pub const busy_headline = "There it goes…"
+pub const taken_back_headline = "That throw was taken back."
+pub const taken_back_detail = "You have the pebble again. Every throw from here is final."
+
 pub fn headline(game: Game) -> Text {
   avalanche = game.avalanches.last() else return "Click or tap the sand to lob a pebble."
   magnitude = avalanche.magnitude() else return "Thud. The slope held."
@@ -75,9 +81,4 @@ pub fn hint_detail(game: Game, hint: Hint) -> Text {
   name = toy_name(game, hint.toy)
   if hint.depth == 0 { return "A throw at the blue ring uncovers {name}." }
   "A throw at the blue ring leaves {name} at {hint.depth.with_noun("grain", "grains")} deep."
-}
-
-pub fn no_hint(game: Game, toy: Int) -> Text {
-  help = if game.is_last_pebble() { "uncovers" } else { "helps" }
-  "No safe throw nearby {help} {toy_name(game, toy)}, so no hint was spent."
 }

@@ -5,6 +5,9 @@ import ./pebble { Pebble, Stance }
 
 const flight_seconds = 0.7
 
+// Where the child holds the pebble, measured from their feet.
+pub const hand = Point { x: 38.0, y: -80.0 }
+
 // `progress` runs from 0 to 1, over the throw or over the bounce that follows it.
 pub data Flight { pebble: Pebble, progress: F64 = 0.0 }
 
@@ -20,10 +23,10 @@ pub fn feet(stance: Stance) -> Point {
 }
 
 pub fn position(heap: Heap, pebble: Pebble, progress: F64) -> Point {
-  hand = Point { x: feet(pebble.stance).x + 38.0, y: feet(pebble.stance).y - 80.0 }
+  start = Point { x: feet(pebble.stance).x + hand.x, y: feet(pebble.stance).y + hand.y }
   target = camera.top_of(heap, pebble.target)
-  below = hand.toward(target, progress)
-  rise = 50.0 + 0.26 * hand.distance_to(target)
+  below = start.toward(target, progress)
+  rise = 50.0 + 0.26 * start.distance_to(target)
   Point { ..below, y: below.y - 4.0 * rise * progress * (1.0 - progress) }
 }
 

@@ -25,6 +25,12 @@ pub fn Cell.is_in_box(self) -> Bool {
 
 pub fn Cell.is_behind_fence(self) -> Bool { @y < 0 }
 
+pub fn distance_squared(a: Cell, b: Cell) -> Int {
+  proved require a.is_in_box() and b.is_in_box()
+
+  (a.x - b.x) * (a.x - b.x) + (a.y - b.y) * (a.y - b.y)
+}
+
 // Where the cell comes in a list that has an item for each cell of the grid.
 pub fn Cell.index(self) -> Int { @y * columns + @x + radius }
 

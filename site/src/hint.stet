@@ -1,9 +1,9 @@
 // A throw that helps with one toy, and what it takes to count as one.
 import ./game { Game, after_throw }
-import ./grid { Cell }
+import ./grid { distance_squared }
 import ./pebble { Pebble }
 
-// How far from the toy's middle cell a hint may aim, in a straight line.
+// A hint aims at most this far from the toy's middle cell, in a straight line.
 pub const reach = 6
 
 // After `turn` throws, `pebble` leaves the toy at index `toy` under `depth` grains.
@@ -52,10 +52,4 @@ pub fn Hint.for_throw(game: Game, toy: Int, pebble: Pebble) -> Hint? {
   depth = after.toys[toy].depth(after.heap)
   if depth >= before.depth(game.heap) or (game.is_last_pebble() and depth > 0) { return none }
   Hint { turn: game.avalanches.size, toy, pebble, depth }
-}
-
-pub fn distance_squared(a: Cell, b: Cell) -> Int {
-  proved require a.is_in_box() and b.is_in_box()
-
-  (a.x - b.x) * (a.x - b.x) + (a.y - b.y) * (a.y - b.y)
 }

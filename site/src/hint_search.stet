@@ -1,7 +1,7 @@
 // Finds the best hint for a toy, by trying every throw near it.
 import ./game { Game }
-import ./grid { Cell, columns, rows }
-import ./hint { Hint, distance_squared, reach }
+import ./grid { Cell, columns, distance_squared, rows }
+import ./hint { Hint, reach }
 import ./pebble { Pebble, Stance }
 import ./puzzle { Puzzle }
 

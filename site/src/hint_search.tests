@@ -47,7 +47,8 @@ test "there's no hint for a toy that's clear, or that no throw makes shallower, 
   expect answer(after_throws(10), 1) == "none"
 }
 
-// The ticket's words, one at a time. The loops run in the order of its last three tie breaks.
+// README.md's rules for a hint, one at a time. The loops run in the order of the last three tie
+// breaks.
 fn plain_answer(game: Game, number: Int) -> Text {
   toy = game.toys[number - 1]
   var said = "none", least = (toy.cover(game.heap).max() else 0, -1)

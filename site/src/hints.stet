@@ -29,7 +29,7 @@ pub view Hints() {
           <span class="spinner" aria-hidden="true"></span>
           "Looking for a throw for {commentary.toy_name(@game, toy)}…"
         }
-        some(:no_throw(toy)) => "{commentary.no_hint(@game, toy)}"
+        some(:no_throw(toy)) => "{no_hint(@game, toy)}"
         some(:could_not_look) => "The page couldn’t look. Check your connection, and ask again."
 
         // This would otherwise be read out after every answer.
@@ -37,6 +37,11 @@ pub view Hints() {
       }
     </p>
   </section>
+}
+
+fn no_hint(game: Game, toy: Int) -> Text {
+  help = if game.is_last_pebble() { "uncovers" } else { "helps" }
+  "No safe throw nearby {help} {commentary.toy_name(game, toy)}, so no hint was spent."
 }
 
 fn invitation(game: Game) -> Str {

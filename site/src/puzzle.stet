@@ -4,7 +4,7 @@
 // toys only where those throws leave them clear.
 import random { Rng }
 import ./game { Game, throws_per_game }
-import ./grid { Cell, box_cells, radius }
+import ./grid { Cell, box_cells, distance_squared, radius }
 import ./heap { Heap }
 import ./pebble { Pebble, Stance }
 import ./piling { pile_up }
@@ -21,7 +21,7 @@ const toy_spacing = 6
 
 // These are far enough from the fence and the rim for a toy to be easy to see.
 const inner_cells: List<Cell> =
-  box_cells.filter(cell => cell.y >= 3 and are_within(cell, Cell { x: 0, y: 0 }, radius - 3))
+  box_cells.filter(cell => cell.y >= 3 and are_closer_than(radius - 3, cell, Cell { x: 0, y: 0 }))
 
 pub type Puzzle {
   pub readonly number: Int,
@@ -116,9 +116,14 @@ fn ends_clear(take toy: Toy, stages: [Heap]) -> Bool {
 }
 
 fn has_room(cell: Cell, toys: [Toy]) -> Bool {
-  not toys.any(toy => are_within(cell, toy.place, toy_spacing))
+  require cell.is_in_box()
+
+  not toys.any(toy => are_closer_than(toy_spacing, cell, toy.place))
 }
 
-fn are_within(a: Cell, b: Cell, distance: Int) -> Bool {
-  (a.x - b.x).pow(2) + (a.y - b.y).pow(2) < distance * distance
+// Unlike a hint's reach, this bound is strict. Changing that would change the numbered heaps.
+fn are_closer_than(distance: Int, a: Cell, b: Cell) -> Bool {
+  proved require a.is_in_box() and b.is_in_box()
+
+  distance_squared(a, b) < distance * distance
 }
