@@ -4,7 +4,7 @@ import ./commentary
 import ./controls { StancePicker, Toolbar }
 import ./heaps
 import ./help { Legend }
-import ./hints { Hints, ThrowIt }
+import ./hint_buttons { Hints, ThrowIt }
 import ./results { Results }
 import ./shelf { Shelf }
 import ./stage { Stage }

@@ -1,7 +1,7 @@
 // The counts of pebbles and of grains.
 import ./game { throws_per_game }
 import ./session
-import ./take_back { TakeBackButton }
+import ./take_back_button { TakeBackButton }
 
 pub view Pebbles() {
   live left = throws_per_game - session.pebbles_thrown
