@@ -1,16 +1,16 @@
 import site
 import widgets/tooltips { Tooltips }
+import ./address
 import ./commentary
 import ./controls { StancePicker, Toolbar }
-import ./heaps
 import ./help { Legend }
 import ./hint_buttons { Hints, ThrowIt }
 import ./results { Results }
+import ./session
 import ./shelf { Shelf }
+import ./sounds { Audio }
 import ./stage { Stage }
 import ./tallies { Grains, Pebbles }
-import ./session
-import ./sounds { Audio }
 import ./web_audio { WebAudio }
 
 // The search is several times faster as Wasm, and only its worker has to download that.
@@ -37,7 +37,7 @@ view Page() {
         if session.is_demo {
           <button class="primary" on.click={session.play_again()}>"My turn"</button>
         } else if session.rested.is_over() {
-          <Results key={heaps.number} game={session.rested} hints_used={session.hints_used}/>
+          <Results key={address.heap_number} game={session.rested} hints_used={session.hints_used}/>
         } else {
           <StancePicker/>
         }

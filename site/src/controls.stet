@@ -1,10 +1,11 @@
 // The buttons around the picture.
 import icons { Icon }
-import ./sounds
-import ./heaps
+import ./address
 import ./help { Help }
+import ./kept_scores
 import ./pebble { Stance }
 import ./session
+import ./sounds
 
 pub view StancePicker() {
   <div class="row">
@@ -41,21 +42,21 @@ view HeapPicker() {
   <button
     class="ghost icon"
     aria-label="Go to the previous heap"
-    disabled={heaps.number == 1}
-    on.click={heaps.page_back()}
+    disabled={address.heap_number == 1}
+    on.click={address.page_back()}
   >
     <Icon name={icons.chevron_left}/>
   </button>
   <div class="heap-name">
-    <b>"Heap {heaps.number}"</b>
-    if heaps.best is some(best) {
+    <b>"Heap {address.heap_number}"</b>
+    if kept_scores.best is some(best) {
       <small class="muted">"Best: {best.with_noun("toy", "toys")}"</small>
     }
-    if heaps.best_with_hints is some(best) {
+    if kept_scores.best_with_hints is some(best) {
       <small class="muted">"With hints: {best.with_noun("toy", "toys")}"</small>
     }
   </div>
-  <button class="ghost icon" aria-label="Go to the next heap" on.click={heaps.page_forward()}>
+  <button class="ghost icon" aria-label="Go to the next heap" on.click={address.page_forward()}>
     <Icon name={icons.chevron_right}/>
   </button>
 }

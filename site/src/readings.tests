@@ -6,6 +6,7 @@ import ./flight
 import ./game { Game }
 import ./grid { box_cells }
 import ./pebble { Stance }
+import ./puzzle { Puzzle }
 
 pub fn scene() -> Text { css("#scene") }
 
@@ -76,3 +77,10 @@ pub fn results_title(tab: BrowserTab) -> Text { tab.texts(css("dialog h2")).join
 
 // The number of cells on each of the chart's bars.
 pub fn charted(tab: BrowserTab) -> Text { tab.texts(css(".chart li b")).join(" ") }
+
+pub fn shows_fresh_heap(tab: BrowserTab, heap_number: Int) -> Bool {
+  all = Puzzle.numbered(heap_number).start.heap.starting_count.with_commas()
+  heading(tab) == ["Heap {heap_number}"]
+    and grains(tab) == Grains { on_heap: all, spilled: "0", in_all: all }
+    and pebbles_left(tab) == "10 pebbles left"
+}

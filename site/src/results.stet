@@ -2,9 +2,9 @@
 import browser
 import page { Rect }
 import widgets/dialog { Dialog }
+import ./address
 import ./chart { Chart }
 import ./game { Game }
-import ./heaps
 import ./session
 import ./stage
 import ./toy { Toy }
@@ -81,7 +81,7 @@ pub view Results(game: Game, hints_used: Int) {
           <button on.click={session.start_demo()}>"Show me how"</button>
         }
         <button on.click={session.play_again()}>"Try again"</button>
-        <button class="primary" on.click={heaps.open_next()}>"Next heap"</button>
+        <button class="primary" on.click={address.open_next()}>"Next heap"</button>
       </footer>
     </Dialog>
   }

@@ -1,14 +1,15 @@
 // The game that's on the page, and its clock.
 import browser
 import worker
+import ./address
 import ./camera { Point }
 import ./dust { Dust }
 import ./flight { Flight }
 import ./grid { Cell }
 import ./heap { Fall }
-import ./heaps
 import ./hint_search { best_hint_after }
 import ./kept_games
+import ./kept_scores
 import ./pebble { Pebble, Stance }
 import ./puzzle { Puzzle }
 import ./round { Round }
@@ -26,7 +27,7 @@ pub type Aim = pointer(Point) | cell(Cell)
 // What has become of the last question about a toy, unless it was answered with a hint.
 pub type Question = looking(toy: Int) | no_throw(toy: Int) | could_not_look
 
-live puzzle = Puzzle.numbered(heaps.number)
+live puzzle = Puzzle.numbered(address.heap_number)
 var round = Round(@puzzle)
 pub live game = @round.game
 pub live is_demo = @round.is_demo
@@ -70,7 +71,7 @@ pub live aimed: Pebble? = if @can_throw {
 }
 
 task follow_address {
-  restart on heaps.number
+  restart on address.heap_number
 
   resume()
 }
@@ -266,5 +267,5 @@ fn come_to_rest() {
 
 fn record_if_over() {
   if not @game.is_over() or @is_demo { return }
-  if heaps.record(@round) { kept_games.forget_own(@round) }
+  if kept_scores.record(@round) { kept_games.forget_own(@round) }
 }

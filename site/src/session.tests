@@ -1,7 +1,7 @@
 import test_tabs { BrowserTab, becomes_true, css, role, wait }
 import ./helpers { at, lob }
-import ./player { click_on, start, throw_first, throw_tenth, wait_for_slide }
-import ./readings { grains, heading, pebbles_left, results_title, scene }
+import ./player { click_on, start, throw_first, wait_for_slide }
+import ./readings { grains, heading, pebbles_left, scene }
 
 with test_tabs
 
@@ -35,33 +35,6 @@ test "the player can take over partway through the demonstration" {
   expect pebbles_left(tab) == "10 pebbles left"
   tab.click(scene())
   expect pebbles_left(tab) == "9 pebbles left"
-}
-
-test "a game that's left during its last throw earns no score while it's away, on any heap" {
-  set_time_limit(4m)
-  (tab, _) = start()
-  throw_first(tab, 9)
-  throw_tenth(tab)
-  expect pebbles_left(tab) == "0 pebbles left"
-  tab.click("Go to the next heap")
-  wait(5s)
-  expect tab.stored(:local, "scores") is none
-}
-
-test "two tabs that finish together keep both of their scores" {
-  set_time_limit(4m)
-  (one, _) = start()
-  (other, _) = start(heap_number: 2)
-  throw_first(one, 9)
-  throw_first(other, 9, heap_number: 2)
-  throw_tenth(one)
-  throw_tenth(other, heap_number: 2)
-  wait(10s)
-  expect results_title(other) == "4 of 6 toys rescued"
-  one.visit("/?heap=2")
-  other.visit("/?heap=1")
-  expect heading(one) == ["Heap 2", "Best: 4 toys"]
-  expect heading(other) == ["Heap 1", "Best: 2 toys"]
 }
 
 test "a throw does the same at any frame rate, and if the tab is hidden during its slide" {

@@ -1,46 +1,8 @@
-import test_tabs { BrowserTab, css, open_tab, wait }
-import ./helpers { at }
-import ./player { click_on, start, throw_first }
-import ./puzzle { Puzzle }
-import ./readings { Grains, grains, heading, pebbles_left }
+import test_tabs { BrowserTab, open_tab, wait }
+import ./player { start, throw_first, throw_tenth }
+import ./readings { heading, pebbles_left, results_title, shows_fresh_heap }
 
 with test_tabs
-
-fn shows_fresh_heap(tab: BrowserTab, heap_number: Int) -> Bool {
-  all = Puzzle.numbered(heap_number).start.heap.starting_count.with_commas()
-  heading(tab) == ["Heap {heap_number}"]
-    and grains(tab) == Grains { on_heap: all, spilled: "0", in_all: all }
-    and pebbles_left(tab) == "10 pebbles left"
-}
-
-test "a pebble in the air doesn't land on the next heap, and the address follows along" {
-  set_time_limit(2m)
-  (tab, game) = start()
-  expect tab.is_disabled("Go to the previous heap")
-  click_on(tab, game, at(6, 13))
-  tab.click("Go to the next heap")
-  wait(3s)
-  expect shows_fresh_heap(tab, 2) and tab.address() == "/?heap=2"
-  tab.click("Go to the previous heap")
-  expect heading(tab) == ["Heap 1"] and pebbles_left(tab) == "9 pebbles left"
-  expect grains(tab) == Grains { on_heap: "76,366", spilled: "3,665", in_all: "80,031" }
-  tab.back()
-  expect shows_fresh_heap(tab, 2)
-}
-
-test "a link opens its heap, and the first heap follows the last" {
-  set_time_limit(2m)
-  tab = open_tab("/?heap=9999")
-  expect shows_fresh_heap(tab, 9999)
-  tab.click("Go to the next heap")
-  expect shows_fresh_heap(tab, 1)
-}
-
-test "a link to no heap opens the first" {
-  set_time_limit(2m)
-  named = each("0", "-1", "10000", "sand", "99999999999999999999")
-  expect shows_fresh_heap(open_tab("/?heap={named}"), 1)
-}
 
 test "a saved score that no game could earn isn't shown, and other heaps' scores still are" {
   set_time_limit(2m)
@@ -111,11 +73,29 @@ test "a score that can't be read takes no other with it, before a game is record
     == ["Heap 1, Best: 2 toys", "Heap 2, Best: 5 toys", "Heap 3", "Heap 4, Best: 6 toys"]
 }
 
-test "each press of an arrow is a step that Back undoes, however quickly they come" {
-  set_time_limit(2m)
-  tab = open_tab("/")
-  for _ in 0..2 { tab.press_in("Go to the next heap", "enter") }
-  expect tab.address() == "/?heap=3"
-  tab.back()
-  expect shows_fresh_heap(tab, 2)
+test "a game that's left during its last throw earns no score while it's away, on any heap" {
+  set_time_limit(4m)
+  (tab, _) = start()
+  throw_first(tab, 9)
+  throw_tenth(tab)
+  expect pebbles_left(tab) == "0 pebbles left"
+  tab.click("Go to the next heap")
+  wait(5s)
+  expect tab.stored(:local, "scores") is none
+}
+
+test "two tabs that finish together keep both of their scores" {
+  set_time_limit(4m)
+  (one, _) = start()
+  (other, _) = start(heap_number: 2)
+  throw_first(one, 9)
+  throw_first(other, 9, heap_number: 2)
+  throw_tenth(one)
+  throw_tenth(other, heap_number: 2)
+  wait(10s)
+  expect results_title(other) == "4 of 6 toys rescued"
+  one.visit("/?heap=2")
+  other.visit("/?heap=1")
+  expect heading(one) == ["Heap 2", "Best: 4 toys"]
+  expect heading(other) == ["Heap 1", "Best: 2 toys"]
 }
