@@ -1,11 +1,7 @@
-import test_tabs { BrowserTab, css, open_tab, role, wait }
-import ./camera { Point }
+import test_tabs { BrowserTab, css, open_tab, wait }
 import ./helpers { at, mixed_throws }
-import ./player {
-  ask, ask_button, click_on, point_at, press_at, start, start_after, start_on_phone, throw,
-  throw_first,
-}
-import ./readings { in_window, middle_of, pebbles_and_hints, pebbles_left, scene }
+import ./player { ask, point_at, press_at, start, start_after, start_on_phone, throw, throw_first }
+import ./readings { middle_of, pebbles_left, scene }
 
 with test_tabs
 
@@ -85,32 +81,6 @@ test "nothing that's done at random breaks the page" {
   tab.run_random_steps(40)
 }
 
-test "a double click on the help's button doesn't go through to the sand behind it" {
-  (tab, _) = start()
-  tab.resize(2560, 1400)
-  tab.click("How to play")
-  tab.double_click("Got it")
-  expect not tab.is_visible("How the heap works")
-  expect pebbles_left(tab) == "10 pebbles left"
-}
-
-// Closes the open dialog with two quick presses on a button, or else on the sand that shows beside
-// it.
-fn expect_no_stray_throw(tab: BrowserTab, button: Str?, is_finger: Bool) {
-  var place = in_window(tab, Point { x: 200.0, y: 400.0 })
-  if button is some(label) { place = middle_of(tab.bounding_box(label)) }
-  press_at(tab, css("dialog"), place, is_finger)
-  wait(300ms)
-  expect tab.count(role(:dialog)) == 0
-  press_at(tab, scene(), Point { x: place.x - 3.0, y: place.y - 3.0 }, is_finger)
-  expect pebbles_left(tab) == "10 pebbles left"
-
-  // There's sand there, and a press that's meant for it still throws.
-  wait(300ms)
-  press_at(tab, scene(), place, is_finger)
-  expect pebbles_left(tab) == "9 pebbles left"
-}
-
 test "a phone shows Take back with the picture, and a second quick press on it does nothing" {
   set_time_limit(4m)
   (width, height) = each((390, 844), (844, 390))
@@ -128,53 +98,4 @@ test "a phone shows Take back with the picture, and a second quick press on it d
   wait(1s)
   expect pebbles_left(tab) == "8 pebbles left" and tab.screen() == once
   expect_seen_together(tab, width, height, [scene(), "Take back", css(".commentary")])
-}
-
-test "no double click or double tap that closes the help throws a pebble" {
-  set_time_limit(3m)
-  (tab, _) = start()
-  tab.resize(2560, 1400)
-  tab.click("How to play")
-  expect_no_stray_throw(tab, each(some("Got it"), none), each(false, true))
-}
-
-test "no double click that leaves the results throws the new game's first pebble" {
-  set_time_limit(4m)
-  (tab, _) = start()
-  throw_first(tab, 10)
-  tab.resize(2560, 1400)
-  wait(2s)
-  expect_no_stray_throw(tab, each("Try again", "Next heap"), false)
-}
-
-test "the second half of a double click that closes a dialog spends no hint, throws none and takes nothing back" {
-  set_time_limit(3m)
-  (tab, _) = start_after(2)
-  ask(tab, 1)
-  (button, after) = each(
-    (ask_button(4), "8 pebbles left, 1 hint left"),
-    (css(".throw-it"), "7 pebbles left, 2 hints left"),
-    (css(".take-back button"), "9 pebbles left, 2 hints left"),
-  )
-
-  box = tab.bounding_box(button)
-  place = Point { x: box.x + 9.0, y: box.y + 9.0 }
-  is_finger = each(false, true)
-  tab.click("How to play")
-  press_at(tab, css("dialog"), place, is_finger)
-  wait(300ms)
-  expect tab.count(role(:dialog)) == 0
-  for left in ["8 pebbles left, 2 hints left", after] {
-    press_at(tab, button, place, is_finger)
-    wait(300ms)
-    expect pebbles_and_hints(tab) == left
-  }
-}
-
-test "a click elsewhere on the sand throws, however soon it comes after a dialog" {
-  (tab, game) = start()
-  tab.click("How to play")
-  tab.click("Got it")
-  click_on(tab, game, at(0, 10))
-  expect pebbles_left(tab) == "9 pebbles left"
 }

@@ -3,7 +3,7 @@ import icons { Icon }
 import widgets/dialog { Dialog }
 import widgets/shortcuts
 import ./keys
-import ./stage
+import ./stray_presses
 
 pub view Help() {
   var is_open = false
@@ -21,7 +21,7 @@ pub view Help() {
       class="help"
       aria-label="Help"
       on.close={@is_open = false}
-      on.pointerdown={stage.note_dialog_press(event)}
+      on.pointerdown={stray_presses.note_dialog_press(event)}
     >
       <h2 tabindex="-1" autofocus>"How the heap works"</h2>
       <div class="stack"><Rules/></div>

@@ -2,7 +2,7 @@
 import ./commentary
 import ./game { Game }
 import ./session
-import ./stage
+import ./stray_presses
 
 pub view Hints() {
   live game = session.rested
@@ -17,7 +17,7 @@ pub view Hints() {
           class.paid={session.has_paid_for(i)}
           class.showing={session.hint?.toy == i}
           disabled={not session.can_ask(i)}
-          on.click={if not stage.repeats_dialog_press(event) { session.ask(i) }}
+          on.click={if not stray_presses.repeats_dialog_press(event) { session.ask(i) }}
         >
           "{i + 1}"
         </button>
@@ -59,7 +59,7 @@ fn invitation(game: Game) -> Str {
 
 pub view ThrowIt() {
   fn take_hint(event: PointerEvent) {
-    if stage.repeats_dialog_press(event) { return }
+    if stray_presses.repeats_dialog_press(event) { return }
     session.throw_hint()
 
     // The button goes with the hint, and would take the focus with it.

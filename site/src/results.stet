@@ -1,12 +1,10 @@
 // What the page shows after the tenth throw.
-import browser
-import page { Rect }
 import widgets/dialog { Dialog }
 import ./address
 import ./chart { Chart }
 import ./game { Game }
 import ./session
-import ./stage
+import ./stray_presses { IgnoreLatePresses }
 import ./toy { Toy }
 import ./toy_art { ToyIcon }
 
@@ -24,12 +22,6 @@ pub view Results(game: Game, hints_used: Int) {
   var is_open = false
   var has_opened = false
 
-  // For a second after they open, this is where the button was.
-  var button_place: Rect? = none
-
-  // Whether the latest press began there and then. If so it does nothing, whenever it ends.
-  var is_late_press = false
-
   fn open() {
     @is_open = true
     @has_opened = true
@@ -42,36 +34,14 @@ pub view Results(game: Game, hints_used: Int) {
     open()
   }
 
-  // A press that was meant for the button could land on anything in the dialog, or on its backdrop.
-  // So this stops it at the window, before any of them hears it.
-  task ignore_late_presses {
-    run while @is_open
-
-    @button_place = page.rect("#see-results")
-    window.on_pointerdown(press => check_press(press), capture: true)
-    window.on_click(click => check_click(click), capture: true)
-    await sleep(1s)
-    @button_place = none
-    await until not @is_open
-  }
-
-  fn check_press(press: browser.PointerEvent) {
-    @is_late_press = is_within(press, @button_place)
-    if @is_late_press { ignore(press) }
-  }
-
-  fn check_click(click: browser.PointerEvent) {
-    is_by_key = click.detail == 0
-    if not is_by_key and (@is_late_press or is_within(click, @button_place)) { ignore(click) }
-  }
-
   <button id="see-results" class="primary" on.click={open()}>"See the results"</button>
+  <IgnoreLatePresses button="#see-results" is_open={@is_open}/>
   if @is_open {
     <Dialog
       class="results"
       aria-label="Results"
       on.close={@is_open = false}
-      on.pointerdown={stage.note_dialog_press(event)}
+      on.pointerdown={stray_presses.note_dialog_press(event)}
     >
       <Rescued game={game} hints_used={hints_used}/>
       <Chart avalanches={game.avalanches}/>
@@ -85,16 +55,6 @@ pub view Results(game: Game, hints_used: Int) {
       </footer>
     </Dialog>
   }
-}
-
-fn is_within(event: browser.PointerEvent, place: Rect?) -> Bool {
-  Rect { x, y, width, height } = place else return false
-  x <= event.client_x <= x + width and y <= event.client_y <= y + height
-}
-
-fn ignore(event: Event) {
-  event.prevent_default()
-  event.stop_immediate_propagation()
 }
 
 view Rescued(game: Game, hints_used: Int) {

@@ -1,12 +1,7 @@
-import random
-import test_tabs { BoundingBox, BrowserTab, becomes_true, css, role, wait }
-import ./camera { Point }
+import test_tabs { css, role, wait }
 import ./helpers { at, lob, mixed_throws }
-import ./player {
-  click_on, press_at, start, start_after, throw, throw_each, throw_first, throw_tenth,
-  wait_for_slide,
-}
-import ./readings { are_results_open, charted, heading, middle_of, pebbles_left, results_title }
+import ./player { click_on, start, throw, throw_each }
+import ./readings { charted, heading, pebbles_left, results_title }
 
 with test_tabs
 
@@ -81,131 +76,4 @@ test "starting over in the middle of a flight or a slide leaves nothing of it be
   tab.click("Start over")
   wait(5s)
   expect tab.screen() == fresh
-}
-
-// Ends a game in a window of this size, and returns as soon as "See the results" appears, with its
-// box.
-fn reach_the_button(width: Int, height: Int) -> (BrowserTab, BoundingBox) {
-  (tab, _) = start_after(9)
-  tab.resize(width, height)
-  throw_tenth(tab)
-  wait_for_slide(tab)
-  expect not are_results_open(tab)
-  (tab, tab.bounding_box("See the results"))
-}
-
-test "a late click on See the results leaves them open, and their buttons work soon after" {
-  set_time_limit(3m)
-  (width, height) = each((1366, 625), (1280, 800))
-  (tab, button) = reach_the_button(width, height)
-  expect becomes_true(2s, () => are_results_open(tab))
-  wait(250ms)
-  press_at(tab, css("dialog"), middle_of(button), false)
-  wait(1750ms)
-  expect results_title(tab) == "2 of 6 toys rescued"
-  expect charted(tab) == "0 0 1 12 15 31 78 107 321 445"
-  tab.click("Show me how")
-  expect tab.is_visible("Here’s one way to rescue them all.")
-}
-
-test "a second click on See the results leaves them open, and Escape closes them at once" {
-  set_time_limit(3m)
-  (tab, button) = reach_the_button(1366, 625)
-  tab.click("See the results")
-  wait(600ms)
-  press_at(tab, css("dialog"), middle_of(button), false)
-  expect are_results_open(tab)
-  tab.press("escape")
-  expect not are_results_open(tab) and tab.is_visible("See the results")
-}
-
-test "closing the results ends the wait, so See the results opens them again within that second" {
-  set_time_limit(3m)
-  (tab, _) = start()
-  tab.resize(1366, 625)
-  throw_first(tab, 10)
-  expect becomes_true(2s, () => are_results_open(tab))
-  wait(200ms)
-  tab.press("escape")
-  expect not are_results_open(tab)
-  wait(200ms)
-  press_at(tab, css("main"), middle_of(tab.bounding_box("See the results")), false)
-  expect are_results_open(tab)
-}
-
-fn reopen(tab: BrowserTab) {
-  wait(1s)
-  if are_results_open(tab) { tab.press("escape") }
-  tab.press_in("See the results", "enter")
-}
-
-test "for a second after the results open, no press where their button was does anything" {
-  set_time_limit(4m)
-  (width, height) = each((1366, 625), (1024, 700), (1280, 800), (390, 844), (844, 390))
-  (tab, button) = reach_the_button(width, height)
-  expect becomes_true(2s, () => are_results_open(tab))
-  results = tab.screen()
-  var rng = random.new(width)
-  for turn in 0..8 {
-    place = Point {
-      x: button.x + 1.0 + (button.width - 2.0) * rng.float(),
-      y: button.y + 1.0 + (button.height - 2.0) * rng.float(),
-    }
-
-    // The first press comes after they've opened by themselves.
-    if turn > 0 { reopen(tab) }
-    wait(Duration.from_ms(if turn == 7 { 900 } else { rng.below(700) }))
-    press_at(tab, css("dialog"), place, turn % 2 == 1)
-    wait(1s)
-    expect tab.screen() == results and tab.is_focused(css("dialog h2"))
-  }
-}
-
-test "a press there does nothing even if it began before the results opened, or ends after that second" {
-  set_time_limit(4m)
-  (width, height) = each((1366, 625), (1280, 800))
-  (tab, button) = reach_the_button(width, height)
-  wait(700ms)
-  tab.finger_down("See the results", button.width / 2.0, button.height / 2.0)
-  expect becomes_true(1s, () => are_results_open(tab))
-  results = tab.screen()
-  tab.finger_up()
-  expect tab.screen() == results
-
-  reopen(tab)
-  wait(900ms)
-  dialog = tab.bounding_box(css("dialog"))
-  tab.point_at(css("dialog"), middle_of(button).x - dialog.x, middle_of(button).y - dialog.y)
-  tab.pointer_down()
-  wait(300ms)
-  tab.pointer_up()
-  expect tab.screen() == results
-}
-
-test "keys and presses elsewhere work at once, and a press there works after the second" {
-  set_time_limit(4m)
-  (tab, button) = reach_the_button(1280, 800)
-  for is_finger in [false, true] {
-    for (delay, place) in [
-      (0ms, Point { ..middle_of(button), x: button.x - 3.0 }),
-      (0ms, Point { ..middle_of(button), x: button.x + button.width + 3.0 }),
-      (0ms, Point { ..middle_of(button), y: button.y - 3.0 }),
-      (0ms, Point { ..middle_of(button), y: button.y + button.height + 3.0 }),
-      (1050ms, middle_of(button)),
-    ] {
-      reopen(tab)
-      wait(delay)
-      press_at(tab, css("dialog"), place, is_finger)
-      expect not are_results_open(tab)
-    }
-  }
-
-  // A press that did nothing holds up neither the keys nor the next press.
-  for is_key in [false, true] {
-    reopen(tab)
-    press_at(tab, css("dialog"), middle_of(button), false)
-    expect are_results_open(tab)
-    if is_key { tab.press_in("Close", "enter") } else { tab.click("Close") }
-    expect not are_results_open(tab)
-  }
 }

@@ -8,10 +8,7 @@ import ./keys
 import ./pen { fresh_pen }
 import ./scene
 import ./session { Aim }
-
-// Two presses that are this close make a double click or a double tap.
-const double_press_ms = 500.0
-const double_press_pixels = 30.0
+import ./stray_presses
 
 // How many of the screen's pixels there are across the picture, and how many of the page's.
 var screen_width = 0.0
@@ -23,19 +20,6 @@ var pointer: Point? = none
 
 // The pointer that will throw when it's let go.
 var held_pointer: Int? = none
-
-// The last press on a dialog or beside it. If that closed the dialog, the second half of a double
-// click lands on the sand or the button that was behind it, and isn't meant as a throw or a hint.
-var dialog_press: PointerEvent? = none
-
-// Each dialog has to call this, since its presses don't bubble out to the page.
-pub fn note_dialog_press(event: PointerEvent) { @dialog_press = event }
-
-pub fn repeats_dialog_press(event: PointerEvent) -> Bool {
-  first = @dialog_press else return false
-  distance = (event.client_x - first.client_x).hypot(event.client_y - first.client_y)
-  event.time_stamp - first.time_stamp <= double_press_ms and distance <= double_press_pixels
-}
 
 fn follow_size(stage: HTMLElement) {
   measure(stage)
@@ -102,7 +86,7 @@ fn follow(event: PointerEvent) {
 
 fn press(event: PointerEvent) {
   if event.button != 0 or not session.can_throw or @held_pointer is not none { return }
-  if repeats_dialog_press(event) { return }
+  if stray_presses.repeats_dialog_press(event) { return }
   @held_pointer = event.id
   follow(event)
 }

@@ -1,13 +1,13 @@
 // The button that takes a throw back.
 import ./session
-import ./stage
+import ./stray_presses
 
 pub view TakeBackButton() {
   <div class="take-back">
     <button
       aria-describedby="take-back-state"
       disabled={not session.can_take_back}
-      on.click={if not stage.repeats_dialog_press(event) { session.take_back() }}
+      on.click={if not stray_presses.repeats_dialog_press(event) { session.take_back() }}
     >
       "Take back"
     </button>
