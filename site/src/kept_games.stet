@@ -61,8 +61,8 @@ pub fn keep(round: Round) {
   if not save(round) { forget(round.puzzle.number) }
 }
 
-// Looking again at a paid hint is no move, so it doesn't take the heap from another tab. Nor is the
-// game worth forgetting if this can't be saved.
+// Looking again at a paid hint spends nothing, so it doesn't take the heap from another tab. Nor is
+// the game worth forgetting if this can't be saved.
 pub fn keep_showing(round: Round) {
   if is_kept(round) { _ = save(round) }
 }

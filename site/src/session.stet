@@ -7,6 +7,7 @@ import ./dust { Dust }
 import ./flight { Flight }
 import ./grid { Cell }
 import ./heap { Fall }
+import ./hint { Hint }
 import ./hint_search { best_hint_after }
 import ./kept_games
 import ./kept_scores
@@ -26,6 +27,9 @@ pub type Aim = pointer(Point) | cell(Cell)
 
 // What has become of the last question about a toy, unless it was answered with a hint.
 pub type Question = looking(toy: Int) | no_throw(toy: Int) | could_not_look
+
+// What can be done to a round while its sand is at rest.
+pub type Move = throw(Pebble) | take_back | spend(Hint) | show_again(toy: Int)
 
 live puzzle = Puzzle.numbered(address.heap_number)
 var round = Round(@puzzle)
@@ -133,34 +137,38 @@ pub fn aim_at(place: Aim?) {
   if not @is_demo { @aim = place }
 }
 
+// Every move goes through here, so none can leave a question open, or go unkept. The round has to
+// allow it.
+pub fn make(move: Move) {
+  drop_question()
+  match move {
+    :throw(pebble) => {
+      sounds.prepare()
+      @round.release(pebble)
+      @airborne = Flight { pebble }
+    }
+
+    :take_back => show_at_rest(@round.take_back())
+    :spend(hint) => if not @round.spend(hint) { panic("the hint was found for this position") }
+    :show_again(toy) => if not @round.show_again(toy) { panic("the hint has been paid for") }
+  }
+
+  if @is_demo { return }
+  if move is :show_again(_) { kept_games.keep_showing(@round) } else { kept_games.keep(@round) }
+}
+
 pub fn throw() {
-  sounds.prepare()
-  if not @is_demo and @aimed is some(pebble) { throw_own(pebble) }
+  if not @is_demo and @aimed is some(pebble) { make(:throw(pebble)) }
 }
 
 pub fn throw_hint() {
-  sounds.prepare()
   pebble = @hint?.pebble else return
   @stance = pebble.stance
-  throw_own(pebble)
-}
-
-fn throw_own(pebble: Pebble) {
-  drop_question()
-  release(pebble)
-  kept_games.keep(@round)
-}
-
-fn release(pebble: Pebble) {
-  @round.release(pebble)
-  @airborne = Flight { pebble }
+  make(:throw(pebble))
 }
 
 pub fn take_back() {
-  if not @can_take_back { return }
-  drop_question()
-  show_at_rest(@round.take_back())
-  kept_games.keep(@round)
+  if @can_take_back { make(:take_back) }
 }
 
 pub fn can_ask(toy: Int) -> Bool { @round.can_ask(toy) }
@@ -169,23 +177,16 @@ pub fn has_paid_for(toy: Int) -> Bool { @round.paid_for(toy) is not none }
 
 pub fn ask(toy: Int) {
   if not can_ask(toy) or @question == :looking(toy) { return }
-  drop_question()
-  if @round.show_again(toy) { kept_games.keep_showing(@round) } else { look(toy) }
+  if has_paid_for(toy) { make(:show_again(toy)) } else { look(toy) }
 }
 
-// Whatever changes the round has to stop this first, by `drop_question`.
 action look(toy: Int) {
   restart if running
 
   @question = :looking(toy)
   (heap_number, throws) = (@round.puzzle.number, @round.throws)
   match await worker.run(() => best_hint_after(heap_number, throws, toy)) {
-    some(some(found)) => {
-      if not @round.spend(found) { panic("the hint was found for this position") }
-      kept_games.keep(@round)
-      @question = none
-    }
-
+    some(some(found)) => make(:spend(found))
     some(none) => @question = :no_throw(toy)
     none => @question = :could_not_look
   }
@@ -197,6 +198,7 @@ fn drop_question() {
 }
 
 pub fn start_demo() {
+  // Its throws come later, with no click of their own.
   sounds.prepare()
   begin(Round(@puzzle, is_demo: true))
 }
@@ -208,7 +210,7 @@ task play_solution {
     @stance = pebble.stance
     @aim = :cell(pebble.target)
     await sleep(900ms)
-    release(pebble)
+    make(:throw(pebble))
     await until not @is_busy
   }
 }

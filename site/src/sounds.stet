@@ -27,8 +27,8 @@ pub fn toggle() {
   prepare()
 }
 
-// A browser allows sound only after a click or a key press, so each one that leads to a throw has
-// to call this.
+// A browser allows sound only after a click or a key press, so each throw calls this, as does a
+// click whose throws come later.
 pub fn prepare() {
   if @speaker is none { @speaker = Audio.switch_on() }
 }
