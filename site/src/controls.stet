@@ -1,6 +1,7 @@
 // The buttons around the picture.
 import icons { Icon }
 import ./address
+import ./aim
 import ./help { Help }
 import ./kept_scores
 import ./pebble { Stance }
@@ -12,7 +13,7 @@ pub view StancePicker() {
     <span id="throw-from" class="muted">"Throw from"</span>
     <div class="segmented" role="group" aria-labelledby="throw-from">
       for stance in Stance.all {
-        <button aria-pressed={session.stance == stance} on.click={session.stand_at(stance)}>
+        <button aria-pressed={aim.stance == stance} on.click={aim.stand_at(stance)}>
           {stance.label}
         </button>
       }

@@ -1,6 +1,8 @@
 // Asking for a hint, and taking it.
+import ./aim
 import ./commentary
 import ./game { Game }
+import ./questions
 import ./session
 import ./stray_presses
 
@@ -14,17 +16,17 @@ pub view Hints() {
         name = if toy.is_known(@game.heap) { ", the {toy.kind.name}" } else { "" }
         <button
           aria-label="Ask about toy {i + 1}{name}"
-          class.paid={session.has_paid_for(i)}
+          class.paid={questions.has_paid_for(i)}
           class.showing={session.hint?.toy == i}
-          disabled={not session.can_ask(i)}
-          on.click={if not stray_presses.repeats_dialog_press(event) { session.ask(i) }}
+          disabled={not questions.can_ask(i)}
+          on.click={if not stray_presses.repeats_dialog_press(event) { questions.ask(i) }}
         >
           "{i + 1}"
         </button>
       }
     </div>
     <p id="hint-status" role="status">
-      match session.question {
+      match questions.latest {
         some(:looking(toy)) => {
           <span class="spinner" aria-hidden="true"></span>
           "Looking for a throw for {commentary.toy_name(@game, toy)}…"
@@ -51,7 +53,7 @@ fn invitation(game: Game) -> Str {
 
   if session.hints_left > 0 { return "Stuck? Ask about a toy by its number." }
   for toy in 0..game.toys.size {
-    if session.has_paid_for(toy) { return "The blue ones are free to see again." }
+    if questions.has_paid_for(toy) { return "The blue ones are free to see again." }
   }
 
   "You’re on your own now."
@@ -60,7 +62,10 @@ fn invitation(game: Game) -> Str {
 pub view ThrowIt() {
   fn take_hint(event: PointerEvent) {
     if stray_presses.repeats_dialog_press(event) { return }
-    session.throw_hint()
+    if session.hint?.pebble is some(pebble) {
+      aim.stand_at(pebble.stance)
+      session.make(:throw(pebble))
+    }
 
     // The button goes with the hint, and would take the focus with it.
     Window.focus("scene")

@@ -4,6 +4,7 @@ import json { Json }
 import ./game { throws_per_game }
 import ./heap { Fall }
 import ./hint { Hint }
+import ./kept_scores
 import ./pebble { Pebble }
 import ./puzzle { Puzzle }
 import ./round { Round, TakeBack, hints_per_game }
@@ -75,8 +76,10 @@ fn save(round: Round) -> Bool {
 
 pub fn forget(heap: Int) { _ = Storage.set(:local, key(heap), none) }
 
-pub fn forget_own(round: Round) {
-  if is_kept(round) { forget(round.puzzle.number) }
+// A finished game stays kept until its score has been saved, and another tab's stays even then.
+pub fn record_if_over(round: Round) {
+  if not round.game.is_over() or round.is_demo { return }
+  if kept_scores.record(round) and is_kept(round) { forget(round.puzzle.number) }
 }
 
 // It isn't if another tab has thrown, taken back or spent a hint on the heap since.

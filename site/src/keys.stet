@@ -1,8 +1,8 @@
 // Playing by the keyboard, while the picture has the focus.
 import widgets/shortcuts { Command, Listener }
+import ./aim
 import ./grid { Cell, Step }
 import ./pebble { Stance }
-import ./session
 
 pub type Order = nudge(Step) | stand(Stance) | throw
 
@@ -23,15 +23,15 @@ var listener = Listener()
 
 pub fn press(event: KeyEvent) {
   order = @listener.press(event, commands) else return
-  match (order, session.target) {
-    (:stand(stance), _) => session.stand_at(stance)
-    (_, none) => session.aim_at(:cell(first_aim))
+  match (order, aim.target) {
+    (:stand(stance), _) => aim.stand_at(stance)
+    (_, none) => aim.point_at(:cell(first_aim))
     (:nudge(step), some(target)) => {
       next = target.plus(step)
-      if next.is_in_box() { session.aim_at(:cell(next)) }
+      if next.is_in_box() { aim.point_at(:cell(next)) }
     }
 
     // A key that's held down would otherwise use up every pebble.
-    (:throw, some(_)) => if not event.repeat { session.throw() }
+    (:throw, some(_)) => if not event.repeat { aim.throw() }
   }
 }

@@ -1,8 +1,9 @@
 // Aiming and throwing with a mouse or a finger.
 import browser
 import page
+import ./aim { Aim }
 import ./camera { Point }
-import ./session { Aim }
+import ./session
 import ./stray_presses
 
 // Where the pointer is while it's over the picture, in the screen's pixels from the window's
@@ -47,7 +48,7 @@ task follow_picture {
 }
 
 fn aim_again() {
-  if not session.is_aimed_at_cell { session.aim_at(pointer_aim()) }
+  if not aim.is_at_cell { aim.point_at(pointer_aim()) }
 }
 
 fn is_second_pointer(event: PointerEvent) -> Bool { @held_pointer is some(id) and id != event.id }
@@ -62,7 +63,7 @@ pub fn enter(event: PointerEvent) {
 pub fn follow(event: PointerEvent) {
   if is_second_pointer(event) { return }
   @last_place = screen_place(event)
-  session.aim_at(pointer_aim())
+  aim.point_at(pointer_aim())
 }
 
 pub fn press(event: PointerEvent) {
@@ -76,7 +77,7 @@ pub fn lift(event: PointerEvent) {
   if @held_pointer != event.id { return }
   follow(event)
   @held_pointer = none
-  if event.button == 0 { session.throw() }
+  if event.button == 0 { aim.throw() }
 }
 
 pub fn abandon(event: PointerEvent) {

@@ -2,6 +2,7 @@
 import widgets/dialog { Dialog }
 import ./address
 import ./chart { Chart }
+import ./demonstration
 import ./game { Game }
 import ./session
 import ./stray_presses { IgnoreLatePresses }
@@ -48,7 +49,7 @@ pub view Results(game: Game, hints_used: Int) {
       <footer>
         <button class="ghost" on.click={@is_open = false}>"Close"</button>
         if game.rescued().size < game.toys.size {
-          <button on.click={session.start_demo()}>"Show me how"</button>
+          <button on.click={demonstration.begin()}>"Show me how"</button>
         }
         <button on.click={session.play_again()}>"Try again"</button>
         <button class="primary" on.click={address.open_next()}>"Next heap"</button>

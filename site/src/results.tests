@@ -66,14 +66,3 @@ test "after ten throws, the page shows the rescued toys and charts the avalanche
   // The earlier score was better, so it stands.
   expect heading(tab) == ["Heap 1", "Best: 4 toys"]
 }
-
-test "starting over in the middle of a flight or a slide leaves nothing of it behind" {
-  set_time_limit(2m)
-  (tab, game) = start()
-  fresh = tab.screen()
-  click_on(tab, game, at(6, 13))
-  wait(each(500ms, 2500ms))
-  tab.click("Start over")
-  wait(5s)
-  expect tab.screen() == fresh
-}

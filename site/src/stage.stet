@@ -1,5 +1,7 @@
 // The picture's two canvases. The garden has its own, so that it needn't be drawn at every frame.
 import browser
+import ./aim
+import ./animation
 import ./garden
 import ./keys
 import ./pen { fresh_pen }
@@ -34,12 +36,12 @@ pub view Stage() {
       @page_width,
       scene.restorations,
       session.game,
-      session.stance,
-      session.aimed,
+      aim.stance,
+      aim.next_throw,
       session.hint,
-      session.airborne,
-      session.bounce,
-      session.dust
+      animation.airborne,
+      animation.bounce,
+      animation.dust
 
     await next_draw()
     scene.draw(fresh_pen(document.element("canvas#scene"), @screen_width), @page_width)
@@ -57,7 +59,7 @@ pub view Stage() {
       tabindex="0"
       aria-label="The sand heap. Aim with the arrow keys, and throw with Space."
       aria-busy={session.is_busy}
-      class.aiming={session.aimed is not none}
+      class.aiming={aim.next_throw is not none}
       on.mount={await scene.count_restorations(element)}
       on.keydown={keys.press(event)}
       on.pointerenter={pointer.enter(event)}

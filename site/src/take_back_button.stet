@@ -3,11 +3,16 @@ import ./session
 import ./stray_presses
 
 pub view TakeBackButton() {
+  fn take_back(event: PointerEvent) {
+    if stray_presses.repeats_dialog_press(event) { return }
+    if session.can_take_back { session.make(:take_back) }
+  }
+
   <div class="take-back">
     <button
       aria-describedby="take-back-state"
       disabled={not session.can_take_back}
-      on.click={if not stray_presses.repeats_dialog_press(event) { session.take_back() }}
+      on.click={take_back(event)}
     >
       "Take back"
     </button>
