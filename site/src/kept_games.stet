@@ -1,59 +1,20 @@
 // The game that's under way on each heap. Each has a key of its own, so that neither damage nor
 // another tab's save can reach from one heap to the next.
-import json { Json }
-import ./game { throws_per_game }
+import json
 import ./heap { Fall }
-import ./hint { Hint }
 import ./kept_scores
-import ./pebble { Pebble }
+import ./moves { Moves }
 import ./puzzle { Puzzle }
-import ./round { Round, TakeBack, hints_per_game }
-
-// These are enough to play a game again. `showing` is the toy whose hint is on the page.
-data KeptGame {
-  throws: List<Pebble>,
-  hints: List<Hint> = [],
-  showing: Int? = none,
-  taken_back: TakeBack? = none,
-} where throws.size <= throws_per_game and hints.size <= hints_per_game
-
-KeptGame is Json {
-  is_saved = true
-  omits_defaults = true
-}
-
-fn as_kept(round: Round) -> KeptGame {
-  KeptGame {
-    throws: round.throws,
-    hints: round.hints,
-    showing: round.showing?.toy,
-    taken_back: round.taken_back,
-  }
-}
-
-pub proof fn games_read_back(
-  throws: List<Pebble>,
-  hints: List<Hint>,
-  showing: Int?,
-  taken_back: TakeBack?,
-) {
-  require throws.size <= 10 and hints.size <= 3
-
-  spec kept = KeptGame { throws, hints, showing, taken_back }
-  claim json.try_decode<KeptGame>(json.encode(kept)) == kept
-}
+import ./round { Round }
 
 fn key(heap: Int) -> Text { "game/{heap}" }
 
-fn kept_on(heap: Int) -> KeptGame? {
-  json.try_decode<KeptGame>(try Storage.get(:local, key(heap)))
-}
+fn kept_on(heap: Int) -> Moves? { json.try_decode<Moves>(try Storage.get(:local, key(heap))) }
 
 // The round that was left on this heap, and all the grains that moved in it. Gives none if there
 // isn't one that can be read, and that somebody could have played.
 pub fn reopen(puzzle: Puzzle) -> (Round, List<Fall>)? {
-  kept = try kept_on(puzzle.number)
-  Round.resumed(puzzle, kept.throws, kept.hints, kept.showing, kept.taken_back)
+  Round.resumed(puzzle, try kept_on(puzzle.number))
 }
 
 // It saves the whole round, and so never adds to another tab's.
@@ -71,7 +32,7 @@ pub fn keep_showing(round: Round) {
 fn save(round: Round) -> Bool {
   require not round.is_demo
 
-  Storage.set(:local, key(round.puzzle.number), json.encode(as_kept(round)))
+  Storage.set(:local, key(round.puzzle.number), json.encode(round.moves()))
 }
 
 pub fn forget(heap: Int) { _ = Storage.set(:local, key(heap), none) }
@@ -85,5 +46,5 @@ pub fn record_if_over(round: Round) {
 // It isn't if another tab has thrown, taken back or spent a hint on the heap since.
 fn is_kept(round: Round) -> Bool {
   kept = kept_on(round.puzzle.number) else return false
-  kept.throws == round.throws and kept.hints == round.hints and kept.taken_back == round.taken_back
+  kept.is_same_game(round.moves())
 }

@@ -1,7 +1,9 @@
+import json { Json }
 import random
 import test_tabs { BrowserTab, becomes_true, css, open_tab, role, wait }
 import ./grid { box_cells }
 import ./helpers { after_throws, mixed_throws }
+import ./hint { Hint }
 import ./hint_search { best_hint }
 import ./pebble { Pebble, Stance }
 import ./player {
@@ -245,16 +247,16 @@ test "a game that's damaged to have four hints, or a false one, opens fresh" {
   set_time_limit(4m)
   (tab, game) = start_after(1)
   hints = [0, 1, 2, 3].map(toy => best_hint(game, toy) else panic("each of these has a hint"))
-  kept = KeptGame { throws: mixed_throws()[..1], hints: hints[..3], showing: 2 }
+  kept = Moves { throws: mixed_throws()[..1], standing_hints: hints[..3], showing: 2 }
   tab.store(:local, "game/1", json.encode(kept))
   tab.reload()
   expect hinting(tab) == "9 pebbles left, 0 hints left, showing 3"
 
   damaged = [
     json.encode(Unchecked { throws: kept.throws, hints, showing: 3 }),
-    json.encode(KeptGame { ..kept, hints: [Hint { ..hints[2], depth: 1 }] }),
-    json.encode(KeptGame { ..kept, hints: [Hint { ..hints[2], pebble: mixed_throws()[3] }] }),
-    json.encode(KeptGame { ..kept, showing: 3 }),
+    json.encode(Moves { ..kept, standing_hints: [Hint { ..hints[2], depth: 1 }] }),
+    json.encode(Moves { ..kept, standing_hints: [Hint { ..hints[2], pebble: mixed_throws()[3] }] }),
+    json.encode(Moves { ..kept, showing: 3 }),
   ]
 
   for text in damaged {

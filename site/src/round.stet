@@ -3,14 +3,9 @@
 import ./game { Game, after_throw, at_rest, throws_per_game }
 import ./heap { Fall }
 import ./hint { Hint }
+import ./moves { Moves, TakeBack, hints_per_game }
 import ./pebble { Pebble }
 import ./puzzle { Puzzle }
-
-pub const hints_per_game = 3
-
-// `pebble` was thrown after `turn` others, and taken back. `hints` were paid for in between. They
-// stay spent, but are about sand that's gone.
-pub data TakeBack { turn: Int, pebble: Pebble, hints: List<Hint> = [] }
 
 pub type Round {
   pub readonly puzzle: Puzzle,
@@ -19,9 +14,9 @@ pub type Round {
   // The throws that stand. The last of them may still be in the air.
   pub readonly throws: List<Pebble> = [],
   pub readonly game: Game,
-  // The hints that have been shown, in the order that they were paid for, apart from the
-  // take-back's.
-  pub readonly hints: List<Hint> = [],
+  // The hints that have been shown, in the order that they were paid for, apart from those that
+  // went with the throw that was taken back. `hints_used` counts both kinds.
+  pub readonly standing_hints: List<Hint> = [],
   pub readonly showing: Hint? = none,
   pub readonly taken_back: TakeBack? = none,
 }
@@ -30,26 +25,27 @@ pub type Round {
   // The game is what these throws do to this heap, however far the last slide has got.
   claim identical(at_rest(@game), after(@puzzle.start, @throws[..@game.throws_taken()]))
   // No more than three hints are ever shown, and none in the demonstration.
-  claim @hints.size + hints_in(@taken_back).size <= (if @is_demo { 0 } else { 3 })
-  claim if @showing is some(hint) { @hints.has(hint) and hint.turn == @throws.size }
+  claim @standing_hints.size + hints_in(@taken_back).size <= (if @is_demo { 0 } else { 3 })
+  claim if @showing is some(hint) { @standing_hints.has(hint) and hint.turn == @throws.size }
   // One that can still be shown is true of the sand as it lies.
-  claim every hint in @hints {
+  claim every hint in @standing_hints {
     hint.turn < @throws.size or (hint.turn == @throws.size and hint.qualifies_in(@game))
   }
   // These three are why a round is never refused when it's resumed.
-  claim could_be_shown(@hints, @puzzle.start, @throws)
+  claim could_be_shown(@standing_hints, @puzzle.start, @throws)
   claim if @taken_back is some(taken) {
     not @is_demo and could_be_taken_back(taken, @puzzle.start, @throws)
   }
   claim if @showing is none and @taken_back?.turn != @throws.size {
-    every hint in @hints { hint.turn < @throws.size }
+    every hint in @standing_hints { hint.turn < @throws.size }
   }
   // A hint can't be given back, so as to have another or to count toward "Best".
   claim every method {
     if @taken_back == old @taken_back {
-      @hints.size >= old @hints.size and @hints[..old @hints.size] == old @hints
+      @standing_hints.size >= old @standing_hints.size
+        and @standing_hints[..old @standing_hints.size] == old @standing_hints
     } else {
-      @hints + hints_in(@taken_back) == old @hints
+      @standing_hints + hints_in(@taken_back) == old @standing_hints
     }
   }
   // No game gets a second take-back, and a pebble comes back in no other way.
@@ -64,47 +60,52 @@ pub type Round {
 
 pub fn Round.new(take puzzle: Puzzle, is_demo: Bool = false) -> Round {
   claim identical(result.puzzle, old puzzle) and identical(result.game, old puzzle.start)
-  claim result.is_demo == is_demo and result.throws.is_empty() and result.hints.is_empty()
+  claim result.is_demo == is_demo and result.throws.is_empty() and result.standing_hints.is_empty()
   claim result.taken_back is none
 
   Round { game: puzzle.start, puzzle, is_demo }
 }
 
+pub fn Round.moves(self) -> Moves {
+  claim never panics
+
+  Moves {
+    throws: @throws,
+    standing_hints: @standing_hints,
+    showing: @showing?.toy,
+    taken_back: @taken_back,
+  }
+}
+
 // The round that these moves make, with its sand at rest, and all the grains that moved in the
-// throws that stand. `showing` is the toy whose hint is on the page. Gives none if no game has
-// those hints or that take-back.
-pub fn Round.resumed(
-  puzzle: Puzzle,
-  throws: [Pebble],
-  hints: [Hint],
-  showing: Int?,
-  taken_back: TakeBack?,
-) -> (Round, List<Fall>)? {
-  require throws.size <= throws_per_game
-  spec is_real = hints.size + hints_in(taken_back).size <= 3
+// throws that stand. Gives none if no game has those hints or that take-back.
+pub fn Round.resumed(puzzle: Puzzle, moves: Moves) -> (Round, List<Fall>)? {
+  spec throws = moves.throws
+  spec hints = moves.standing_hints
+  spec is_real = hints.size + hints_in(moves.taken_back).size <= 3
     and could_be_shown(hints, puzzle.start, throws)
-    and (if taken_back is some(taken) { could_be_taken_back(taken, puzzle.start, throws) })
-    and if showing is some(toy) {
+    and (if moves.taken_back is some(taken) { could_be_taken_back(taken, puzzle.start, throws) })
+    and if moves.showing is some(toy) {
       any hint in hints { hint.turn == throws.size and hint.toy == toy }
     } else {
-      taken_back?.turn == throws.size or every hint in hints { hint.turn < throws.size }
+      moves.taken_back?.turn == throws.size or every hint in hints { hint.turn < throws.size }
     }
 
   claim (result is not none) == is_real
   claim if result is some((round, _)) {
     identical(round.puzzle, puzzle)
       and round.throws == throws
-      and round.hints == hints
-      and round.showing?.toy == showing
-      and round.taken_back == taken_back
+      and round.standing_hints == hints
+      and round.showing?.toy == moves.showing
+      and round.taken_back == moves.taken_back
       and not round.is_busy()
       and not round.is_demo
   }
 
-  var (round, falls) = try Round.replayed(puzzle, throws, hints)
-  if taken_back is some(taken) { round = try round.with_take_back(taken) }
-  if showing is some(toy) { _ = round.show_again(toy) }
-  if round.showing?.toy != showing { return none }
+  var (round, falls) = try Round.replayed(puzzle, moves.throws, moves.standing_hints)
+  if moves.taken_back is some(taken) { round = try round.with_take_back(taken) }
+  if moves.showing is some(toy) { _ = round.show_again(toy) }
+  if round.showing?.toy != moves.showing { return none }
   (round, falls)
 }
 
@@ -117,7 +118,7 @@ fn Round.replayed(puzzle: Puzzle, throws: [Pebble], hints: [Hint]) -> (Round, Li
   claim if result is some((round, _)) {
     identical(round.puzzle, puzzle)
       and round.throws == throws
-      and round.hints == hints
+      and round.standing_hints == hints
       and round.taken_back is none
       and not round.is_busy()
       and not round.is_demo
@@ -132,10 +133,10 @@ fn Round.replayed(puzzle: Puzzle, throws: [Pebble], hints: [Hint]) -> (Round, Li
   }
 
   round.spend_those_due(hints, throws)
-  prove if is_real { round.hints == hints }
+  prove if is_real { round.standing_hints == hints }
 
   // Whatever was refused along the way is missing now.
-  if round.hints != hints { return none }
+  if round.standing_hints != hints { return none }
   (round, falls)
 }
 
@@ -176,15 +177,20 @@ fn Round.spend_those_due(edit self, hints: [Hint], throws: [Pebble]) {
   proved require not @is_demo and not @is_busy() and @taken_back is none
   proved require @throws.size <= throws.size and @throws == throws[..@throws.size]
   spec is_real = hints.size <= 3 and could_be_shown(hints, old @puzzle.start, throws)
-  claim identical(self, Round { ..old self, hints: @hints, showing: @showing })
+  claim identical(self, Round { ..old self, standing_hints: @standing_hints, showing: @showing })
   claim if is_real and old @has_spent_before(@throws.size, hints) {
     @has_spent_before(@throws.size + 1, hints)
   }
 
-  while hints.get(@hints.size) is some(hint) {
-    invariant identical(self, Round { ..old self, hints: @hints, showing: @showing })
+  while hints.get(@standing_hints.size) is some(hint) {
+    invariant identical(self, Round {
+      ..old self,
+      standing_hints: @standing_hints,
+      showing: @showing,
+    })
+
     invariant if is_real and old @has_spent_before(@throws.size, hints) {
-      @hints.size <= hints.size and @hints == hints[..@hints.size]
+      @standing_hints.size <= hints.size and @standing_hints == hints[..@standing_hints.size]
     }
 
     if not @spend(hint) { return }
@@ -192,9 +198,9 @@ fn Round.spend_those_due(edit self, hints: [Hint], throws: [Pebble]) {
 }
 
 spec fn Round.has_spent_before(self, turn: Int, hints: [Hint]) -> Bool {
-  @hints.size <= hints.size
-    and @hints == hints[..@hints.size]
-    and every i, hint in hints { (i < @hints.size) == (hint.turn < turn) }
+  @standing_hints.size <= hints.size
+    and @standing_hints == hints[..@standing_hints.size]
+    and every i, hint in hints { (i < @standing_hints.size) == (hint.turn < turn) }
 }
 
 // Each hint qualified when it was shown. They're in order, and no toy has two on one turn.
@@ -271,11 +277,14 @@ pub fn Round.take_back(edit self) -> List<Fall> {
   claim @hints_used() == old @hints_used()
 
   turn = @throws.size - 1
+
+  // Only the replay's sand is used, and a hint moves no grain, so it needs none of them. This
+  // round's own are shared out below, and all stay spent.
   (earlier, falls) = Round.replayed(@puzzle, @throws[..turn], []) else panic("no hint is refused")
-  first_lost = @hints.find_where(hint => hint.turn > turn) else @hints.size
-  @taken_back = TakeBack { turn, pebble: @throws[turn], hints: @hints[first_lost..] }
+  first_lost = @standing_hints.find_where(hint => hint.turn > turn) else @standing_hints.size
+  @taken_back = TakeBack { turn, pebble: @throws[turn], hints: @standing_hints[first_lost..] }
   @throws.truncate(turn)
-  @hints.truncate(first_lost)
+  @standing_hints.truncate(first_lost)
   @game = earlier.game
   @showing = none
   falls
@@ -288,16 +297,16 @@ pub fn Round.just_taken_back(self) -> Pebble? {
 }
 
 pub fn Round.hints_used(self) -> Int {
-  claim result == @hints.size + hints_in(@taken_back).size
+  claim result == @standing_hints.size + hints_in(@taken_back).size
 
-  @hints.size + (@taken_back?.hints.size else 0)
+  @standing_hints.size + (@taken_back?.hints.size else 0)
 }
 
 pub fn Round.hints_left(self) -> Int { hints_per_game - @hints_used() }
 
 // The hint about this toy that's been paid for on this turn.
 pub fn Round.paid_for(self, toy: Int) -> Hint? {
-  @hints.first_where(hint => hint.turn == @throws.size and hint.toy == toy)
+  @standing_hints.first_where(hint => hint.turn == @throws.size and hint.toy == toy)
 }
 
 pub fn Round.can_ask(self, toy: Int) -> Bool {
@@ -309,13 +318,20 @@ pub fn Round.can_ask(self, toy: Int) -> Bool {
 // Pays for a new hint and shows it. A hint may come from saved text, so this tries its throw, and
 // returns false if it isn't true or can't be had now.
 pub fn Round.spend(edit self, hint: Hint) -> Bool {
-  spec is_paid = any other in old @hints { other.turn == hint.turn and other.toy == hint.toy }
+  spec is_paid = any other in old @standing_hints {
+    other.turn == hint.turn and other.toy == hint.toy
+  }
+
   spec is_free_to_ask = not old @is_demo and old @can_throw() and old @hints_used() < 3
   claim result == (is_free_to_ask and not is_paid and hint.qualifies_in(@game))
 
   // It moves no grain and uses no pebble.
   claim if result {
-    identical(self, Round { ..old self, hints: old @hints + [hint], showing: hint })
+    identical(self, Round {
+      ..old self,
+      standing_hints: old @standing_hints + [hint],
+      showing: hint,
+    })
   } else {
     identical(self, old self)
   }
@@ -323,14 +339,14 @@ pub fn Round.spend(edit self, hint: Hint) -> Bool {
   if hint.turn != @throws.size or not @can_ask(hint.toy) { return false }
   if @paid_for(hint.toy) is not none { return false }
   if Hint.for_throw(@game, hint.toy, hint.pebble) != hint { return false }
-  @hints.push(hint)
+  @standing_hints.push(hint)
   @showing = hint
   true
 }
 
 // Returns false if no hint about this toy has been paid for on this turn.
 pub fn Round.show_again(edit self, toy: Int) -> Bool {
-  claim result == any hint in @hints { hint.turn == @throws.size and hint.toy == toy }
+  claim result == any hint in @standing_hints { hint.turn == @throws.size and hint.toy == toy }
   claim if result { @showing?.toy == toy } else { @showing == old @showing }
   claim identical(self, Round { ..old self, showing: @showing })
 
@@ -348,18 +364,13 @@ pub proof fn same_throws_make_the_same_game(stayed: Round, returned: Round) {
   claim identical(stayed.game, returned.game)
 }
 
-// No round that was really played is refused on coming back. It has the same hints, and its
-// take-back is still used, or still to use.
+// No round that was really played is refused on coming back. It has the same throws and hints, and
+// its take-back is still used, or still to use.
 pub proof fn rounds_come_back(stayed: Round) {
-  claim if Round.resumed(
-    stayed.puzzle,
-    stayed.throws,
-    stayed.hints,
-    stayed.showing?.toy,
-    stayed.taken_back,
-  ) returns opened {
+  claim if Round.resumed(stayed.puzzle, stayed.moves()) returns opened {
     opened is some((back, _))
-      and back.hints == stayed.hints
+      and back.throws == stayed.throws
+      and back.standing_hints == stayed.standing_hints
       and back.showing == stayed.showing
       and back.taken_back == stayed.taken_back
   }

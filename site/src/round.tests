@@ -66,7 +66,7 @@ test "there's no asking during a throw, after the last one, or in the demonstrat
 }
 
 fn resumed_from(round: Round, hints: [Hint], showing: Int?) -> Round? {
-  (try Round.resumed(round.puzzle, round.throws, hints, showing, round.taken_back)).0
+  (try Round.resumed(round.puzzle, Moves { ..round.moves(), standing_hints: hints, showing })).0
 }
 
 // It was shown the rocket's hint after one throw, and the boat's and the robot's after two.
@@ -81,18 +81,23 @@ fn hinted_round() -> Round {
 test "a round comes back with the same hints spent, paid for and showing" {
   set_time_limit(2m)
   var round = hinted_round()
-  expect resumed_from(round, round.hints, robot) == round
-  expect round.show_again(boat) and resumed_from(round, round.hints, boat) == round
+  expect resumed_from(round, round.standing_hints, robot) == round
+  expect round.show_again(boat) and resumed_from(round, round.standing_hints, boat) == round
   _ = round.play(mixed_throws()[2])
-  expect resumed_from(round, round.hints, none) == round
+  expect resumed_from(round, round.standing_hints, none) == round
 }
 
 test "a round doesn't come back with hints that nobody could have been shown" {
   set_time_limit(2m)
   round = hinted_round()
-  (early, first, second) = (round.hints[0], round.hints[1], round.hints[2])
+  (early, first, second) =
+    (round.standing_hints[0], round.standing_hints[1], round.standing_hints[2])
+
+  // `Moves` can't hold a fourth, so that's tried on the replay itself.
+  four = round.standing_hints + [hint_for(round, rocket)]
+  expect Round.replayed(round.puzzle, round.throws, four) is none
+
   impossible: List<List<Hint>> = [
-    [early, first, second, hint_for(round, rocket)],
     [first, first, second],
     [first, early, second],
     [Hint { ..early, depth: 1 }, first, second],
@@ -103,7 +108,7 @@ test "a round doesn't come back with hints that nobody could have been shown" {
 
   for hints in impossible { expect resumed_from(round, hints, robot) is none }
   for showing in [some(rocket), some(-1), none] {
-    expect resumed_from(round, round.hints, showing) is none
+    expect resumed_from(round, round.standing_hints, showing) is none
   }
 }
 
@@ -141,7 +146,7 @@ test "there's no taking back before a throw, during one, after the tenth, or in 
 test "taking back gives no hint back, and only those from before the throw are still paid for" {
   set_time_limit(2m)
   var round = hinted_round()
-  (early, late) = (round.hints[0], round.hints[1])
+  (early, late) = (round.standing_hints[0], round.standing_hints[1])
   _ = round.take_back()
   expect round.showing is none and round.hints_left() == 0 and askable(round) == [rocket]
   expect not round.spend(hint_for(round, boat))
@@ -152,9 +157,7 @@ test "taking back gives no hint back, and only those from before the throw are s
   expect not round.show_again(late.toy) and askable(round).is_empty()
 }
 
-fn comes_back(round: Round) -> Bool {
-  resumed_from(round, round.hints, round.showing?.toy) == round
-}
+fn comes_back(round: Round) -> Bool { Round.resumed(round.puzzle, round.moves())?.0 == round }
 
 test "a round comes back with its take-back used, and the hints from both sides of it spent" {
   set_time_limit(2m)
@@ -184,16 +187,18 @@ test "a round doesn't come back with a take-back that nobody could have made" {
     TakeBack { ..taken, hints: taken.hints + [third] },
     TakeBack { ..taken, hints: [Hint { ..third, depth: 4 }] },
     TakeBack { ..taken, hints: [third, third] },
-    TakeBack { ..taken, hints: round.hints },
+    TakeBack { ..taken, hints: round.standing_hints },
   ]
 
   for other in [taken] + impossible {
-    opened = Round.resumed(round.puzzle, round.throws, round.hints, rocket, other)
+    opened =
+      Round.resumed(round.puzzle, Moves { ..round.moves(), showing: rocket, taken_back: other })
     expect (opened is not none) == (other == taken)
   }
 
   for turn in [8, 9] {
     late = TakeBack { turn, pebble: taken.pebble }
-    expect (Round.resumed(round.puzzle, mixed_throws()[..9], [], none, late) is none) == (turn == 9)
+    moves = Moves { throws: mixed_throws()[..9], taken_back: late }
+    expect (Round.resumed(round.puzzle, moves) is none) == (turn == 9)
   }
 }
