@@ -1,7 +1,9 @@
 import test_tabs { BrowserTab, css, open_tab, wait }
 import ./helpers { at, mixed_throws }
-import ./player { ask, point_at, press_at, start, start_after, start_on_phone, throw, throw_first }
-import ./readings { middle_of, pebbles_left, scene }
+import ./player {
+  ask, point_at, press_at, start, start_after, start_on_phone, throw, throw_first, wait_for_slide,
+}
+import ./readings { hints_left, middle_of, pebbles_and_hints, pebbles_left, scene, words }
 
 with test_tabs
 
@@ -13,6 +15,19 @@ test "the page opens on a heap of sand" {
   expect sand.a == 255 and sand.r > sand.g > sand.b
   expect tab.color_at(css("#scene"), 30.0, 30.0).a == 0
   expect tab.attribute(css("#scene"), "width") == box.width.to_fixed(0)
+}
+
+test "the example in README.md goes just as it's shown" {
+  set_time_limit(2m)
+  (tab, _) = start()
+  expect hints_left(tab) == "3 hints left"
+  ask(tab, 1)
+  expect words(tab) == "Hint: stand in the middle. A throw at the blue ring uncovers toy 1."
+  tab.click("Throw it")
+  wait_for_slide(tab)
+  expect pebbles_and_hints(tab) == "9 pebbles left, 2 hints left"
+  expect words(tab)
+    == "An enormous avalanche! 401 cells gave way, 35% of the heap. You uncovered the boat."
 }
 
 test "the help opens and closes, and Space on its button throws nothing" {
