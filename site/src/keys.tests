@@ -1,4 +1,4 @@
-import test_tabs { css }
+import test_tabs
 import ./helpers { at }
 import ./pebble { Pebble }
 import ./player { start, wait_for_slide }
